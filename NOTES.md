@@ -1,0 +1,15 @@
+# Notes
+
+## Open questions about the spec
+- **How near an end is too near?** The spec gives no figure. A rod is flagged if its exact balance point is less than a tenth of its length (rounded up to a millimetre), or less than 10 mm, from an end.
+- **Where is a circle of swing centred?** Two pieces are compared from the lowest rod that they both hang from, since that rod turns them together. Each circle is centred where its branch is tied to that rod, and covers every turn of every arm in the branch. Measured from the ceiling, even two small shapes at opposite ends of a long rod would never be clear.
+- **What does a rod weigh?** It hasn't been cut yet, so it can't be weighed. Its weight is its length times its wire's grams per metre, to the nearest whole gram, and at least 1 g. Strings weigh nothing.
+
+## Rules that must always hold
+1. Each string carries exactly the sum of the weights below it, in whole grams, rods included.
+2. A rod hung from its mark balances: the mark is the millimetre nearest to the true balance point, counting the rod's own weight.
+3. A rod whose balance point falls too near an end is flagged.
+4. Two pieces are called clear only if their heights or their full circles of swing never overlap.
+5. The cutting list has every rod and string once, and the assembly order never asks me to hang a rod that I haven't finished.
+6. Trying another arrangement never loses or doubles a piece, and I can undo it.
+7. What I've measured isn't lost: a saved file is never left half written, or written over when it can't be read.
