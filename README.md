@@ -1,0 +1,3 @@
+# Hanging Mobile Balancer
+
+A full-screen terminal program for planning a hanging mobile.

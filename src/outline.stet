@@ -1,0 +1,29 @@
+// A mobile as a list, in which each rod is followed by what hangs from it, from left to right.
+import ./balance
+import ./pieces { Piece, Position }
+
+pub data Row {
+  name: Text,
+  // The lines that join this row to its rod's, such as "│ └ ".
+  branch: Text,
+  // Where it's tied to its rod, if it hangs from one.
+  at: Position?,
+  string: Int,
+  load: Int,
+}
+
+pub fn rows(top: Piece) -> List<Row> {
+  var listed = List<Row>()
+  add_rows(edit listed, top, none, "", "")
+  listed
+}
+
+// `indent` begins the branch of each row below this one.
+fn add_rows(edit listed: List<Row>, piece: Piece, at: Position?, branch: Str, indent: Str) {
+  listed.push(Row { name: piece.name, branch, at, string: piece.string, load: balance.load(piece) })
+  :rod(rod) = piece.body else return
+  for index, hanger in rod.hangers.sorted_by(each => each.at) {
+    (joint, below) = if index == rod.hangers.size - 1 { ("└ ", "  ") } else { ("├ ", "│ ") }
+    add_rows(edit listed, hanger.piece, hanger.at, "{indent}{joint}", "{indent}{below}")
+  }
+}

@@ -1,0 +1,45 @@
+// What a mobile is made of: shapes, and rods that other pieces hang from. Lengths are in
+// millimetres.
+
+// The upper limits are far beyond any studio: a tonne, 100 m, and 100 kg for each metre.
+pub type Grams = Int where 1 <= it <= 1_000_000
+pub type Length = Int where 1 <= it <= 100_000
+pub type GramsPerMetre = Int where 1 <= it <= 100_000
+
+// A distance from a rod's left end.
+pub type Position = Int where 0 <= it <= 100_000
+
+// A shape or a rod, with the string that it hangs by and everything that hangs from it.
+pub data Piece { name: Text, string: Length, body: Body }
+
+pub type Body = shape(Shape) | rod(Rod)
+
+// A shape hangs by the middle of its top, and turns about its string.
+pub data Shape { grams: Grams, width: Length, height: Length }
+
+pub data Rod { length: Length, wire: GramsPerMetre, hangers: List<Hanger> = [] }
+  where every hanger in hangers { hanger.at <= length }
+
+// A piece, and where its string is tied to a rod.
+pub data Hanger { at: Position, piece: Piece }
+
+// The weight of the wire alone, to the nearest gram. Even the lightest rod weighs something, so
+// every rod has a balance point.
+pub fn Rod.grams(self) -> Int {
+  claim result >= 1
+  claim if @length * @wire >= 500 {
+    -500 < result * 1000 - @length * @wire <= 500
+  } else {
+    result == 1
+  }
+
+  max((@length * @wire + 500) / 1000, 1)
+}
+
+// The weight of this piece, without what hangs from it.
+pub fn Piece.grams(self) -> Int {
+  match @body {
+    :shape(shape) => shape.grams
+    :rod(rod) => rod.grams()
+  }
+}
