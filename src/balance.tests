@@ -1,3 +1,4 @@
+import ./pieces { Grams, Length, Position }
 import ./samples { rod, shape, two_tiers }
 
 test "a string carries the shapes and the rods below it" {
@@ -10,4 +11,48 @@ test "a rod weighs the nearest whole gram, and never nothing" {
   expect load(rod("Rod", 124, [])) == 2
   expect load(rod("Rod", 125, [])) == 3
   expect load(rod("Rod", 1, [], wire: 1)) == 1
+}
+
+fn point_of(piece: Piece) -> Balance {
+  :rod(body) = piece.body else panic("it isn't a rod")
+  point(body)
+}
+
+// A rod of 1 g, with a shape at each end.
+fn seesaw(length: Length, left: Grams, right: Grams) -> Balance {
+  point_of(rod("Rod", length, [(0, shape("L", left)), (length, shape("R", right))], wire: 1))
+}
+
+test "the rod's own weight moves its balance point" {
+  hung: List<(Position, Piece)> = [(0, shape("Heavy", 200)), (300, shape("Light", 100))]
+  expect point_of(rod("Thin", 300, hung, wire: 1)).mark == 100
+
+  // (100 g * 300 mm + 300 g * 150 mm) / 600 g
+  expect point_of(rod("Thick", 300, hung, wire: 1000))
+    == Balance { mark: 125, low: 125, high: 125, is_near_end: false }
+}
+
+test "a rod carries the whole load of a rod below it" {
+  // (44 g * 500 mm + 10 g * 250 mm) / 174 g is 140.8 mm.
+  expect point_of(two_tiers()) == Balance { mark: 141, low: 140, high: 141, is_near_end: false }
+}
+
+test "a bare rod balances in the middle, and half a millimetre rounds to the right" {
+  expect point_of(rod("Bare", 301, [])).mark == 151
+}
+
+test "a point is flagged once it's inside the last tenth, at either end" {
+  // The first is at exactly 30 mm. The second has the same mark, but is a little nearer.
+  expect not seesaw(300, 904, 100).is_near_end and not seesaw(300, 100, 904).is_near_end
+  expect seesaw(300, 905, 100).is_near_end and seesaw(300, 100, 905).is_near_end
+}
+
+test "a short rod still needs 10 mm at each end" {
+  expect not seesaw(20, 5, 5).is_near_end
+  expect seesaw(19, 5, 5).is_near_end
+}
+
+test "the heaviest shapes on the longest rod" {
+  expect seesaw(100_000, 1_000_000, 1_000_000).mark == 50_000
+  expect seesaw(100_000, 1_000_000, 1) == Balance { mark: 5, low: 5, high: 6, is_near_end: true }
 }

@@ -1,5 +1,5 @@
 // A mobile as a list, in which each rod is followed by what hangs from it, from left to right.
-import ./balance
+import ./balance { Balance }
 import ./pieces { Piece, Position }
 
 pub data Row {
@@ -10,6 +10,8 @@ pub data Row {
   at: Position?,
   string: Int,
   load: Int,
+  // A shape has none.
+  point: Balance?,
 }
 
 pub fn rows(top: Piece) -> List<Row> {
@@ -20,7 +22,15 @@ pub fn rows(top: Piece) -> List<Row> {
 
 // `indent` begins the branch of each row below this one.
 fn add_rows(edit listed: List<Row>, piece: Piece, at: Position?, branch: Str, indent: Str) {
-  listed.push(Row { name: piece.name, branch, at, string: piece.string, load: balance.load(piece) })
+  listed.push(Row {
+    name: piece.name,
+    branch,
+    at,
+    string: piece.string,
+    load: balance.load(piece),
+    point: if piece.body is :rod(body) { balance.point(body) } else { none },
+  })
+
   :rod(rod) = piece.body else return
   for index, hanger in rod.hangers.sorted_by(each => each.at) {
     (joint, below) = if index == rod.hangers.size - 1 { ("└ ", "  ") } else { ("├ ", "│ ") }

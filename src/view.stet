@@ -8,6 +8,7 @@ table Column | title: Str | width: ui.Length | align: ui.Align {
   at         | "At"       | :fixed(6)        | :right
   string     | "String"   | :fixed(6)        | :right
   load       | "Load"     | :fixed(6)        | :right
+  mark       | "Balance"  | :fixed(7)        | :right
 }
 
 // This runs again after every key or timer, so it changes the state only inside a handler.
@@ -35,5 +36,10 @@ fn cell(row: Row, column: Column) -> Text {
     :at => if row.at is some(at) { "{at}" } else { "" }
     :string => "{row.string}"
     :load => "{row.load}"
+    :mark => match row.point {
+      some(point) if point.is_near_end => "! {point.mark}"
+      some(point) => "{point.mark}"
+      none => ""
+    }
   }
 }

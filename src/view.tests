@@ -9,7 +9,7 @@ fn screen_after(keys: Str) -> tui.Frame {
   session.render((edit provider) => with ui.View = edit provider { show(edit app) })
 }
 
-test "the outline shows where a piece is tied, its string and its load" {
+test "the outline shows where a piece is tied, its string, its load and its balance point" {
   expect ui.highlighted_text(screen_after("\x1b[B\x1b[B")).words().list()
-    == ["└", "Arm", "500", "50", "44"]
+    == ["└", "Arm", "500", "50", "44", "55"]
 }
