@@ -1,7 +1,19 @@
 // The state of the interface. This module knows nothing about the screen.
 import ./outline
 import ./pieces { Piece }
+import ./warnings { Warning }
 
-pub data App { rows: List<outline.Row>, selected: Size = 0 }
+// All that's worked out from an arrangement. It's kept, since the screen is drawn far more often
+// than the arrangement changes.
+pub data Review { rows: List<outline.Row>, warnings: List<Warning>, striking: Set<Text> }
 
-pub fn App.new(mobile: Piece) -> App { App { rows: outline.rows(mobile) } }
+fn Review.new(mobile: Piece) -> Review {
+  found = warnings.find(mobile)
+  Review { rows: outline.rows(mobile), striking: warnings.striking(found), warnings: found }
+}
+
+pub data App { review: Frozen<Review>, selected: Size = 0 }
+
+pub fn App.new(mobile: Piece) -> App { App { review: Frozen.of(Review(mobile)) } }
+
+pub fn App.selected_row(self) -> read outline.Row { @review.rows[@selected] }

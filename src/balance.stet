@@ -1,5 +1,5 @@
 // What each string carries, and where each rod balances.
-import ./pieces { Hanger, Piece, Rod }
+import ./pieces { Hanger, Piece, Position, Rod }
 
 // There has to be this much room beside a balance point to bend a loop or tie a knot.
 const min_end_room = 10
@@ -35,6 +35,10 @@ pub data Balance {
   is_near_end: Bool,
 }
 
+// How far from the rod's string something is that's tied at this position. It's rounded up, so
+// that it's enough whether the rod hangs from its mark or from the exact point.
+pub fn Balance.arm(self, at: Position) -> Int { max(at - @low, @high - at) }
+
 // How hard a rod tips to the right if it's hung this many half millimetres from its left end. It's
 // negative if the rod tips to the left. The wire's own weight pulls at its middle.
 spec fn tilt(rod: Rod, halves: Int) -> Int {
@@ -53,6 +57,7 @@ pub fn point(rod: Rod) -> Balance {
   claim tilt(rod, 2 * result.mark - 1) >= 0 > tilt(rod, 2 * result.mark + 1)
   claim tilt(rod, 2 * result.low) >= 0 >= tilt(rod, 2 * result.high)
   claim result.low <= result.mark <= result.high <= result.low + 1
+  claim (result.low, result.high) == bounds(rod)
   claim result.is_near_end
     == (tilt(rod, 2 * end_room(rod)) < 0 or tilt(rod, 2 * (rod.length - end_room(rod))) > 0)
 
@@ -89,6 +94,13 @@ spec fn hung_weight(hangers: [Hanger]) -> Int { hangers.sum(hanger => weight(han
 
 spec fn hung_moment(hangers: [Hanger]) -> Int {
   hangers.sum(hanger => weight(hanger.piece) * hanger.at)
+}
+
+// The `low` and `high` of a rod's balance point, for other modules' claims.
+pub spec fn bounds(rod: Rod) -> (Int, Int) {
+  total = 2 * (rod.grams() + hung_weight(rod.hangers))
+  moment = rod.grams() * rod.length + 2 * hung_moment(rod.hangers)
+  if total > 0 { (moment / total, moment.ceil_div(total)) } else { (0, 0) }
 }
 
 // Two totals give the pull about any point.

@@ -36,6 +36,14 @@ pub fn Rod.grams(self) -> Int {
   max((@length * @wire + 500) / 1000, 1)
 }
 
+// How far the piece reaches below the end of its string.
+pub fn Piece.height(self) -> Int {
+  match @body {
+    :shape(shape) => shape.height
+    :rod(_) => 0
+  }
+}
+
 // The weight of this piece, without what hangs from it.
 pub fn Piece.grams(self) -> Int {
   match @body {

@@ -1,4 +1,5 @@
 // Short ways to write a mobile in a test.
+import random
 import ./pieces { Grams, GramsPerMetre, Hanger, Length, Piece, Position, Rod, Shape }
 
 pub fn shape(
@@ -26,4 +27,28 @@ pub fn rod(
 pub fn two_tiers() -> Piece {
   arm = rod("Arm", 200, [(0, shape("Moon", 30)), (200, shape("Star", 10))])
   rod("Top", 500, [(0, shape("Sun", 120)), (500, arm)])
+}
+
+pub type Seed = u32
+
+// A crowded mobile of up to three tiers of rods, with a different name for each piece.
+pub fn random_mobile(seed: Seed) -> Piece {
+  var rng = random.new(seed)
+  random_piece(edit rng, "P", 3)
+}
+
+fn random_piece(edit rng: random.Rng, name: Str, tiers: Int) -> Piece {
+  string = 1 + rng.below(150)
+  if tiers == 0 or rng.below(4) == 0 {
+    return shape(name, 1 + rng.below(300), 1 + rng.below(150), 1 + rng.below(150), string)
+  }
+
+  length = 1 + rng.below(300 * tiers)
+  var hung = List<(Position, Piece)>()
+  for index in 0..rng.below(4) {
+    at = [0, length, rng.below(length + 1)][rng.below(3)]
+    hung.push((at, random_piece(edit rng, "{name}{index}", tiers - 1)))
+  }
+
+  rod(name, length, hung, 1 + rng.below(100), string)
 }

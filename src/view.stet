@@ -1,5 +1,6 @@
 // What the screen shows, and what each key does.
 import extra/term_ui as ui
+import extra/tui { Style }
 import ./app { App }
 import ./outline { Row }
 
@@ -11,8 +12,21 @@ table Column | title: Str | width: ui.Length | align: ui.Align {
   mark       | "Balance"  | :fixed(7)        | :right
 }
 
+const warning_lines = 3
+
+const good = Style { color: :green }
+const caution = Style { color: :yellow }
+const danger = Style { color: :red }
+
 // This runs again after every key or timer, so it changes the state only inside a handler.
 pub fn show(edit app: App) {
+  outline_panel(edit app)
+  warnings_panel(app)
+  if ui.is_pressed(:char('q'), help: "quit") { ui.quit() }
+  ui.key_help()
+}
+
+fn outline_panel(edit app: App) {
   ui.panel("Outline (mm, g)", height: :fill, () => {
     columns = Column.all.map(column => ui.TableColumn {
       title: column.title,
@@ -20,26 +34,53 @@ pub fn show(edit app: App) {
       align: column.align,
     })
 
-    app.selected = ui.table_list("outline", columns, app.rows.size, app.selected, (row, index) => {
-      column = Column.all[index]
-      ui.label(cell(app.rows[row], column), align: column.align)
-    })
+    app.selected = ui.table_list(
+      "outline",
+      columns,
+      app.review.rows.size,
+      app.selected,
+      (row, index) => {
+        cell(app.review.rows[row], Column.all[index], app.review.striking)
+      },
+    )
   })
-
-  if ui.is_pressed(:char('q'), help: "quit") { ui.quit() }
-  ui.key_help()
 }
 
-fn cell(row: Row, column: Column) -> Text {
-  match column {
-    :piece => "{row.branch}{row.name}"
-    :at => if row.at is some(at) { "{at}" } else { "" }
-    :string => "{row.string}"
-    :load => "{row.load}"
+// A warning has a mark as well as a color, for a terminal that has no colors.
+fn cell(row: Row, column: Column, striking: Set<Text>) {
+  (text, style) = match column {
+    :piece if striking.has(row.name) => ("{row.branch}{row.name} *", danger)
+    :piece => ("{row.branch}{row.name}", Style {})
+    :at => (if row.at is some(at) { "{at}" } else { "" }, Style {})
+    :string => ("{row.string}", Style {})
+    :load => ("{row.load}", Style {})
     :mark => match row.point {
-      some(point) if point.is_near_end => "! {point.mark}"
-      some(point) => "{point.mark}"
-      none => ""
+      some(point) if point.is_near_end => ("! {point.mark}", caution)
+      some(point) => ("{point.mark}", Style { bold: true })
+      none => ("", Style {})
     }
   }
+
+  ui.label(text, style: style, align: column.align)
+}
+
+// The warnings about the selected piece come first, since there may not be room for them all.
+fn warnings_panel(app: App) {
+  (all, name) = (app.review.warnings[..], app.selected_row().name[..])
+  ui.panel(all.size.with_noun("warning", "warnings"), height: :fixed(warning_lines + 2), () => {
+    if all.is_empty() {
+      ui.label("Every piece swings clear, and no rod balances too near an end.", style: good)
+    }
+
+    var shown = 0
+    for is_selected in [true, false] {
+      for warning in all {
+        if shown == warning_lines { return }
+        if warning.is_about(name) != is_selected { continue }
+        (mark, style) = if warning is :clash(_) { ("*", danger) } else { ("!", caution) }
+        ui.label("{mark} {warning.message()}", style: Style { ..style, bold: is_selected })
+        shown += 1
+      }
+    }
+  })
 }

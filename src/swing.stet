@@ -1,0 +1,201 @@
+// Finds the pieces that could strike each other as the arms turn.
+//
+// Two pieces are compared from the lowest rod that they both hang from. That rod turns them
+// together, so their two branches stay the same distance apart, and each branch turns freely.
+part swing_spec
+
+import ./balance
+import ./pieces { Hanger, Piece, Position, Rod }
+
+// Wire has a thickness and strings stretch, so a miss by less than this isn't called clear.
+pub const min_gap = 5
+
+// What would do the striking.
+pub type Part = body | string
+
+pub data Clash {
+  first: Text,
+  first_part: Part,
+  second: Text,
+  second_part: Part,
+  // The room between their circles, which is negative if those overlap.
+  gap: Int,
+}
+
+// All that a part can pass through: a full circle around its branch's string, between two heights
+// that are measured down from the top of that string.
+data Sweep { radius: Int, top: Int, bottom: Int }
+
+data Swing { name: Text, body: Sweep, string: Sweep }
+
+// Lists each pair of pieces that isn't clear. A piece is always clear of the rods that it hangs
+// from, since it's below them.
+pub fn clashes(piece: Piece) -> List<Clash> {
+  claim every first: Text, second: Text, x: Position, y: Int {
+    if can_meet(piece, first, second, x, y) { warns(result, first, second) }
+  }
+
+  :rod(rod) = piece.body else return []
+  var found = clashes_across(rod.hangers)
+  for index, hanger in rod.hangers {
+    invariant every first: Text, second: Text, x: Position, y: Int {
+      if branches_meet(rod.hangers, first, second, x, y) { warns(found, first, second) }
+    }
+
+    invariant every done in 0..index {
+      every first: Text, second: Text, x: Position, y: Int {
+        if can_meet(rod.hangers[done].piece, first, second, x, y) { warns(found, first, second) }
+      }
+    }
+
+    found.append(clashes(hanger.piece))
+  }
+
+  found
+}
+
+// Compares each of a rod's branches with each of the others.
+fn clashes_across(hangers: [Hanger]) -> List<Clash> {
+  claim every first: Text, second: Text, x: Position, y: Int {
+    if branches_meet(hangers, first, second, x, y) { warns(result, first, second) }
+  }
+
+  var found = List<Clash>()
+  for later in 0..hangers.size {
+    invariant every done in 0..later {
+      every other in 0..done { is_checked(hangers[other], hangers[done], found) }
+    }
+
+    for earlier in 0..later {
+      invariant every done in 0..later {
+        every other in 0..done { is_checked(hangers[other], hangers[done], found) }
+      }
+
+      invariant every other in 0..earlier { is_checked(hangers[other], hangers[later], found) }
+
+      found.append(clashes_of_pair(hangers[earlier], hangers[later]))
+    }
+  }
+
+  found
+}
+
+fn clashes_of_pair(one: Hanger, other: Hanger) -> List<Clash> {
+  claim is_checked(one, other, result)
+
+  (firsts, seconds) = (swings(one.piece, 0, 0), swings(other.piece, 0, 0))
+  found = clashes_between(firsts, seconds, (one.at - other.at).abs())
+  prove every first: Text, second: Text, x: Position, y: Int {
+    if pair_meets(one, other, first, second, x, y) { warns(found, first, second) }
+  } by {
+    prove covers(firsts, first, (x - one.at).abs(), y)
+    prove covers(seconds, second, (x - other.at).abs(), y)
+  }
+
+  found
+}
+
+fn clashes_between(firsts: [Swing], seconds: [Swing], distance: Int) -> List<Clash> {
+  claim every first in firsts {
+    every second in seconds {
+      are_apart(first, second, distance) or warns(result, first.name, second.name)
+    }
+  }
+
+  var found = List<Clash>()
+  for first in firsts {
+    for second in seconds {
+      if clash(first, second, distance) is some(each) { found.push(each) }
+    }
+  }
+
+  found
+}
+
+// If two pieces could strike in several ways, the first of these is reported.
+const part_pairs: [(Part, Part); 4] = [
+  (:body, :body),
+  (:body, :string),
+  (:string, :body),
+  (:string, :string),
+]
+
+// `distance` is between the centres of the two circles.
+fn clash(first: Swing, second: Swing, distance: Int) -> Clash? {
+  claim (result is none) == are_apart(first, second, distance)
+  claim if result is some(found) { found.first == first.name and found.second == second.name }
+
+  for (first_part, second_part) in part_pairs {
+    (a, b) = (first.sweep(first_part), second.sweep(second_part))
+    gap = distance - a.radius - b.radius
+    height_gap = max(a.top - b.bottom, b.top - a.bottom)
+    if gap < min_gap and height_gap < min_gap {
+      return Clash { first: first.name, first_part, second: second.name, second_part, gap }
+    }
+  }
+
+  none
+}
+
+fn Swing.sweep(self, part: Part) -> Sweep {
+  match part {
+    :body => @body
+    :string => @string
+  }
+}
+
+// Lists the swing of this piece and of each one below it. The top of its string is `depth` down,
+// and can be carried as far as `reach` from the centre.
+fn swings(piece: Piece, reach: Int, depth: Int) -> List<Swing> {
+  claim every name: Text, out: Int, down: Int {
+    if reaches(piece, name, out - reach, down - depth) { covers(result, name, out, down) }
+  }
+
+  top = depth + piece.string
+  var listed: List<Swing> = [
+    Swing {
+      name: piece.name,
+      body: Sweep { radius: reach + radius(piece), top, bottom: top + piece.height() },
+      string: Sweep { radius: reach, top: depth, bottom: top },
+    },
+  ]
+
+  if piece.body is :rod(rod) {
+    point = balance.point(rod)
+    for index, hanger in rod.hangers {
+      invariant every name: Text, out: Int, down: Int {
+        if reaches_itself(piece, name, out - reach, down - depth) {
+          covers(listed, name, out, down)
+        }
+      }
+
+      invariant every done in 0..index {
+        every name: Text, out: Int, down: Int {
+          if reaches(
+            rod.hangers[done].piece,
+            name,
+            out - reach - arm(rod, rod.hangers[done].at),
+            down - top,
+          ) {
+            covers(listed, name, out, down)
+          }
+        }
+      }
+
+      listed.append(swings(hanger.piece, reach + point.arm(hanger.at), top))
+    }
+  }
+
+  listed
+}
+
+// How far the piece itself reaches from its string.
+fn radius(piece: Piece) -> Int {
+  match piece.body {
+    :shape(shape) => shape.width.ceil_div(2)
+    :rod(rod) => {
+      point = balance.point(rod)
+      max(point.arm(0), point.arm(rod.length))
+    }
+  }
+}

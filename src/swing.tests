@@ -1,0 +1,137 @@
+import math
+import random
+import ./pieces { Length }
+import ./samples { Seed, random_mobile, rod, shape, two_tiers }
+
+fn pair(length: Length, left: Piece, right: Piece) -> Piece {
+  rod("Top", length, [(0, left), (length, right)])
+}
+
+fn strikes(mobile: Piece) -> List<Text> {
+  clashes(mobile)
+    .map(each => "{each.first} {each.first_part.name}, {each.second} {each.second_part.name}")
+}
+
+test "a lone shape, a bare rod and a roomy mobile are clear" {
+  expect clashes(each(shape("Sun"), rod("Bare", 100, []), two_tiers())).is_empty()
+}
+
+test "shapes at one height are clear once their circles are 5 mm apart" {
+  (left, right) = (shape("L", width: 100), shape("R", width: 60))
+  expect clashes(pair(85, left, right)).is_empty()
+  expect clashes(pair(84, left, right)).map(each => each.gap) == [4]
+  expect clashes(pair(80, left, right)).map(each => each.gap) == [0]
+  expect clashes(pair(60, left, right))
+    == [Clash { first: "L", first_part: :body, second: "R", second_part: :body, gap: -20 }]
+}
+
+test "shapes whose circles overlap are clear once their heights are 5 mm apart" {
+  upper = shape("Upper", width: 100, height: 40, string: 50)
+  expect clashes(pair(60, upper, shape("Lower", width: 100, string: 95))).is_empty()
+  expect strikes(pair(60, upper, shape("Lower", width: 100, string: 94)))
+    == ["Upper body, Lower body"]
+}
+
+test "an arm strikes with its long end, though that points away in the sketch" {
+  // The arm balances 30.5 mm from its left end, so its right end and Light's string swing 269.5 mm.
+  arm = rod("Arm", 300, [
+    (0, shape("Heavy", 200, string: 100)),
+    (300, shape("Light", 20, string: 100)),
+  ])
+  expect strikes(pair(290, shape("Sun", width: 40, string: 40), arm))
+    == ["Sun body, Arm body", "Sun body, Light string"]
+  expect clashes(pair(295, shape("Sun", width: 40, string: 40), arm)).is_empty()
+}
+
+test "an arm can strike the string of a shape that hangs far below it" {
+  arm = rod("Arm", 400, [])
+  expect strikes(pair(150, arm, shape("Low", string: 900))) == ["Arm body, Low string"]
+}
+
+test "the reach of arms adds up on the way down" {
+  twig = rod("Twig", 200, [(0, shape("A")), (200, shape("B"))])
+  bough = rod("Bough", 200, [(0, twig), (200, shape("Weight", 204, height: 5, string: 10))])
+  block = shape("Block", width: 40, height: 10, string: 160)
+
+  // A and B each reach 100 + 100 + 20 mm.
+  expect clashes(pair(245, block, bough)).is_empty()
+  expect strikes(pair(244, block, bough)) == ["Block body, A body", "Block body, B body"]
+}
+
+test "two pieces tied at one place aren't clear" {
+  mobile = rod("Top", 100, [(50, shape("Short")), (50, shape("Long", string: 500))])
+  expect strikes(mobile) == ["Short body, Long string"]
+}
+
+// A slow model, which turns every arm and looks for pieces that touch. A string or a shape is an
+// upright cylinder, and a rod is a row of beads.
+data Solid { name: Text, above: List<Text>, x: F64, z: F64, radius: F64, top: Int, bottom: Int }
+
+fn model_grams(piece: Piece) -> F64 {
+  match piece.body {
+    :shape(body) => F64(body.grams)
+    :rod(body) => {
+      var grams = max((F64(body.length * body.wire) / 1000.0).round(), 1.0)
+      for hanger in body.hangers { grams += model_grams(hanger.piece) }
+      grams
+    }
+  }
+}
+
+fn pose(piece: Piece, knot: Solid, edit rng: random.Rng, edit solids: List<Solid>) {
+  top = knot.bottom + piece.string
+  end = Solid { ..knot, name: piece.name, top, bottom: top }
+  solids.push(Solid { ..end, top: knot.bottom })
+  match piece.body {
+    :shape(body) =>
+      solids.push(Solid { ..end, radius: F64(body.width) / 2.0, bottom: top + body.height })
+    :rod(body) => {
+      middle = F64(body.length) / 2.0
+      var pivot = middle
+      for hanger in body.hangers {
+        pivot += (F64(hanger.at) - middle) * model_grams(hanger.piece) / model_grams(piece)
+      }
+
+      // Arms that line up reach the farthest, so those turns are tried often.
+      angle = if rng.below(2) == 0 { math.pi * F64(rng.below(2)) } else { math.tau * rng.float() }
+      for bead in 0..=4 {
+        solids.push(moved(end, F64(body.length * bead) / 4.0 - pivot, angle))
+      }
+
+      for hanger in body.hangers {
+        tied = Solid {
+          ..moved(end, F64(hanger.at) - pivot, angle),
+          above: end.above + [piece.name],
+        }
+
+        pose(hanger.piece, tied, edit rng, edit solids)
+      }
+    }
+  }
+}
+
+fn moved(solid: Solid, distance: F64, angle: F64) -> Solid {
+  Solid { ..solid, x: solid.x + distance * angle.cos(), z: solid.z + distance * angle.sin() }
+}
+
+fn touch(a: Solid, b: Solid) -> Bool {
+  if a.name == b.name or a.above.has(b.name) or b.above.has(a.name) { return false }
+  a.top <= b.bottom and b.top <= a.bottom and (a.x - b.x).hypot(a.z - b.z) <= a.radius + b.radius
+}
+
+test "however the arms turn, pieces that touch have been warned of" (seed: Seed) {
+  mobile = random_mobile(seed)
+  warned =
+    Set.of(clashes(mobile).flat_map(each => [(each.first, each.second), (each.second, each.first)]))
+  ceiling = Solid { name: "", above: [], x: 0.0, z: 0.0, radius: 0.0, top: 0, bottom: 0 }
+  var rng = random.new(seed)
+  for _ in 0..10 {
+    var solids = List<Solid>()
+    pose(mobile, ceiling, edit rng, edit solids)
+    for index, a in solids {
+      for b in solids[..index] {
+        if touch(a, b) { expect warned.has((a.name, b.name)) }
+      }
+    }
+  }
+}

@@ -1,0 +1,76 @@
+// What the sculptor should know before she bends any wire, in her words.
+import ./balance
+import ./pieces { Piece }
+import ./swing { Clash }
+
+pub type Warning = near_end(NearEnd) | clash(Clash)
+
+pub data NearEnd { rod: Text, side: Side, distance: Int, needed: Int }
+pub type Side = left | right
+
+pub fn find(mobile: Piece) -> List<Warning> {
+  var found = List<Warning>()
+  add_near_ends(edit found, mobile)
+  for clash in take swing.clashes(mobile) { found.push(:clash(clash)) }
+  found
+}
+
+fn add_near_ends(edit found: List<Warning>, piece: Piece) {
+  :rod(rod) = piece.body else return
+  point = balance.point(rod)
+  if point.is_near_end {
+    // The distance is rounded down, so that it never reads as if it were enough.
+    (left, right) = (point.low, rod.length - point.high)
+    found.push(:near_end(NearEnd {
+      rod: piece.name,
+      side: if left <= right { :left } else { :right },
+      distance: min(left, right),
+      needed: balance.end_room(rod),
+    }))
+  }
+
+  for hanger in rod.hangers { add_near_ends(edit found, hanger.piece) }
+}
+
+// The names of all the pieces that aren't clear.
+pub fn striking(warnings: [Warning]) -> Set<Text> {
+  var names = Set<Text>()
+  for warning in warnings {
+    :clash(clash) = warning else continue
+    names.add(clash.first)
+    names.add(clash.second)
+  }
+
+  names
+}
+
+pub fn Warning.is_about(self, name: Str) -> Bool {
+  match self {
+    :near_end(near) => near.rod == name
+    :clash(clash) => clash.first == name or clash.second == name
+  }
+}
+
+pub fn Warning.message(self) -> Text {
+  match self {
+    :near_end(near) => "{near.rod} balances only {near.distance} mm from its {near.side.name} end, and needs {near.needed} mm."
+    :clash(clash) => {
+      (first, second) =
+        (describe(clash.first, clash.first_part), describe(clash.second, clash.second_part))
+      circles = if clash.gap < 0 {
+        "overlap by {-clash.gap} mm"
+      } else {
+        "are only {clash.gap} mm apart"
+      }
+
+      "{first} could strike {second}: their circles {circles}."
+    }
+  }
+}
+
+fn describe(name: Str, part: swing.Part) -> Text {
+  match part {
+    :body => name
+    :string => "{name}'s string"
+  }
+}

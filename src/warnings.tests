@@ -1,0 +1,26 @@
+import ./samples { rod, shape, two_tiers }
+
+fn messages(mobile: Piece) -> List<Text> { find(mobile).map(warning => warning.message()) }
+
+test "a sound mobile has no warnings" { expect find(two_tiers()).is_empty() }
+
+test "a rod is flagged at any depth, with the end that it's near" {
+  low = rod("Low", 200, [(0, shape("Feather", 1)), (200, shape("Anvil", 500))])
+  expect messages(rod("Top", 600, [(0, low)])) == [
+    "Top balances only 6 mm from its left end, and needs 60 mm.",
+    "Low balances only 1 mm from its right end, and needs 20 mm.",
+  ]
+}
+
+test "a clash names both pieces, and says by how much" {
+  expect messages(rod("Top", 30, [(0, shape("Sun")), (30, shape("Moon"))]))
+    == ["Sun could strike Moon: their circles overlap by 10 mm."]
+  expect messages(rod("Top", 23, [(0, shape("Sun")), (23, shape("Moon", string: 200))]))
+    == ["Sun could strike Moon's string: their circles are only 3 mm apart."]
+}
+
+test "only the pieces in a clash are striking" {
+  found = find(rod("Top", 500, [(0, shape("Sun")), (30, shape("Moon")), (500, shape("Star"))]))
+  expect striking(found) == Set.of(["Sun", "Moon"])
+  expect found[0].is_about("Moon") and not found[0].is_about("Star")
+}
