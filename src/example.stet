@@ -2,13 +2,16 @@
 import ./pieces { Hanger, Length, Piece, Rod, Shape }
 
 pub fn mobile() -> Piece {
-  twig = rod("Twig", 240, 60, shape("Star", 60, 30, 90, 90), shape("Leaf", 110, 18, 60, 120))
-  bough = rod("Bough", 440, 130, shape("Moon", 70, 75, 110, 130), twig)
-  rod("Beam", 700, 80, shape("Sun", 120, 210, 180, 180), bough)
+  sun = shape("Sun", 120, Shape { grams: 210, width: 200, height: 200 })
+  moon = shape("Moon", 90, Shape { grams: 75, width: 140, height: 170, form: :crescent })
+  star = shape("Star", 70, Shape { grams: 30, width: 130, height: 130, form: :star })
+  leaf = shape("Leaf", 150, Shape { grams: 18, width: 80, height: 170, form: :leaf })
+  twig = rod("Twig", 260, 230, star, leaf)
+  rod("Beam", 680, 100, sun, rod("Bough", 440, 110, moon, twig))
 }
 
-fn shape(name: Str, string: Length, grams: pieces.Grams, width: Length, height: Length) -> Piece {
-  Piece { name, string, body: :shape(Shape { grams, width, height }) }
+fn shape(name: Str, string: Length, measured: Shape) -> Piece {
+  Piece { name, string, body: :shape(measured) }
 }
 
 // A rod of 2 mm steel, with a piece at each end.

@@ -15,7 +15,10 @@ pub data Piece { name: Text, string: Length, body: Body }
 pub type Body = shape(Shape) | rod(Rod)
 
 // A shape hangs by the middle of its top, and turns about its string.
-pub data Shape { grams: Grams, width: Length, height: Length }
+pub data Shape { grams: Grams, width: Length, height: Length, form: Form = :disc }
+
+// This only changes the sketch. Any shape is taken to sweep its full width at every height.
+pub type Form = disc | leaf | triangle | block | crescent | star
 
 pub data Rod { length: Length, wire: GramsPerMetre, hangers: List<Hanger> = [] }
   where every hanger in hangers { hanger.at <= length }

@@ -3,6 +3,8 @@ import extra/term_ui as ui
 import extra/tui { Style }
 import ./app { App }
 import ./outline { Row }
+import ./pieces { Form }
+import ./sketch
 
 table Column | title: Str | width: ui.Length | align: ui.Align {
   piece      | "Piece"    | :fill            | :left
@@ -20,14 +22,19 @@ const danger = Style { color: :red }
 
 // This runs again after every key or timer, so it changes the state only inside a handler.
 pub fn show(edit app: App) {
-  outline_panel(edit app)
+  ui.row(height: :fill, () => {
+    if not app.is_zoomed { outline_panel(edit app) }
+    sketch_panel(app)
+  })
+
   warnings_panel(app)
+  if ui.is_pressed(:char('z'), help: "zoom") { app.is_zoomed = not app.is_zoomed }
   if ui.is_pressed(:char('q'), help: "quit") { ui.quit() }
   ui.key_help()
 }
 
 fn outline_panel(edit app: App) {
-  ui.panel("Outline (mm, g)", height: :fill, () => {
+  ui.panel("Outline (mm, g)", width: :fill, height: :fill, () => {
     columns = Column.all.map(column => ui.TableColumn {
       title: column.title,
       width: column.width,
@@ -62,6 +69,25 @@ fn cell(row: Row, column: Column, striking: Set<Text>) {
   }
 
   ui.label(text, style: style, align: column.align)
+}
+
+fn sketch_panel(app: App) {
+  ui.panel("From the side", width: :fill, height: :fill, () => ui.canvas((edit frame) => {
+    sketch.draw(edit frame, app.review.figures, figure => figure_style(app, figure))
+  }))
+}
+
+fn figure_style(app: App, figure: sketch.Figure) -> Style {
+  if figure.name == app.selected_row().name { return Style { color: :cyan, bold: true } }
+  if app.review.striking.has(figure.name) { return danger }
+  Style { color: if figure.form is some(form) { form_color(form) } else { :usual } }
+}
+
+// Red and yellow are kept for warnings, and cyan for the selection.
+table form_color(form: Form) -> tui.Color {
+  :disc or :crescent => :blue
+  :leaf or :triangle => :green
+  :block or :star    => :magenta
 }
 
 // The warnings about the selected piece come first, since there may not be room for them all.

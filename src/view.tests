@@ -39,3 +39,9 @@ test "the warnings about the selected piece are the ones that are shown" {
   expect screen_after(end, crowded).text().contains("* Y could strike Z")
   expect selected_line(screen_after(end, crowded)) == "└ Z * 500 50 100"
 }
+
+test "z gives the sketch the whole width, and brings the outline back" {
+  expect not screen_after("z").text().contains("Outline")
+    and screen_after("z").text().contains("Moon")
+  expect screen_after("zz").text().contains("Outline")
+}
