@@ -54,6 +54,17 @@ pub fn clashes(piece: Piece) -> List<Clash> {
   found
 }
 
+// The width and the height, in millimetres, of the space that the whole mobile turns in.
+pub fn room_needed(mobile: Piece) -> (Int, Int) {
+  var reach = 0, drop = 0
+  for swing in swings(mobile, 0, 0) {
+    reach = max(reach, swing.body.radius)
+    drop = max(drop, swing.body.bottom)
+  }
+
+  (2 * reach, drop)
+}
+
 // Compares each of a rod's branches with each of the others.
 fn clashes_across(hangers: [Hanger]) -> List<Clash> {
   claim every first: Text, second: Text, x: Position, y: Int {

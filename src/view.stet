@@ -5,6 +5,7 @@ import ./app { App }
 import ./outline { Row }
 import ./pieces { Form }
 import ./sketch
+import ./warnings
 
 table Column | title: Str | width: ui.Length | align: ui.Align {
   piece      | "Piece"    | :fill            | :left
@@ -94,9 +95,7 @@ table form_color(form: Form) -> tui.Color {
 fn warnings_panel(app: App) {
   (all, name) = (app.review.warnings[..], app.selected_row().name[..])
   ui.panel(all.size.with_noun("warning", "warnings"), height: :fixed(warning_lines + 2), () => {
-    if all.is_empty() {
-      ui.label("Every piece swings clear, and no rod balances too near an end.", style: good)
-    }
+    if all.is_empty() { ui.label(warnings.all_clear, style: good) }
 
     var shown = 0
     for is_selected in [true, false] {

@@ -3,6 +3,8 @@ import ./balance
 import ./pieces { Piece }
 import ./swing { Clash }
 
+pub const all_clear = "Every piece swings clear, and no rod balances too near an end."
+
 pub type Warning = near_end(NearEnd) | clash(Clash)
 
 pub data NearEnd { rod: Text, side: Side, distance: Int, needed: Int }

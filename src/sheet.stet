@@ -1,0 +1,103 @@
+// The sheet to take to the bench: a cutting list, and an assembly order from the bottom up.
+import unicode
+import ./balance
+import ./pieces { Piece, Rod }
+import ./swing
+import ./warnings { Warning }
+
+// `tier` is 0 for the top piece, 1 for those that hang from it, and so on.
+data Member { piece: read Piece, tier: Int }
+
+// Lists every piece with the lowest tier first, so each comes before the rod that it hangs from.
+fn bottom_up(mobile: Piece) -> List<Member> {
+  var members: List<Member> = [Member { piece: mobile, tier: 0 }], next = 0
+  while next < members.size {
+    Member { piece, tier } = members[next]
+    next += 1
+    :rod(rod) = piece.body else continue
+    for hanger in rod.hangers { members.push(Member { piece: hanger.piece, tier: tier + 1 }) }
+  }
+
+  members.sort_by(member => -member.tier)
+  members
+}
+
+// `found` has the mobile's warnings, which come first so that they're read before anything is cut.
+pub fn write(mobile: Piece, found: [Warning]) -> Text {
+  members = bottom_up(mobile)
+  [
+    "HANGING MOBILE\n{summary(mobile)}\n",
+    "WARNINGS\n{warning_list(found)}",
+    "CUTTING LIST\nThese are finished lengths, so add what your loops and knots take.\n",
+    rod_table(members),
+    string_table(members),
+    "ASSEMBLY, FROM THE BOTTOM UP\nMeasure from each rod's left end.\n",
+    steps(members),
+    "Hang {mobile.name} from the ceiling by its {mobile.string} mm string, which carries {balance.load(mobile)} g.\n",
+  ]
+    .filter(section => not section.is_empty())
+    .join("\n")
+}
+
+pub fn summary(mobile: Piece) -> Text {
+  (across, drop) = swing.room_needed(mobile)
+  "{balance.load(mobile)} g in all, {drop} mm tall, and {across} mm across as it turns."
+}
+
+fn warning_list(found: [Warning]) -> Text {
+  if found.is_empty() { return "{warnings.all_clear}\n" }
+  found.map(warning => "- {warning.message()}\n").join("")
+}
+
+fn rod_table(members: [Member]) -> Text {
+  var rows = List<List<Text>>(), length_by_wire = Map<Int, Int>()
+  for member in members {
+    :rod(rod) = member.piece.body else continue
+    rows.push([
+      member.piece.name,
+      "{rod.length} mm",
+      "{rod.wire} g/m",
+      "{rod.grams()} g",
+      "{balance.point(rod).mark} mm",
+    ])
+    length_by_wire.get_or_insert(rod.wire, 0) += rod.length
+  }
+
+  if rows.is_empty() { return "" }
+  rows.insert(0, ["Rod", "Length", "Wire", "Weight", "Balance"])
+  var text = unicode.format_table(rows, [:left, :right, :right, :right, :right])
+  for wire, length in length_by_wire { text.add("In all, {length} mm of {wire} g/m wire.\n") }
+  text
+}
+
+fn string_table(members: [Member]) -> Text {
+  var rows: List<List<Text>> = [["String for", "Length", "Carries"]]
+  for Member { piece, .. } in members {
+    rows.push([piece.name, "{piece.string} mm", "{balance.load(piece)} g"])
+  }
+
+  total = members.sum(member => member.piece.string)
+  "{unicode.format_table(rows, [:left, :right, :right])}In all, {total} mm of string.\n"
+}
+
+fn steps(members: [Member]) -> Text {
+  var written = List<Text>()
+  for Member { piece, .. } in members {
+    if piece.body is :rod(rod) { written.push(step(written.size + 1, piece, rod)) }
+  }
+
+  written.join("\n")
+}
+
+fn step(number: Int, piece: Piece, rod: Rod) -> Text {
+  var text = "{number}. Take {piece.name}, the {rod.length} mm rod.\n"
+  for hanger in rod.hangers.sorted_by(each => each.at) {
+    text.add(
+      "   At {hanger.at} mm, hang {hanger.piece.name} by its {hanger.piece.string} mm string.\n"
+    )
+  }
+
+  point = balance.point(rod)
+  caution = if point.is_near_end { ", which is TOO NEAR THE END" } else { "" }
+  "{text}   It balances at {point.mark} mm{caution}. Tie its {piece.string} mm string there.\n"
+}

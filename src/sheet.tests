@@ -1,0 +1,78 @@
+import ./outline
+import ./samples { Seed, random_mobile, rod, shape, two_tiers }
+
+fn sheet_of(mobile: Piece) -> Text { write(mobile, warnings.find(mobile)) }
+
+test "the whole sheet for two tiers" {
+  expect sheet_of(two_tiers()) == """
+    HANGING MOBILE
+    174 g in all, 190 mm tall, and 1052 mm across as it turns.
+
+    WARNINGS
+    Every piece swings clear, and no rod balances too near an end.
+
+    CUTTING LIST
+    These are finished lengths, so add what your loops and knots take.
+
+    Rod  Length    Wire  Weight  Balance
+    Arm  200 mm  20 g/m     4 g    55 mm
+    Top  500 mm  20 g/m    10 g   141 mm
+    In all, 700 mm of 20 g/m wire.
+
+    String for  Length  Carries
+    Moon         50 mm     30 g
+    Star         50 mm     10 g
+    Sun          50 mm    120 g
+    Arm          50 mm     44 g
+    Top          50 mm    174 g
+    In all, 250 mm of string.
+
+    ASSEMBLY, FROM THE BOTTOM UP
+    Measure from each rod's left end.
+
+    1. Take Arm, the 200 mm rod.
+       At 0 mm, hang Moon by its 50 mm string.
+       At 200 mm, hang Star by its 50 mm string.
+       It balances at 55 mm. Tie its 50 mm string there.
+
+    2. Take Top, the 500 mm rod.
+       At 0 mm, hang Sun by its 50 mm string.
+       At 500 mm, hang Arm by its 50 mm string.
+       It balances at 141 mm. Tie its 50 mm string there.
+
+    Hang Top from the ceiling by its 50 mm string, which carries 174 g.
+
+    """
+}
+
+test "a lone shape needs only its string" {
+  text = sheet_of(shape("Sun"))
+  expect not text.contains("Rod") and text.contains("Hang Sun from the ceiling")
+}
+
+test "each wire has its own total, and a flagged rod is flagged in its step" {
+  text = sheet_of(rod("Top", 300, [(0, rod("Low", 100, [(50, shape("Sun"))], wire: 9))]))
+  expect text.contains("In all, 100 mm of 9 g/m wire.\nIn all, 300 mm of 20 g/m wire.")
+  expect text.contains("- Top balances only 8 mm")
+    and text.contains("at 8 mm, which is TOO NEAR THE END")
+}
+
+test "everything is cut once and hung once, and no rod is hung before it's finished" (seed: Seed) {
+  mobile = random_mobile(seed)
+  rows = outline.rows(mobile)
+  text = sheet_of(mobile)
+  var loose = rows.filter(row => row.point is none).map(row => row.name)
+  for line in text.lines() {
+    match line.words().list()[..] {
+      [_, "Take", name, ..] => loose.push(name.trim_suffix(","))
+      ["At", _, _, "hang", name, ..] =>
+        _ = loose.remove(loose.find(name) else panic("{name} isn't ready"))
+      else => {}
+    }
+  }
+
+  expect loose == [mobile.name]
+  for row in rows {
+    expect text.count("\n{row.name} ") == if row.point is none { 1 } else { 2 }
+  }
+}
