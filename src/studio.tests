@@ -1,0 +1,95 @@
+import ./balance
+import ./samples { rod, shape, two_tiers }
+
+// Two tiers on the ceiling, and a shape and a rod in the pile.
+pub fn stocked() -> Studio {
+  Studio { mobile: two_tiers(), pile: [shape("Fin", 7), rod("Spare", 100, [])] }
+}
+
+fn places(studio: Studio) -> Set<Text> {
+  Set.of(studio.all().map(placed => match placed.spot {
+    :ceiling => "{placed.piece.name} ceiling"
+    :pile => "{placed.piece.name} pile"
+    :rod(holder, at) => "{placed.piece.name} {holder} {at}"
+  }))
+}
+
+test "a shape goes from the pile to a rod" {
+  var studio = stocked()
+  studio.move("Fin", :rod("Arm", 80))
+  expect places(studio).difference(places(stocked())) == Set.of(["Fin Arm 80"])
+  expect balance.load(studio.get("Top").piece) == 174 + 7
+}
+
+test "a rod is taken down with all that hangs from it" {
+  var studio = stocked()
+  studio.move("Arm", :pile)
+  expect places(studio).difference(places(stocked())) == Set.of(["Arm pile"])
+  expect balance.load(studio.get("Top").piece) == 130
+}
+
+test "two pieces trade places" {
+  var studio = stocked()
+  studio.swap("Sun", "Star")
+  studio.swap("Top", "Fin")
+  expect places(studio).difference(places(stocked()))
+    == Set.of(["Sun Arm 200", "Star Top 0", "Top pile", "Fin ceiling"])
+}
+
+test "a changed piece keeps its place in the pile" {
+  var studio = stocked()
+  studio.replace("Fin", shape("Wing"))
+  expect studio.pile.map(piece => piece.name) == ["Wing", "Spare"]
+}
+
+test "what can't be built is refused" {
+  var studio = stocked()
+  expect studio.move("Top", :rod("Arm", 0)) fails :hangs_below("Arm", "Top")
+  expect studio.move("Arm", :rod("Arm", 0)) fails :hangs_below("Arm", "Arm")
+  expect studio.swap("Top", "Star") fails :hangs_below("Star", "Top")
+  expect studio.move("Fin", :rod("Sun", 0)) fails :no_such_rod("Sun")
+  expect studio.move("Fin", :rod("Arm", 201)) fails :past_end("Arm", 200)
+  expect studio.move("Fin", :ceiling) fails :ceiling_taken("Top")
+  expect studio.add(rod("New", 10, [(0, shape("Moon"))]), :pile) fails :name_taken("Moon")
+  expect studio.replace("Fin", shape("Moon")) fails :name_taken("Moon")
+  expect studio.add(shape(each("", " Fin", "a\nb", "\x1b[2J")), :pile) fails :bad_name
+  expect studio == stocked()
+}
+
+table Name | text: Str {
+  top      | "Top"
+  arm      | "Arm"
+  spare    | "Spare"
+  sun      | "Sun"
+  moon     | "Moon"
+  fin      | "Fin"
+}
+
+type Step = hang(Name, Name, u8) | to_ceiling(Name) | to_pile(Name) | swap(Name, Name)
+
+fn inventory(studio: Studio) -> List<(Text, Int, Int)> {
+  studio.all()
+    .map(placed => (placed.piece.name, placed.piece.grams(), Int(placed.piece.string)))
+    .sorted()
+}
+
+test "no rearranging loses, doubles or alters a piece, and a refusal changes nothing" (
+  steps: List<Step>,
+) {
+  var studio = stocked()
+  for step in steps {
+    before = copy studio
+    {
+      match step {
+        :hang(name, holder, at) => studio.move(name.text, :rod(holder.text, at))
+        :to_ceiling(name) => studio.move(name.text, :ceiling)
+        :to_pile(name) => studio.move(name.text, :pile)
+        :swap(one, other) => studio.swap(one.text, other.text)
+      }
+    } catch _ {
+      expect studio == before
+    }
+
+    expect inventory(studio) == inventory(stocked())
+  }
+}
