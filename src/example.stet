@@ -1,7 +1,24 @@
 // A mobile to look at and play with.
 import ./pieces { Hanger, Length, Piece, Rod, Shape }
+import ./studio { Studio }
 
-pub fn mobile() -> Piece {
+pub fn stocked_studio() -> Studio {
+  var stocked = Studio.new()
+  {
+    stocked.add(mobile(), :ceiling)
+    stocked.add(
+      shape("Sail", 100, Shape { grams: 95, width: 170, height: 150, form: :triangle }),
+      :pile,
+    )
+    stocked.add(shape("Tile", 100, Shape { grams: 40, width: 80, height: 80, form: :block }), :pile)
+  } catch refusal {
+    panic("the example is sound, but {refusal.message()}")
+  }
+
+  stocked
+}
+
+fn mobile() -> Piece {
   sun = shape("Sun", 120, Shape { grams: 210, width: 200, height: 200 })
   moon = shape("Moon", 90, Shape { grams: 75, width: 140, height: 170, form: :crescent })
   star = shape("Star", 70, Shape { grams: 30, width: 130, height: 130, form: :star })

@@ -31,7 +31,7 @@ fn run_on_screen(edit app: App) -> ui.Ending {
 
 fn main() -> u8 {
   _ = cli.read<Options>("mobile") catch e { return cli.report(e) }
-  var app = App.new(example.mobile())
+  var app = App.new(example.stocked_studio())
   ending = run_on_screen(edit app) catch e {
     return io.report(1, "mobile: can't use the terminal: {e}")
   }

@@ -1,6 +1,7 @@
 // A mobile as a list, in which each rod is followed by what hangs from it, from left to right.
 import ./balance { Balance }
 import ./pieces { Piece, Position }
+import ./studio { Studio }
 
 pub data Row {
   name: Text,
@@ -12,6 +13,21 @@ pub data Row {
   load: Int,
   // A shape has none.
   point: Balance?,
+}
+
+// The whole studio's outline has a heading above the mobile, and one above the pile.
+pub type Line = ceiling | pile | piece(Row)
+
+pub fn lines(studio: Studio) -> List<Line> {
+  var listed: List<Line> = [:ceiling]
+  if studio.mobile is some(top) { add_lines(edit listed, top) }
+  listed.push(:pile)
+  for top in studio.pile { add_lines(edit listed, top) }
+  listed
+}
+
+fn add_lines(edit listed: List<Line>, top: Piece) {
+  for row in take rows(top) { listed.push(:piece(row)) }
 }
 
 pub fn rows(top: Piece) -> List<Row> {

@@ -1,6 +1,7 @@
 // Short ways to write a mobile in a test.
 import random
 import ./pieces { Grams, GramsPerMetre, Hanger, Length, Piece, Position, Rod, Shape }
+import ./studio { Studio }
 
 pub fn shape(
   name: Str,
@@ -27,6 +28,23 @@ pub fn rod(
 pub fn two_tiers() -> Piece {
   arm = rod("Arm", 200, [(0, shape("Moon", 30)), (200, shape("Star", 10))])
   rod("Top", 500, [(0, shape("Sun", 120)), (500, arm)])
+}
+
+pub fn studio_with(mobile: Piece, pile: [Piece] = []) -> Studio {
+  var filled = Studio.new()
+  {
+    filled.add(mobile, :ceiling)
+    for piece in pile { filled.add(piece, :pile) }
+  } catch refusal {
+    panic("{refusal.message()}")
+  }
+
+  filled
+}
+
+// Two tiers on the ceiling, and a shape and a rod in the pile.
+pub fn stocked() -> Studio {
+  studio_with(two_tiers(), [shape("Fin", 7), rod("Spare", 100, [])])
 }
 
 pub type Seed = u32

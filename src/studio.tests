@@ -1,10 +1,5 @@
 import ./balance
-import ./samples { rod, shape, two_tiers }
-
-// Two tiers on the ceiling, and a shape and a rod in the pile.
-pub fn stocked() -> Studio {
-  Studio { mobile: two_tiers(), pile: [shape("Fin", 7), rod("Spare", 100, [])] }
-}
+import ./samples { rod, shape, stocked }
 
 fn places(studio: Studio) -> Set<Text> {
   Set.of(studio.all().map(placed => match placed.spot {

@@ -1,14 +1,13 @@
 // A Session runs the view with no terminal.
 import extra/tui { Frame }
-import ./pieces { Piece }
-import ./samples { rod, shape, two_tiers }
+import ./samples { rod, shape, stocked, studio_with }
+import ./studio { Studio }
 
 const down = "\x1b[B"
-const end = "\x1b[F"
 
 // Returns the screen after these keys are typed.
-fn screen_after(keys: Str, mobile: Piece = two_tiers()) -> Frame {
-  var app = App.new(mobile), session = ui.Session.new((80, 24))
+fn screen_after(keys: Str, start: Studio = stocked()) -> Frame {
+  var app = App.new(start), session = ui.Session.new((80, 24))
   session.send_keys(keys)
   session.render((edit provider) => with ui.View = edit provider { show(edit app) })
 }
@@ -21,27 +20,39 @@ test "the outline shows where a piece is tied, its string, its load and its bala
 }
 
 test "a rod that balances near its end is marked" {
-  frame = screen_after("", rod("Top", 200, [(0, shape("Sun", 96))]))
+  frame = screen_after("", studio_with(rod("Top", 200, [(0, shape("Sun", 96))])))
   expect selected_line(frame) == "Top 50 100 ! 4"
   expect frame.text().contains("! Top balances only 4 mm") and not frame.text().contains("clear")
 }
 
 test "the warnings about the selected piece are the ones that are shown" {
-  crowded = rod("Top", 500, [
+  top = rod("Top", 500, [
     (0, shape("A")),
     (1, shape("B")),
     (2, shape("C")),
     (499, shape("Y")),
     (500, shape("Z")),
   ])
-  expect screen_after("", crowded).text().contains("4 warnings")
-  expect not screen_after("", crowded).text().contains("Y could strike Z")
-  expect screen_after(end, crowded).text().contains("* Y could strike Z")
-  expect selected_line(screen_after(end, crowded)) == "└ Z * 500 50 100"
+
+  (at_top, at_z) =
+    (screen_after("", studio_with(top)), screen_after(down.repeat(5), studio_with(top)))
+  expect at_top.text().contains("4 warnings") and not at_top.text().contains("Y could strike Z")
+  expect at_z.text().contains("* Y could strike Z")
+  expect selected_line(at_z) == "└ * Z 500 50 100"
 }
 
 test "z gives the sketch the whole width, and brings the outline back" {
   expect not screen_after("z").text().contains("Outline")
     and screen_after("z").text().contains("Moon")
   expect screen_after("zz").text().contains("Outline")
+}
+
+test "the pile is listed below the mobile" {
+  expect selected_line(screen_after(down.repeat(5))) == "PILE"
+  expect selected_line(screen_after(down.repeat(6))) == "Fin 50 7"
+}
+
+test "an empty studio has nothing to call clear" {
+  text = screen_after("", Studio.new()).text()
+  expect text.contains("Nothing hangs") and not text.contains("clear")
 }

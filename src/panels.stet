@@ -1,0 +1,135 @@
+// The three panels of the main screen: the outline, the sketch and the warnings.
+import extra/term_ui as ui
+import extra/tui { Style }
+import ./app { App, Review }
+import ./outline { Line, Row }
+import ./pieces { Form }
+import ./sketch
+import ./warnings
+
+const warning_lines = 3
+
+const good = Style { color: :green }
+const caution = Style { color: :yellow }
+const danger = Style { color: :red }
+
+table Column | title: Str | align: ui.Align {
+  piece      | "Piece"    | :left
+  at         | "At"       | :right
+  string     | "String"   | :right
+  load       | "Load"     | :right
+  mark       | "Balance"  | :right
+}
+
+pub fn show(edit app: App) {
+  ui.with_size((screen_width, _) => ui.row(height: :fill, () => {
+    if not app.is_zoomed { outline_panel(edit app, screen_width) }
+    sketch_panel(app)
+  }))
+
+  warnings_panel(app)
+}
+
+// This takes the width that its text needs, but leaves the sketch a third of the screen.
+fn outline_panel(edit app: App, screen_width: Size) {
+  widths = Column.all.map(column => column_width(app.review, column))
+  columns = Column.all.map(column => ui.TableColumn {
+    title: column.title,
+    width: if column is :piece { :fill } else { :fixed(widths[Int(column)]) },
+    align: column.align,
+  })
+
+  // Besides the text, there are the gaps between columns, a scroll bar and the border.
+  width = min(widths.sum() + 2 * widths.size + 4, screen_width * 2 / 3)
+  ui.panel("Outline (mm, g)", width: :fixed(width), height: :fill, () => {
+    app.selected = ui.table_list(
+      "outline",
+      columns,
+      app.review.lines.size,
+      app.selected,
+      (row, index) => {
+        (text, style) = cell(app.review.lines[row], Column.all[index], app.review.striking)
+        ui.label(text, style: style, align: Column.all[index].align)
+      },
+    )
+  })
+}
+
+fn column_width(review: Review, column: Column) -> Size {
+  var width = column.title.size
+  for line in review.lines {
+    width = max(width, tui.display_width(cell(line, column, review.striking).0))
+  }
+
+  width
+}
+
+fn cell(line: Line, column: Column, striking: Set<Text>) -> (Text, Style) {
+  match line {
+    :piece(row) => piece_cell(row, column, striking.has(row.name))
+    _ if column is not :piece => ("", Style {})
+    :ceiling => ("CEILING", Style { dim: true })
+    :pile => ("PILE", Style { dim: true })
+  }
+}
+
+// A warning has a mark as well as a color, for a terminal that has no colors.
+fn piece_cell(row: Row, column: Column, is_striking: Bool) -> (Text, Style) {
+  match column {
+    :piece if is_striking => ("{row.branch}* {row.name}", danger)
+    :piece => ("{row.branch}{row.name}", Style {})
+    :at => (if row.at is some(at) { "{at}" } else { "" }, Style {})
+    :string => ("{row.string}", Style {})
+    :load => ("{row.load}", Style {})
+    :mark => match row.point {
+      some(point) if point.is_near_end => ("! {point.mark}", caution)
+      some(point) => ("{point.mark}", Style { bold: true })
+      none => ("", Style {})
+    }
+  }
+}
+
+fn sketch_panel(app: App) {
+  selected = app.selected_name()
+  ui.panel("From the side", width: :fill, height: :fill, () => {
+    if app.studio.mobile is none { return ui.text("Nothing hangs from the ceiling yet.") }
+    ui.canvas((edit frame) => sketch.draw(edit frame, app.review.figures, figure => {
+      figure_style(figure, selected == figure.name, app.review.striking.has(figure.name))
+    }))
+  })
+}
+
+fn figure_style(figure: sketch.Figure, is_selected: Bool, is_striking: Bool) -> Style {
+  if is_selected { return Style { color: :cyan, bold: true } }
+  if is_striking { return danger }
+  Style { color: if figure.form is some(form) { form_color(form) } else { :usual } }
+}
+
+// Red and yellow are kept for warnings, and cyan for the selection.
+table form_color(form: Form) -> tui.Color {
+  :disc or :crescent => :blue
+  :leaf or :triangle => :green
+  :block or :star    => :magenta
+}
+
+// The warnings about the selected piece come first, since there may not be room for them all.
+fn warnings_panel(app: App) {
+  (all, selected) = (app.review.warnings[..], app.selected_name())
+  ui.panel(all.size.with_noun("warning", "warnings"), height: :fixed(warning_lines + 2), () => {
+    if app.studio.mobile is not none and all.is_empty() {
+      ui.label(warnings.all_clear, style: good)
+    }
+
+    var shown = 0
+    for wants_selected in [true, false] {
+      for warning in all {
+        if shown == warning_lines { return }
+        is_selected = selected is some(name) and warning.is_about(name)
+        if is_selected != wants_selected { continue }
+        (mark, style) = if warning is :clash(_) { ("*", danger) } else { ("!", caution) }
+        ui.label("{mark} {warning.message()}", style: Style { ..style, bold: is_selected })
+        shown += 1
+      }
+    }
+  })
+}
