@@ -1,37 +1,84 @@
-// These tests run the real main on a fake terminal. Time is simulated, so waiting takes no time.
-import sockets { FakeSignals }
-import system { FakeEnv, FakeLog, FakeStdin, FakeStdout }
-import unix { FakeTerminal }
+// These tests run the real main on a simulated machine, so waiting takes no time.
+import extra/tui
+import server/scenarios {
+  CommandResult, HostProcess, becomes_true, run_command, start_command, write_file,
+}
+import ./samples { stocked, two_tiers }
 
-with Env = FakeEnv.new(),
-  Log = FakeLog.new(),
-  Signals = FakeSignals.new(),
-  Stdin = FakeStdin { input: [], stays_open: true },
-  Stdout, Console = FakeStdout.new(),
-  Terminal = FakeTerminal.new()
+with scenarios
 
-test "q quits, and the terminal is put back" {
-  // If the q were lost, the program would rightly keep running.
-  run_as_written()
-  Stdin.after(2s, "q")
-  expect main() == 0 and Terminal.mode is :normal
-  expect Stdout.out.contains("Beam")
+// Runs a test on a machine that has two tiers and a pile in m.json.
+fn with_machine(scene: fn()) {
+  scenarios.run(main, autostart: false, () => {
+    write_file("m.json", saved.encode(stocked()))
+    scene()
+  })
+}
+
+fn screen(process: HostProcess) -> Text {
+  var pane = tui.Pane.new(80, 24, 0)
+  _ = pane.push(process.terminal_output().bytes)
+  pane.frame(0).text()
+}
+
+// Types the keys, and waits for the screen to show the text.
+fn press(process: HostProcess, keys: Str, expected: Str) {
+  process.type_text(keys)
+  expect becomes_true(1s, () => screen(process).contains(expected))
+}
+
+fn open(arguments: Str) -> HostProcess {
+  process = start_command(arguments, has_terminal: true)
+  press(process, "", "Outline")
+  process
+}
+
+test "with no file it opens the example, which has no warnings, and q quits" {
+  with_machine(() => {
+    process = open("")
+    expect screen(process).contains("Beam") and screen(process).contains(warnings.all_clear)
+    process.type_text("q")
+    expect process.wait_for_exit(1s) == 0
+    expect not screen(process).contains("Beam")
+  })
 }
 
 test "Ctrl-C isn't a success" {
-  run_as_written()
-  Stdin.after(1s, "\x03")
-  expect main() == 130
+  with_machine(() => {
+    process = open("m.json")
+    process.type_text("\x03")
+    expect process.wait_for_exit(1s) == 130
+  })
 }
 
 test "the terminal is put back after SIGTERM" {
-  run_as_written()  // If the signal were lost, the program would rightly keep running.
-  Signals.after(1s, :term)
-  _ = main()
-  expect Terminal.mode is :normal and Signals.exit_signal == :term
+  with_machine(() => {
+    process = open("m.json")
+    process.signal(:term)
+    expect process.wait_for_exit(1s) == 143
+    expect not screen(process).contains("Outline")
+  })
 }
 
 test "it says so if there's no terminal" {
-  Terminal.attached = false
-  expect main() == 1 and Log.lines.any(line => line.contains("can't use the terminal"))
+  with_machine(() => {
+    result = run_command("m.json")
+    expect result.exit_code == 1 and result.stderr.contains("can't use the terminal")
+  })
+}
+
+test "--print needs no terminal" {
+  with_machine(() => {
+    expect run_command("m.json --print") == CommandResult { stdout: sheet.write(two_tiers(), []) }
+  })
+}
+
+test "--print says why there's nothing to print" {
+  with_machine(() => {
+    write_file("empty.json", saved.encode(Studio.new()))
+    expect run_command("empty.json --print")
+      == CommandResult { exit_code: 1, stderr: "mobile: nothing hangs from the ceiling yet\n" }
+    expect run_command("x.json --print")
+      == CommandResult { exit_code: 1, stderr: "mobile: \"x.json\": no such file or folder\n" }
+  })
 }

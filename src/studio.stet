@@ -41,10 +41,13 @@ pub fn Studio.all(self) -> List<Placed> {
 }
 
 fn branch(top: Piece, take spot: Spot) -> List<Placed> {
-  var listed: List<Placed> = [Placed { piece: top, spot }]
-  if top.body is :rod(rod) {
-    for hanger in rod.hangers {
-      listed.append(branch(hanger.piece, :rod(top.name, hanger.at)))
+  var listed = List<Placed>(), waiting: List<Placed> = [Placed { piece: top, spot }]
+  while waiting.pop() is some(next) {
+    piece = next.piece
+    listed.push(next)
+    :rod(rod) = piece.body else continue
+    for _, hanger in reverse rod.hangers {
+      waiting.push(Placed { piece: hanger.piece, spot: :rod(piece.name, hanger.at) })
     }
   }
 

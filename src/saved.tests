@@ -1,0 +1,50 @@
+import ./samples { Seed, random_mobile, rod, shape, stocked, studio_with }
+
+const two_pieces = """
+  \{"pieces":[
+    \{"name":"Top","string":50,"body":\{"rod":\{"length":300,"wire":20}},"on":"ceiling"},
+    \{"name":"Sun","string":50,"body":\{"shape":\{"grams":100,"width":40,"height":40,"form":"disc"}},"on":\{"rod":\{"name":"Top","at":300}}}
+  ]}
+
+  """
+
+test "a file has a line for each piece" {
+  expect encode(studio_with(rod("Top", 300, [(300, shape("Sun"))]))) == two_pieces.bytes
+}
+
+test "a studio reads back as it was" (seed: Seed) {
+  studio = studio_with(random_mobile(seed), stocked().pile + [samples.two_tiers()])
+  expect decode(encode(studio)) == studio
+}
+
+test "so does an empty one, and one with rods 100 deep" {
+  var chain = shape(`Last "one" ☾`)
+  for tier in 0..100 { chain = rod("Rod {tier}", 100, [(0, chain)]) }
+  studio = each(Studio.new(), studio_with(chain))
+  expect decode(encode(studio)) == studio
+}
+
+fn reason_after(old_text: Str, new_text: Str) -> Text {
+  _ = decode(two_pieces.replace(old_text, new_text)) catch e { return e.reason }
+  "it was read"
+}
+
+test "a file that can't be built says why" {
+  expect reason_after(`"at":300`, `"at":301`) == "piece 2: Top is only 300 mm long."
+  expect reason_after(`"Sun"`, `"Top"`) == "piece 2: Another piece is called Top."
+  expect reason_after(`"Top","at"`, `"Sun","at"`) == "piece 2: There's no rod called Sun."
+  expect reason_after(`"grams":100`, each(`"grams":0`, `"grams":1.5`)).contains("grams")
+  expect reason_after(`"form"`, `"colour"`).contains("isn't known")
+}
+
+test "a damaged file is refused or read, and never panics" (position: u16, new_byte: u8?) {
+  var bytes = encode(stocked())
+  index = Int(position) % bytes.size
+  if new_byte is some(byte) { bytes[index] = byte } else { bytes.truncate(index) }
+  studio = decode(bytes) catch e {
+    expect not e.reason.is_empty()
+    return
+  }
+
+  expect decode(encode(studio)) == studio
+}
