@@ -1,9 +1,13 @@
 // The state of the interface. This module knows nothing about the screen.
 import ./outline { Line }
+import ./pieces { Length, Piece, Rod }
 import ./sheet
 import ./sketch
-import ./studio { Studio }
+import ./studio { Refusal, Studio }
 import ./warnings { Warning }
+
+// How far one key moves or stretches something, in millimetres.
+pub const step = 10
 
 // All that's worked out from an arrangement. It's kept, since the screen is drawn far more often
 // than the arrangement changes.
@@ -29,12 +33,18 @@ fn Review.new(studio: Studio) -> Review {
   }
 }
 
+data Version { studio: Frozen<Studio>, selected: Size }
+
 pub type App {
   pub readonly studio: Frozen<Studio>,
   pub readonly review: Frozen<Review>,
   // A line of the outline.
   pub selected: Size,
   pub is_zoomed: Bool = false,
+  // Why the last key did nothing, or what it did that isn't plain to see.
+  pub notice: Text = "",
+  past: List<Version> = [],
+  future: List<Version> = [],
 }
 
 pub fn App.new(take studio: Studio) -> App {
@@ -48,4 +58,103 @@ pub fn App.new(take studio: Studio) -> App {
 // This is none on a heading.
 pub fn App.selected_name(self) -> Text? {
   if @review.lines[@selected] is :piece(row) { row.name } else { none }
+}
+
+// Every change goes through here, so that it's reviewed and can be undone. It leaves the piece
+// called `focus` selected, or the line above if that has gone.
+fn App.change(edit self, focus: Str, apply: fn(edit Studio) fails Refusal) {
+  var changed = copy @studio.value
+  apply(edit changed)
+  if changed == @studio.value { return }
+
+  @past.push(@version())
+  @future.clear()
+  @show(Version { studio: Frozen.of(changed), selected: @selected })
+  @selected =
+    @review.lines.find_where(line => line is :piece(row) and row.name == focus) else @selected - 1
+}
+
+// A key's change has nowhere to show a refusal but the notice.
+fn App.try_change(edit self, focus: Str, apply: fn(edit Studio) fails Refusal) {
+  @change(focus, apply) catch refusal { @notice = refusal.message() }
+}
+
+fn App.version(self) -> Version { Version { studio: @studio, selected: @selected } }
+
+fn App.show(edit self, version: Version) {
+  @review = Frozen.of(Review(version.studio.value))
+  @studio = version.studio
+  @selected = version.selected
+}
+
+pub fn App.undo(edit self) {
+  earlier = @past.pop() else return @tell("There's nothing to undo.")
+  @future.push(@version())
+  @show(earlier)
+}
+
+pub fn App.redo(edit self) {
+  later = @future.pop() else return @tell("There's nothing to redo.")
+  @past.push(@version())
+  @show(later)
+}
+
+fn App.tell(edit self, take message: Text) { @notice = message }
+
+// Returns the selected piece, or else asks for one.
+fn App.require_piece(edit self) -> Piece? {
+  if @selected_name() is some(name) { return @studio.get(name).piece }
+  @tell("Select a piece first.")
+  none
+}
+
+fn App.require_rod(edit self) -> (Piece, Rod)? {
+  piece = try @require_piece()
+  if piece.body is :rod(rod) { return (piece, rod) }
+  @tell("{piece.name} isn't a rod.")
+  none
+}
+
+fn App.update(edit self, piece: Piece) {
+  @try_change(piece.name, changed => changed.replace(piece.name, piece))
+}
+
+// Moves the selected piece along its rod. It stops at an end.
+pub fn App.slide(edit self, distance: Int) {
+  name = (@require_piece() else return).name
+  :rod(holder, at) = copy @studio.get(name).spot else return @tell("{name} isn't on a rod.")
+  target = (at + distance).clamp(0, @studio.rod(holder).length)
+  if target == at { return @tell("{name} is at the end of {holder}.") }
+  @try_change(name, changed => changed.move(name, :rod(holder, target)))
+}
+
+pub fn App.lengthen_string(edit self, extra: Int) {
+  piece = @require_piece() else return
+  length = piece.string + extra
+  string = Length.of(length) else return @tell("A string can't be {length} mm long.")
+  @update(Piece { ..piece, string })
+}
+
+pub fn App.lengthen_rod(edit self, extra: Int) {
+  (piece, rod) = @require_rod() else return
+  wanted = rod.length + extra
+  length = Length.of(wanted) else return @tell("A rod can't be {wanted} mm long.")
+  @update(Piece { ..piece, body: :rod(rod.with_length(length)) })
+}
+
+pub fn App.flip(edit self) {
+  (piece, rod) = @require_rod() else return
+  @update(Piece { ..piece, body: :rod(rod.flipped()) })
+}
+
+pub fn App.delete(edit self) {
+  piece = @require_piece() else return
+  @try_change(piece.name, changed => _ = changed.remove(piece.name))
+  others = if piece.body is :rod(rod) and not rod.hangers.is_empty() {
+    ", and all that hung from it"
+  } else {
+    ""
+  }
+
+  @tell("Deleted {piece.name}{others}. Press u to undo.")
 }

@@ -54,3 +54,20 @@ pub fn Piece.grams(self) -> Int {
     :rod(rod) => rod.grams()
   }
 }
+
+// The pieces on a rod keep their places in proportion, so one at an end stays at that end.
+pub fn Rod.with_length(self, length: Length) -> Rod {
+  Rod {
+    length,
+    wire: @wire,
+    hangers: @hangers.map(hanger => Hanger {
+      ..hanger,
+      at: (2 * hanger.at * length + @length) / (2 * @length),
+    }),
+  }
+}
+
+// The same rod, turned end for end.
+pub fn Rod.flipped(self) -> Rod {
+  Rod { ..self, hangers: @hangers.map(hanger => Hanger { ..hanger, at: @length - hanger.at }) }
+}

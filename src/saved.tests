@@ -41,10 +41,12 @@ test "a damaged file is refused or read, and never panics" (position: u16, new_b
   var bytes = encode(stocked())
   index = Int(position) % bytes.size
   if new_byte is some(byte) { bytes[index] = byte } else { bytes.truncate(index) }
-  studio = decode(bytes) catch e {
-    expect not e.reason.is_empty()
-    return
-  }
+  _ = decode(bytes) catch e { expect not e.reason.is_empty() }
+}
 
+test "a file with any byte changed to a digit is refused, or reads back the same" {
+  var bytes = copy two_pieces.bytes
+  bytes[each(0..two_pieces.size)] = each('0', '9')
+  studio = decode(bytes) catch _ { return }
   expect decode(encode(studio)) == studio
 }

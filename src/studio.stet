@@ -1,6 +1,6 @@
 // Everything in the studio, and the ways to rearrange it. Pieces are known by their names, so no
 // two have the same one. A change that's refused leaves the studio as it was.
-import ./pieces { Hanger, Piece, Position }
+import ./pieces { Hanger, Piece, Position, Rod }
 
 // The pile holds what isn't hanging in the mobile, which may be a rod with pieces on it.
 pub type Studio { pub readonly mobile: Piece? = none, pub readonly pile: List<Piece> = [] }
@@ -65,6 +65,11 @@ pub fn Studio.find(self, name: Str) -> Placed? {
 // Like `find`, for a name that came from this studio.
 pub fn Studio.get(self, name: Str) -> Placed {
   @find(name) else panic("the piece is in the studio")
+}
+
+pub fn Studio.rod(self, name: Str) -> read Rod {
+  :rod(rod) = @get(name).piece.body else panic("the piece is a rod")
+  rod
 }
 
 pub fn Studio.add(edit self, take piece: Piece, spot: Spot) {

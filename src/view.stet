@@ -1,14 +1,56 @@
 // What the screen shows, and what each key does.
 import extra/term_ui as ui
 import extra/tui { Style }
-import ./app { App }
+import ./app { App, step }
 import ./panels
+import ./pieces { Piece }
 
 // This runs again after every key or timer, so it changes the state only inside a handler.
 pub fn show(edit app: App) {
+  // A notice lasts until the next key, which goes on to its own handler.
+  ui.intercept_keys(_ => {
+    app.notice.clear()
+    false
+  })
+
   ui.label(" {app.review.summary}", style: Style { bold: true })
   panels.show(edit app)
-  if ui.is_pressed(:char('z'), help: "zoom") { app.is_zoomed = not app.is_zoomed }
-  if ui.is_pressed(:char('q'), help: "quit") { ui.quit() }
+  status_line(app)
+  adjusting_keys(edit app)
+  if is_typed('z', "zoom") { app.is_zoomed = not app.is_zoomed }
+  if is_typed('q', "quit") { ui.quit() }
   ui.key_help()
+}
+
+fn is_typed(char: Char, help: Str = "") -> Bool { ui.is_pressed(:char(char), help: help) }
+
+fn status_line(app: App) {
+  if not app.notice.is_empty() {
+    return ui.label(app.notice, style: Style { color: :yellow, bold: true })
+  }
+
+  ui.label(
+    if app.selected_name() is some(name) { measurements(app.studio.get(name).piece) } else { "" }
+  )
+}
+
+fn measurements(piece: Piece) -> Text {
+  match piece.body {
+    :shape(shape) => "{piece.name}: a {shape.grams} g {shape.form.name}, {shape.width} mm wide and {shape.height} mm tall"
+    :rod(rod) =>
+      "{piece.name}: a {rod.length} mm rod of {rod.wire} g/m wire, which weighs {rod.grams()} g"
+  }
+}
+
+fn adjusting_keys(edit app: App) {
+  if ui.is_pressed(:left) { app.slide(-step) }
+  if ui.is_pressed(:right) { app.slide(step) }
+  if is_typed('-') { app.lengthen_string(-step) }
+  if is_typed('+') or is_typed('=') { app.lengthen_string(step) }
+  if is_typed('[') { app.lengthen_rod(-step) }
+  if is_typed(']') { app.lengthen_rod(step) }
+  if is_typed('f') { app.flip() }
+  if is_typed('x') or ui.is_pressed(:delete) { app.delete() }
+  if is_typed('u', "undo") { app.undo() }
+  if is_typed('U') { app.redo() }
 }

@@ -3,14 +3,27 @@ import extra/tui { Frame }
 import ./samples { rod, shape, stocked, studio_with }
 import ./studio { Studio }
 
+const up = "\x1b[A"
 const down = "\x1b[B"
+const right = "\x1b[C"
+const left = "\x1b[D"
 
-// Returns the screen after these keys are typed.
-fn screen_after(keys: Str, start: Studio = stocked()) -> Frame {
-  var app = App.new(start), session = ui.Session.new((80, 24))
-  session.send_keys(keys)
+fn render(edit session: ui.Session, edit app: App) -> Frame {
   session.render((edit provider) => with ui.View = edit provider { show(edit app) })
 }
+
+// Returns the state and the screen after these keys are typed. Top is selected at first, and below
+// it come Sun, Arm, Moon, Star, the pile's heading, Fin and Spare.
+fn after(keys: Str, start: Studio = stocked()) -> (App, Frame) {
+  var app = App.new(start), session = ui.Session.new((80, 24))
+  session.send_keys(keys, uses_alt: false)
+  frame = render(edit session, edit app)
+  (app, frame)
+}
+
+fn screen_after(keys: Str, start: Studio = stocked()) -> Frame { after(keys, start).1 }
+fn studio_after(keys: Str) -> Studio { after(keys).0.studio.value }
+fn notice_after(keys: Str) -> Text { after(keys).0.notice }
 
 fn selected_line(frame: Frame) -> Text { ui.highlighted_text(frame).words().list().join(" ") }
 
@@ -55,4 +68,62 @@ test "the pile is listed below the mobile" {
 test "an empty studio has nothing to call clear" {
   text = screen_after("", Studio.new()).text()
   expect text.contains("Nothing hangs") and not text.contains("clear")
+}
+
+test "the arrows slide a piece along its rod, and it stays selected as it passes another" {
+  expect selected_line(screen_after("{down}{right}{right}")) == "├ Sun 20 50 120"
+  expect selected_line(screen_after("{down.repeat(2)}{left.repeat(30)}{up}{right.repeat(25)}"))
+    == "└ * Sun 250 50 120"
+  expect notice_after("{down}{left}") == "Sun is at the end of Top."
+  expect notice_after(left) == "Top isn't on a rod."
+}
+
+test "a string can be let out and taken in, but not to nothing" {
+  expect selected_line(screen_after("++-")) == "Top 60 174 141"
+  expect notice_after("-----") == "A string can't be 0 mm long."
+  expect notice_after("-----{down}") == ""
+}
+
+test "a longer rod is heavier, and its pieces stay at its ends" {
+  longer = studio_after("]".repeat(10))
+  expect longer.rod("Top").hangers.map(hanger => hanger.at) == [0, 600]
+  expect screen_after("]".repeat(10))
+    .text()
+    .contains("a 600 mm rod of 20 g/m wire, which weighs 12 g")
+  expect notice_after("{down}]") == "Sun isn't a rod."
+}
+
+test "a flipped rod balances as far from its other end" {
+  expect selected_line(screen_after("f")) == "Top 50 174 359"
+}
+
+test "shortening a rod brings a warning, and undoing it takes that away" {
+  expect screen_after("[".repeat(35)).text().contains("Sun could strike")
+  expect screen_after("[".repeat(35) + "u".repeat(35)).text() == screen_after("").text()
+}
+
+test "a deleted rod comes back with all that hung from it" {
+  expect notice_after("{down}{down}x") == "Deleted Arm, and all that hung from it. Press u to undo."
+  expect studio_after("{down}{down}x").all().size == 4
+  expect studio_after("{down}{down}xu") == stocked()
+  expect studio_after("{down}{down}xuU") == studio_after("{down}{down}x")
+  expect notice_after("+u-U") == "There's nothing to redo."
+}
+
+test "whatever keys are pressed, undo leads back to the start" (choices: List<u8>) {
+  var app = App.new(stocked()), session = ui.Session.new((80, 24))
+  _ = render(edit session, edit app)
+  for choice in choices.first_items(60) {
+    events = session.active_events()
+    session.send_event(events[choice % events.size])
+    _ = render(edit session, edit app)
+  }
+
+  for _ in choices { app.undo() }
+  expect app.studio.value == stocked()
+}
+
+test "a screen of any size can be drawn" (columns: u8, rows: u8) {
+  var app = App.new(stocked()), session = ui.Session.new((Int(columns), Int(rows)))
+  expect render(edit session, edit app).rows == rows
 }
