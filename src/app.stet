@@ -33,6 +33,9 @@ fn Review.new(studio: Studio) -> Review {
   }
 }
 
+// `scratch` is for the example, which has no file.
+pub type Saving = on | failed(Text) | scratch
+
 data Version { studio: Frozen<Studio>, selected: Size }
 
 pub type App {
@@ -43,6 +46,7 @@ pub type App {
   pub is_zoomed: Bool = false,
   // Why the last key did nothing, or what it did that isn't plain to see.
   pub notice: Text = "",
+  pub saving: Saving = :on,
   past: List<Version> = [],
   future: List<Version> = [],
 }

@@ -8,6 +8,7 @@ import system
 import terminal
 import extra/term_ui as ui
 import ./app { App }
+import ./document { Document }
 import ./example
 import ./saved
 import ./sheet
@@ -15,7 +16,8 @@ import ./studio { Studio }
 import ./view
 import ./warnings
 
-// Balances the hanging mobile in FILE. With no FILE, it opens an example.
+// Balances the hanging mobile in FILE, and saves each change there. With no FILE, it opens an
+// example, and saves nothing.
 data Options {
   file: cli.File?,
   print: Bool,  // print the cutting list and the assembly order, with no screen
@@ -25,14 +27,20 @@ Options is cli.Cli { file as "FILE" }
 
 // How long the program has to finish after a signal such as SIGTERM.
 const time_to_stop = 5s
+const save_interval = 250ms
 
 type Failure { message: LogLine }
 
-fn load(path: Path) -> Studio {
-  bytes = io.read(path) catch e { fail Failure { message: "{e}" } }
-  saved.decode(bytes) catch e {
-    fail Failure { message: "that file doesn't hold a mobile: {system.unquoted_line(e.reason)}" }
-  }
+type State { app: App, file: Document? }
+
+fn unreadable(reason: Str) -> Failure {
+  Failure { message: "that file doesn't hold a mobile: {system.unquoted_line(reason)}" }
+}
+
+fn print_file(file: cli.File?) {
+  named = file else return print_sheet(example.stocked_studio())
+  bytes = io.read(named.path()) catch e { fail Failure { message: "{e}" } }
+  print_sheet(saved.decode(bytes) catch e { fail unreadable(e.reason) })
 }
 
 fn print_sheet(studio: Studio) {
@@ -42,31 +50,70 @@ fn print_sheet(studio: Studio) {
   }
 }
 
+fn open_state(file: cli.File?) -> State {
+  named = file else {
+    var app = App.new(example.stocked_studio())
+    app.saving = :scratch
+    return State { app, file: none }
+  }
+
+  (opened, studio) = document.open(named.path()) catch e {
+    fail match e {
+      io.Error(problem) => Failure { message: "{problem}" }
+      saved.Unreadable(problem) => unreadable(problem.reason)
+    }
+  }
+
+  State { app: App.new(studio), file: opened }
+}
+
+// Work goes on after a failure, and the save is tried again.
+fn autosave(edit state: State) {
+  edit file = state.file else return
+  if file.holds(state.app.studio.value) or not ui.every("save", save_interval) { return }
+  state.app.saving = :on
+  file.save(state.app.studio.value) catch e { state.app.saving = :failed("{e}") }
+}
+
+// If the last save fails too, the work is printed so that it isn't lost.
+fn final_save(edit state: State) {
+  edit file = state.file else return
+  file.save(state.app.studio.value) catch e {
+    io.write_stdout(saved.encode(state.app.studio.value)) catch _ {
+      fail Failure { message: "can't save or print your work: {e}" }
+    }
+
+    fail Failure { message: "can't save, so what the file should hold is printed above: {e}" }
+  }
+}
+
 // Takes over the terminal, runs the view until it ends, and then puts the terminal back.
-fn run_on_screen(edit app: App) -> ui.Ending {
+fn run_on_screen(edit state: State) -> ui.Ending {
   options = ui.Options { uses_alt: false }
   (ending, received) = terminal.full_screen(time_to_stop, screen => with ScreenIo = screen.io() {
-    ui.run(edit app, options, (edit draft, edit provider) => with ui.View = edit provider {
-      view.show(edit draft)
+    ui.run(edit state, options, (edit draft, edit provider) => with ui.View = edit provider {
+      view.show(edit draft.app)
+      autosave(edit draft)
     })
   }) catch e {
+    final_save(edit state)
     fail Failure { message: "can't use the terminal: {e}" }
   }
 
   // If a signal stopped the program, it exits by that signal once main has returned.
   if received is some(signal) { Signals.exit_with_signal(signal) }
+  final_save(edit state)
   ending
 }
 
 fn run(options: Options) -> u8 {
-  opened = if options.file is some(file) { load(file.path()) } else { example.stocked_studio() }
   if options.print {
-    print_sheet(opened)
+    print_file(options.file)
     return 0
   }
 
-  var app = App.new(opened)
-  match run_on_screen(edit app) {
+  var state = open_state(options.file)
+  match run_on_screen(edit state) {
     :quit => 0
     :interrupted => 130  // as a shell reports Ctrl-C
   }

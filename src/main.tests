@@ -1,7 +1,8 @@
 // These tests run the real main on a simulated machine, so waiting takes no time.
 import extra/tui
 import server/scenarios {
-  CommandResult, HostProcess, becomes_true, run_command, start_command, write_file,
+  CommandResult, HostProcess, becomes_true, run_command, start_command, write_file, read_file,
+  read_file_bytes, set_disk_fault, wait, power_loss,
 }
 import ./samples { stocked, two_tiers }
 
@@ -80,5 +81,100 @@ test "--print says why there's nothing to print" {
       == CommandResult { exit_code: 1, stderr: "mobile: nothing hangs from the ceiling yet\n" }
     expect run_command("x.json --print")
       == CommandResult { exit_code: 1, stderr: "mobile: \"x.json\": no such file or folder\n" }
+  })
+}
+
+// The length of the top string in some file's contents, which + changes from 50 mm.
+fn top_string(contents: [u8]?) -> Int? {
+  studio = saved.decode(try contents) catch _ { return none }
+  (try studio.mobile).string
+}
+
+test "a change is saved within a moment, and outlasts a power cut" {
+  with_machine(() => {
+    process = open("m.json")
+    press(process, "+", "200 mm tall")
+    wait(300ms)
+    power_loss()
+    expect top_string(read_file_bytes("m.json")) == 60
+  })
+}
+
+test "a change is saved however soon the program ends" {
+  with_machine(() => {
+    process = open("m.json")
+    press(process, "+", "200 mm tall")
+    match each(0..4) {
+      0 => process.type_text("q")
+      1 => process.type_text("\x03")
+      2 => process.signal(:term)
+      else => process.signal(:hup)
+    }
+
+    expect process.wait_for_exit(1s) is not none
+    expect top_string(read_file_bytes("m.json")) == 60
+  })
+}
+
+test "a file that isn't a mobile is left alone" {
+  with_machine(() => {
+    write_file("list.txt", "shopping list")
+    result = run_command("list.txt", has_terminal: true)
+    expect result.exit_code == 1 and read_file("list.txt") == "shopping list"
+  })
+}
+
+test "just looking writes nothing" {
+  with_machine(() => {
+    process = open("new.json")
+    process.type_text("q")
+    expect process.wait_for_exit(1s) == 0 and read_file("new.json") is none
+  })
+}
+
+test "a failed save is shown, and tried again until it works" {
+  with_machine(() => {
+    process = open("m.json")
+    set_disk_fault(each(:full, :error))
+    press(process, "+", "NOT SAVED")
+    set_disk_fault(:ok)
+    press(process, "", "200 mm tall")
+    expect top_string(read_file_bytes("m.json")) == 60
+  })
+}
+
+test "of two programs on one file, the later doesn't write over the other, and prints its work" {
+  with_machine(() => {
+    (first, second) = (open("m.json"), open("m.json"))
+    first.type_text("+")
+    second.type_text("++")
+    wait(2s)
+    (loser, kept, printed) = if screen(first).contains("NOT SAVED") {
+      (first, 70, 60)
+    } else {
+      (second, 60, 70)
+    }
+
+    expect screen(loser).contains("NOT SAVED: another program has changed the file")
+
+    loser.type_text("q")
+    expect loser.wait_for_exit(1s) == 1
+    expect top_string(read_file_bytes("m.json")) == kept
+    expect loser.terminal_output().contains("\{\"name\":\"Top\",\"string\":{printed},")
+  })
+}
+
+test "whatever fails during a save, the file holds the old studio or the new one" {
+  with_machine(() => {
+    simulate(() => {
+      process = start_command("m.json", has_terminal: true)
+      process.type_text("+")
+      wait(1s)
+      process.type_text("q")
+      if process.wait_for_exit(1m) == 0 { expect top_string(read_file_bytes("m.json")) == 60 }
+    })
+
+    power_loss()
+    expect top_string(read_file_bytes("m.json")) is some(50 | 60)
   })
 }

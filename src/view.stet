@@ -13,7 +13,7 @@ pub fn show(edit app: App) {
     false
   })
 
-  ui.label(" {app.review.summary}", style: Style { bold: true })
+  title_line(app)
   panels.show(edit app)
   status_line(app)
   adjusting_keys(edit app)
@@ -23,6 +23,19 @@ pub fn show(edit app: App) {
 }
 
 fn is_typed(char: Char, help: Str = "") -> Bool { ui.is_pressed(:char(char), help: help) }
+
+fn title_line(app: App) {
+  if app.saving is :failed(reason) {
+    return ui.label("NOT SAVED: {reason}", style: Style { color: :red, bold: true, reverse: true })
+  }
+
+  ui.row(gap: 1, () => {
+    ui.label(app.review.summary, style: Style { bold: true }, width: :fill)
+    if app.saving is :scratch {
+      ui.label("Example, not saved", style: Style { color: :yellow })
+    }
+  })
+}
 
 fn status_line(app: App) {
   if not app.notice.is_empty() {
