@@ -3,7 +3,7 @@ import ./outline { Line }
 import ./pieces { Length, Piece, Rod }
 import ./sheet
 import ./sketch
-import ./studio { Refusal, Studio }
+import ./studio { Refusal, Spot, Studio }
 import ./warnings { Warning }
 
 // How far one key moves or stretches something, in millimetres.
@@ -36,6 +36,11 @@ fn Review.new(studio: Studio) -> Review {
 // `scratch` is for the example, which has no file.
 pub type Saving = on | failed(Text) | scratch
 
+pub type Mode =
+  | browsing
+  // This piece has been picked up, and stays where it is until it's put down.
+  | carrying(Text)
+
 data Version { studio: Frozen<Studio>, selected: Size }
 
 pub type App {
@@ -43,6 +48,7 @@ pub type App {
   pub readonly review: Frozen<Review>,
   // A line of the outline.
   pub selected: Size,
+  pub mode: Mode = :browsing,
   pub is_zoomed: Bool = false,
   // Why the last key did nothing, or what it did that isn't plain to see.
   pub notice: Text = "",
@@ -161,4 +167,54 @@ pub fn App.delete(edit self) {
   }
 
   @tell("Deleted {piece.name}{others}. Press u to undo.")
+}
+
+// Where a piece goes if it's put down at the selection: on a rod, or beside a shape.
+fn App.selected_spot(self) -> Spot {
+  name = match @review.lines[@selected] {
+    :ceiling => return :ceiling
+    :pile => return :pile
+    :piece(row) => row.name
+  }
+
+  placed = @studio.get(name)
+  if placed.piece.body is :rod(rod) { return :rod(name, rod.free_position()) }
+  if placed.spot is :rod(holder, _) {
+    :rod(holder, @studio.rod(holder).free_position())
+  } else {
+    placed.spot
+  }
+}
+
+pub fn App.pick_up(edit self) {
+  piece = @require_piece() else return
+  @mode = :carrying(piece.name)
+  @is_zoomed = false
+}
+
+// After a refusal the piece is still being carried, so that another place can be chosen.
+pub fn App.put_down(edit self, carried: Str) {
+  spot = @selected_spot()
+  if @selected_name() != carried {
+    @change(carried, changed => changed.move(carried, spot)) catch refusal {
+      return @tell(refusal.message())
+    }
+  }
+
+  @mode = :browsing
+}
+
+pub fn App.swap_with_selected(edit self, carried: Str) {
+  other = @require_piece() else return
+  @change(carried, changed => changed.swap(carried, other.name)) catch refusal {
+    return @tell(refusal.message())
+  }
+
+  @mode = :browsing
+}
+
+pub fn App.take_down(edit self) {
+  name = (@require_piece() else return).name
+  if @studio.get(name).spot is :pile { return @tell("{name} is already in the pile.") }
+  @try_change(name, changed => changed.move(name, :pile))
 }

@@ -71,3 +71,18 @@ pub fn Rod.with_length(self, length: Length) -> Rod {
 pub fn Rod.flipped(self) -> Rod {
   Rod { ..self, hangers: @hangers.map(hanger => Hanger { ..hanger, at: @length - hanger.at }) }
 }
+
+// Where the next piece goes: the left end, then the right, and then the middle of the widest gap.
+pub fn Rod.free_position(self) -> Position {
+  taken = @hangers.map(hanger => hanger.at).sorted()
+  if not taken.has(0) { return 0 }
+  if not taken.has(@length) { return @length }
+
+  var start = 0, width = 0
+  for index in 1..taken.size {
+    gap = taken[index] - taken[index - 1]
+    if gap > width { (start, width) = (taken[index - 1], gap) }
+  }
+
+  start + width / 2
+}

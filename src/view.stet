@@ -16,10 +16,26 @@ pub fn show(edit app: App) {
   title_line(app)
   panels.show(edit app)
   status_line(app)
+  match copy app.mode {
+    :browsing => browsing_keys(edit app)
+    :carrying(name) => carrying_keys(edit app, name)
+  }
+
+  ui.key_help()
+}
+
+fn browsing_keys(edit app: App) {
+  if is_typed(' ', "pick up") { app.pick_up() }
+  if is_typed('t') { app.take_down() }
   adjusting_keys(edit app)
   if is_typed('z', "zoom") { app.is_zoomed = not app.is_zoomed }
   if is_typed('q', "quit") { ui.quit() }
-  ui.key_help()
+}
+
+fn carrying_keys(edit app: App, carried: Str) {
+  if is_typed(' ', "hang it here") or ui.is_pressed(:enter) { app.put_down(carried) }
+  if is_typed('w', "swap with this") { app.swap_with_selected(carried) }
+  if ui.is_pressed(:escape, help: "leave it where it was") { app.mode = :browsing }
 }
 
 fn is_typed(char: Char, help: Str = "") -> Bool { ui.is_pressed(:char(char), help: help) }
@@ -39,12 +55,17 @@ fn title_line(app: App) {
 
 fn status_line(app: App) {
   if not app.notice.is_empty() {
-    return ui.label(app.notice, style: Style { color: :yellow, bold: true })
+    ui.label(app.notice, style: Style { color: :yellow, bold: true })
+  } else if app.mode is :carrying(name) {
+    ui.label("Carrying {name}. Choose a rod, the pile or the ceiling.", style: Style {
+      color: :cyan,
+      bold: true,
+    })
+  } else if app.selected_name() is some(name) {
+    ui.label(measurements(app.studio.get(name).piece))
+  } else {
+    ui.label("")
   }
-
-  ui.label(
-    if app.selected_name() is some(name) { measurements(app.studio.get(name).piece) } else { "" }
-  )
 }
 
 fn measurements(piece: Piece) -> Text {

@@ -110,6 +110,39 @@ test "a deleted rod comes back with all that hung from it" {
   expect notice_after("+u-U") == "There's nothing to redo."
 }
 
+test "a shape from the pile goes to a rod's left end, its right end, or its widest gap" {
+  fin_to_spare = "{down.repeat(6)} {down} "
+  expect selected_line(screen_after(fin_to_spare)) == "└ Fin 0 50 7"
+  expect studio_after("{down} {down.repeat(6)} {up.repeat(2)} {down} ").get("Fin").spot
+    == :rod("Spare", 100)
+  expect studio_after("{down.repeat(6)} {up.repeat(6)} ").get("Fin").spot == :rod("Top", 250)
+}
+
+test "a piece that's put down on a shape hangs beside it" {
+  expect studio_after("{down.repeat(6)} {up.repeat(2)}\r").get("Fin").spot == :rod("Arm", 100)
+}
+
+test "w swaps the carried piece with the selected one" {
+  swapped = studio_after("{down} {down.repeat(5)}w")
+  expect swapped.get("Fin").spot == :rod("Top", 0) and swapped.get("Sun").spot == :pile
+}
+
+test "a rod can't hang from its own branch, and is still carried after that" {
+  (app, _) = after(" {down.repeat(2)} ")
+  expect app.notice == "Arm hangs below Top." and app.mode == :carrying("Top")
+}
+
+test "a piece stays where it was after Escape, or if it's put down on itself" {
+  (app, _) = after(each("{down} {down}\x1b", "{down}  "))
+  expect app.studio.value == stocked() and app.mode is :browsing
+}
+
+test "the whole mobile can be taken down, and another hung in its place" {
+  expect screen_after("t").text().contains("Nothing hangs")
+  expect studio_after("t{up} {up.repeat(3)} ").get("Spare").spot == :ceiling
+  expect notice_after("{down.repeat(6)} {up.repeat(7)} ") == "Top already hangs from the ceiling."
+}
+
 test "whatever keys are pressed, undo leads back to the start" (choices: List<u8>) {
   var app = App.new(stocked()), session = ui.Session.new((80, 24))
   _ = render(edit session, edit app)
