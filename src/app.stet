@@ -1,4 +1,5 @@
 // The state of the interface. This module knows nothing about the screen.
+import ./card { Card, Field }
 import ./outline { Line }
 import ./pieces { Length, Piece, Rod }
 import ./sheet
@@ -40,6 +41,7 @@ pub type Mode =
   | browsing
   // This piece has been picked up, and stays where it is until it's put down.
   | carrying(Text)
+  | measuring(Card)
 
 data Version { studio: Frozen<Studio>, selected: Size }
 
@@ -72,7 +74,7 @@ pub fn App.selected_name(self) -> Text? {
 
 // Every change goes through here, so that it's reviewed and can be undone. It leaves the piece
 // called `focus` selected, or the line above if that has gone.
-fn App.change(edit self, focus: Str, apply: fn(edit Studio) fails Refusal) {
+fn App.change<E>(edit self, focus: Str, apply: fn(edit Studio) fails E) {
   var changed = copy @studio.value
   apply(edit changed)
   if changed == @studio.value { return }
@@ -217,4 +219,54 @@ pub fn App.take_down(edit self) {
   name = (@require_piece() else return).name
   if @studio.get(name).spot is :pile { return @tell("{name} is already in the pile.") }
   @try_change(name, changed => changed.move(name, :pile))
+}
+
+// There's no use in filling in a card for a place that's taken.
+fn App.require_free_spot(edit self) -> Spot? {
+  spot = @selected_spot()
+  if spot is :ceiling and @studio.mobile is some(top) {
+    @tell("{top.name} already hangs from the ceiling. Press a on it to add a rod above.")
+    return none
+  }
+
+  spot
+}
+
+pub fn App.add_shape(edit self) {
+  spot = @require_free_spot() else return
+  @mode = :measuring(card.for_new_shape(@studio.value, spot))
+}
+
+pub fn App.add_rod(edit self) {
+  spot = @require_free_spot() else return
+  @mode = :measuring(card.for_new_rod(@studio.value, spot))
+}
+
+pub fn App.add_rod_above(edit self) {
+  piece = @require_piece() else return
+  @mode = :measuring(card.for_rod_above(@studio.value, piece.name))
+}
+
+pub fn App.measure_again(edit self) {
+  piece = @require_piece() else return
+  @mode = :measuring(card.for_piece(@studio.value, piece.name))
+}
+
+// Accepts the card, or else leaves it open and returns the field to type in next. One that's only
+// empty isn't a mistake, so Enter leads through a new card.
+pub fn App.submit(edit self, filled: Card) -> Field? {
+  @change(filled.name(), changed => filled.apply(edit changed)) catch e {
+    (field, problem): (Field, Text) = match e {
+      card.Invalid(invalid) if filled.text(invalid.field).is_empty() => (invalid.field, "")
+      card.Invalid(invalid) => (invalid.field, invalid.message)
+      Refusal(refusal) =>
+        (if refusal is :past_end(_, _) { :at } else { :piece_name }, refusal.message())
+    }
+
+    @mode = :measuring(Card { ..filled, problem })
+    return field
+  }
+
+  @mode = :browsing
+  none
 }

@@ -2,12 +2,16 @@
 // millimetres.
 
 // The upper limits are far beyond any studio: a tonne, 100 m, and 100 kg for each metre.
-pub type Grams = Int where 1 <= it <= 1_000_000
-pub type Length = Int where 1 <= it <= 100_000
-pub type GramsPerMetre = Int where 1 <= it <= 100_000
+pub const max_grams = 1_000_000
+pub const max_length = 100_000
+pub const max_wire = 100_000
+
+pub type Grams = Int where 1 <= it <= max_grams
+pub type Length = Int where 1 <= it <= max_length
+pub type GramsPerMetre = Int where 1 <= it <= max_wire
 
 // A distance from a rod's left end.
-pub type Position = Int where 0 <= it <= 100_000
+pub type Position = Int where 0 <= it <= max_length
 
 // A shape or a rod, with the string that it hangs by and everything that hangs from it.
 pub data Piece { name: Text, string: Length, body: Body }

@@ -2,8 +2,9 @@
 import extra/term_ui as ui
 import extra/tui { Style }
 import ./app { App, step }
+import ./card { Card }
 import ./panels
-import ./pieces { Piece }
+import ./pieces { Form, Piece }
 
 // This runs again after every key or timer, so it changes the state only inside a handler.
 pub fn show(edit app: App) {
@@ -19,12 +20,17 @@ pub fn show(edit app: App) {
   match copy app.mode {
     :browsing => browsing_keys(edit app)
     :carrying(name) => carrying_keys(edit app, name)
+    :measuring(_) => card_dialog(edit app)
   }
 
   ui.key_help()
 }
 
 fn browsing_keys(edit app: App) {
+  if is_typed('s', "shape") { app.add_shape() }
+  if is_typed('r', "rod") { app.add_rod() }
+  if is_typed('a') { app.add_rod_above() }
+  if ui.is_pressed(:enter, help: "change") { app.measure_again() }
   if is_typed(' ', "pick up") { app.pick_up() }
   if is_typed('t') { app.take_down() }
   adjusting_keys(edit app)
@@ -87,4 +93,48 @@ fn adjusting_keys(edit app: App) {
   if is_typed('x') or ui.is_pressed(:delete) { app.delete() }
   if is_typed('u', "undo") { app.undo() }
   if is_typed('U') { app.redo() }
+}
+
+fn card_dialog(edit app: App) {
+  :measuring(shown) = copy app.mode else return
+  ui.dialog("card", shown.title, width: :fixed(68), () => {
+    is_entered = if edit app.mode is :measuring(open) { card_fields(edit open) } else { false }
+    ui.label(shown.problem, style: Style { color: :red })
+    if is_entered or ui.is_pressed(:enter, help: "next, or done") {
+      if copy app.mode is :measuring(filled) and app.submit(filled) is some(field) {
+        ui.focus(field.name)
+      }
+    }
+
+    if ui.is_pressed(:escape, help: "cancel") { app.mode = :browsing }
+  })
+}
+
+// Returns true when Enter is pressed in a field.
+fn card_fields(edit open: Card) -> Bool {
+  var is_entered = false
+  for field, edit text in open.typed {
+    ui.row(gap: 1, () => {
+      ui.label(field.title, style: Style { bold: ui.has_focus(field.name) }, width: :fixed(8))
+      (hint, width): (Str, ui.Length) = if field is :piece_name {
+        (open.spare_name, :fill)
+      } else {
+        ("", :fixed(8))
+      }
+
+      if ui.text_input(field.name, edit text, placeholder: hint, width: width) { is_entered = true }
+      ui.label(field.unit, style: Style { dim: true })
+    })
+  }
+
+  if edit open.form is some(form) {
+    ui.row(gap: 1, () => {
+      ui.label("Drawn as", style: Style { bold: ui.has_focus("form") }, width: :fixed(8))
+      var chosen: Size = Int(form)
+      ui.tabs("form", Form.all.map(each => each.name), edit chosen)
+      form = Form.all[chosen]
+    })
+  }
+
+  is_entered
 }
