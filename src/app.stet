@@ -42,6 +42,10 @@ pub type Mode =
   // This piece has been picked up, and stays where it is until it's put down.
   | carrying(Text)
   | measuring(Card)
+  // These are the lines of the sheet.
+  | reading(Frozen<List<Text>>)
+  | helping
+  | confirming_quit
 
 data Version { studio: Frozen<Studio>, selected: Size }
 
@@ -55,6 +59,7 @@ pub type App {
   // Why the last key did nothing, or what it did that isn't plain to see.
   pub notice: Text = "",
   pub saving: Saving = :on,
+  pub prints_at_exit: Bool = false,
   past: List<Version> = [],
   future: List<Version> = [],
 }
@@ -270,3 +275,11 @@ pub fn App.submit(edit self, filled: Card) -> Field? {
   @mode = :browsing
   none
 }
+
+pub fn App.read_sheet(edit self) {
+  mobile = @studio.mobile
+    else return @tell("There's nothing to cut until something hangs from the ceiling.")
+  @mode = :reading(Frozen.of(sheet.write(mobile, @review.warnings).lines().map(line => copy line)))
+}
+
+pub fn App.would_lose_work(self) -> Bool { @saving is :scratch and not @past.is_empty() }

@@ -113,7 +113,9 @@ fn run(options: Options) -> u8 {
   }
 
   var state = open_state(options.file)
-  match run_on_screen(edit state) {
+  ending = run_on_screen(edit state)
+  if state.app.prints_at_exit { print_sheet(state.app.studio.value) }
+  match ending {
     :quit => 0
     :interrupted => 130  // as a shell reports Ctrl-C
   }

@@ -178,3 +178,23 @@ test "whatever fails during a save, the file holds the old studio or the new one
     expect top_string(read_file_bytes("m.json")) is some(50 | 60)
   })
 }
+
+test "p on the sheet saves, quits and leaves the sheet in the terminal" {
+  with_machine(() => {
+    process = open("m.json")
+    process.type_text("+cp")
+    expect process.wait_for_exit(1s) == 0
+    expect screen(process).contains("Hang Top from the ceiling by its 60 mm string")
+    expect top_string(read_file_bytes("m.json")) == 60
+  })
+}
+
+test "it asks before throwing away changes to the example" {
+  with_machine(() => {
+    process = open("")
+    press(process, "+q", "Quit without saving?")
+    press(process, "n+", "780 mm tall")
+    process.type_text("qy")
+    expect process.wait_for_exit(1s) == 0
+  })
+}

@@ -92,7 +92,12 @@ fn piece_cell(row: Row, column: Column, is_striking: Bool) -> (Text, Style) {
 fn sketch_panel(app: App) {
   selected = app.selected_name()
   ui.panel("From the side", width: :fill, height: :fill, () => {
-    if app.studio.mobile is none { return ui.text("Nothing hangs from the ceiling yet.") }
+    if app.studio.mobile is none {
+      return ui.text(
+        "Nothing hangs from the ceiling yet. Select CEILING and press r for the top rod, or select PILE and press s for a shape."
+      )
+    }
+
     ui.canvas((edit frame) => sketch.draw(edit frame, app.review.figures, figure => {
       figure_style(figure, selected == figure.name, app.review.striking.has(figure.name))
     }))

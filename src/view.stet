@@ -6,6 +6,24 @@ import ./card { Card }
 import ./panels
 import ./pieces { Form, Piece }
 
+const key_guide: List<(Text, Text)> = [
+  ("↑ ↓", "select a piece"),
+  ("s  r", "add a shape or a rod, on the selected rod or in the pile"),
+  ("a", "add a rod above it"),
+  ("Enter", "change its name and measurements"),
+  ("Space", "pick it up, to hang it elsewhere or swap it"),
+  ("t", "take it down to the pile"),
+  ("← →", "slide it along its rod by {step} mm"),
+  ("-  +", "shorten or lengthen its string by {step} mm"),
+  ("[  ]", "shorten or lengthen the rod by {step} mm"),
+  ("f", "flip the rod end for end"),
+  ("x", "delete it, with all that hangs from it"),
+  ("u  U", "undo or redo"),
+  ("z", "zoom the sketch in or out"),
+  ("c", "read the warnings, cutting list and assembly order"),
+  ("q", "quit"),
+]
+
 // This runs again after every key or timer, so it changes the state only inside a handler.
 pub fn show(edit app: App) {
   // A notice lasts until the next key, which goes on to its own handler.
@@ -15,12 +33,18 @@ pub fn show(edit app: App) {
   })
 
   title_line(app)
-  panels.show(edit app)
-  status_line(app)
+  if app.mode is not :reading(_) {
+    panels.show(edit app)
+    status_line(app)
+  }
+
   match copy app.mode {
     :browsing => browsing_keys(edit app)
     :carrying(name) => carrying_keys(edit app, name)
     :measuring(_) => card_dialog(edit app)
+    :reading(lines) => sheet_panel(edit app, lines.value)
+    :helping => help_dialog(edit app)
+    :confirming_quit => quit_dialog(edit app)
   }
 
   ui.key_help()
@@ -34,8 +58,12 @@ fn browsing_keys(edit app: App) {
   if is_typed(' ', "pick up") { app.pick_up() }
   if is_typed('t') { app.take_down() }
   adjusting_keys(edit app)
-  if is_typed('z', "zoom") { app.is_zoomed = not app.is_zoomed }
-  if is_typed('q', "quit") { ui.quit() }
+  if is_typed('z') { app.is_zoomed = not app.is_zoomed }
+  if is_typed('c', "cutting list") { app.read_sheet() }
+  if is_typed('?', "keys") { app.mode = :helping }
+  if is_typed('q', "quit") {
+    if app.would_lose_work() { app.mode = :confirming_quit } else { ui.quit() }
+  }
 }
 
 fn carrying_keys(edit app: App, carried: Str) {
@@ -91,7 +119,7 @@ fn adjusting_keys(edit app: App) {
   if is_typed(']') { app.lengthen_rod(step) }
   if is_typed('f') { app.flip() }
   if is_typed('x') or ui.is_pressed(:delete) { app.delete() }
-  if is_typed('u', "undo") { app.undo() }
+  if is_typed('u') { app.undo() }
   if is_typed('U') { app.redo() }
 }
 
@@ -137,4 +165,45 @@ fn card_fields(edit open: Card) -> Bool {
   }
 
   is_entered
+}
+
+fn sheet_panel(edit app: App, lines: [Text]) {
+  ui.panel("Cutting list and assembly order", height: :fill, () => {
+    ui.scroll_list(
+      "sheet",
+      lines.size,
+      index => ui.text(if lines[index].is_empty() { " " } else { lines[index] }),
+    )
+  })
+
+  if ui.is_pressed(:escape, help: "back") or is_typed('c') or is_typed('q') { app.mode = :browsing }
+  if is_typed('p', "print it and quit") {
+    app.prints_at_exit = true
+    ui.quit()
+  }
+}
+
+fn help_dialog(edit app: App) {
+  ui.dialog("keys", "Keys", width: :fixed(70), () => {
+    for (keys, meaning) in key_guide {
+      ui.row(() => {
+        ui.label(keys, style: Style { bold: true }, width: :fixed(8))
+        ui.label(meaning)
+      })
+    }
+
+    ui.label("")
+    ui.label("* could strike another piece    ! balances too near an end")
+    if ui.is_pressed(:escape, help: "back") or is_typed('?') or is_typed('q') {
+      app.mode = :browsing
+    }
+  })
+}
+
+fn quit_dialog(edit app: App) {
+  ui.dialog("quit", "Quit without saving?", () => {
+    ui.text("Changes to the example aren't saved. To keep your work, start with a file's name.")
+    if is_typed('y', "quit") { ui.quit() }
+    if ui.is_pressed(:escape, help: "stay") or is_typed('n') { app.mode = :browsing }
+  })
 }

@@ -191,6 +191,19 @@ test "a name that's taken, or a place past the rod's end, changes nothing" {
   expect notice_after("{up}s").starts_with("Top already hangs from the ceiling.")
 }
 
+test "c shows the sheet, which scrolls, and Escape goes back to the same piece" {
+  expect screen_after("c").text().contains("Arm  200 mm  20 g/m")
+  expect screen_after("c\x1b[F").text().contains("Hang Top from the ceiling")
+  expect selected_line(screen_after("{down}c{down}\x1b{down}")) == "└ Arm 500 50 44 55"
+  expect notice_after("tc").starts_with("There's nothing to cut")
+}
+
+test "the keys fit on the bottom line, and ? explains the rest" {
+  expect screen_after("").text().contains("q quit")
+  expect screen_after("?").text().contains("flip the rod")
+  expect studio_after("?xf\x1b") == stocked()
+}
+
 test "whatever keys are pressed, undo leads back to the start" (choices: List<u8>) {
   var app = App.new(stocked()), session = ui.Session.new((80, 24))
   _ = render(edit session, edit app)
