@@ -23,11 +23,17 @@ table Column | title: Str | align: ui.Align {
 
 pub fn show(edit app: App) {
   ui.with_size((screen_width, _) => ui.row(height: :fill, () => {
-    if not app.is_zoomed { outline_panel(edit app, screen_width) }
+    if app.is_zoomed { selection_keys(edit app) } else { outline_panel(edit app, screen_width) }
     sketch_panel(app)
   }))
 
   warnings_panel(app)
+}
+
+// The outline handles these itself when it's on the screen.
+fn selection_keys(edit app: App) {
+  if app.selected > 0 and ui.is_pressed(:up) { app.selected -= 1 }
+  if app.selected + 1 < app.review.lines.size and ui.is_pressed(:down) { app.selected += 1 }
 }
 
 // This takes the width that its text needs, but leaves the sketch a third of the screen.

@@ -53,7 +53,7 @@ test "a lone shape needs only its string" {
 test "each wire has its own total, and a flagged rod is flagged in its step" {
   text = sheet_of(rod("Top", 300, [(0, rod("Low", 100, [(50, shape("Sun"))], wire: 9))]))
   expect text.contains("In all, 100 mm of 9 g/m wire.\nIn all, 300 mm of 20 g/m wire.")
-  expect text.contains("- Top balances only 8 mm")
+  expect text.contains("- Top balances at 8 mm")
     and text.contains("at 8 mm, which is TOO NEAR THE END")
 }
 

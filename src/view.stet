@@ -127,8 +127,15 @@ fn card_dialog(edit app: App) {
   :measuring(shown) = copy app.mode else return
   ui.dialog("card", shown.title, width: :fixed(68), () => {
     is_entered = if edit app.mode is :measuring(open) { card_fields(edit open) } else { false }
-    ui.label(shown.problem, style: Style { color: :red })
-    if is_entered or ui.is_pressed(:enter, help: "next, or done") {
+    if shown.problem.is_empty() {
+      ui.label("Enter goes on to what's missing, or finishes. ↑ and ↓ move.", style: Style {
+        dim: true,
+      })
+    } else {
+      ui.text(shown.problem, style: Style { color: :red })
+    }
+
+    if is_entered or ui.is_pressed(:enter) {
       if copy app.mode is :measuring(filled) and app.submit(filled) is some(field) {
         ui.focus(field.name)
       }

@@ -35,7 +35,7 @@ test "the outline shows where a piece is tied, its string, its load and its bala
 test "a rod that balances near its end is marked" {
   frame = screen_after("", studio_with(rod("Top", 200, [(0, shape("Sun", 96))])))
   expect selected_line(frame) == "Top 50 100 ! 4"
-  expect frame.text().contains("! Top balances only 4 mm") and not frame.text().contains("clear")
+  expect frame.text().contains("! Top balances at 4 mm") and not frame.text().contains("clear")
 }
 
 test "the warnings about the selected piece are the ones that are shown" {
@@ -58,6 +58,7 @@ test "z gives the sketch the whole width, and brings the outline back" {
   expect not screen_after("z").text().contains("Outline")
     and screen_after("z").text().contains("Moon")
   expect screen_after("zz").text().contains("Outline")
+  expect selected_line(screen_after("z{down}{down}{up}z")) == "├ Sun 0 50 120"
 }
 
 test "the pile is listed below the mobile" {

@@ -7,7 +7,7 @@ pub const all_clear = "Every piece swings clear, and no rod balances too near an
 
 pub type Warning = near_end(NearEnd) | clash(Clash)
 
-pub data NearEnd { rod: Text, side: Side, distance: Int, needed: Int }
+pub data NearEnd { rod: Text, mark: Int, side: Side, needed: Int }
 pub type Side = left | right
 
 pub fn find(mobile: Piece) -> List<Warning> {
@@ -21,12 +21,10 @@ fn add_near_ends(edit found: List<Warning>, piece: Piece) {
   :rod(rod) = piece.body else return
   point = balance.point(rod)
   if point.is_near_end {
-    // The distance is rounded down, so that it never reads as if it were enough.
-    (left, right) = (point.low, rod.length - point.high)
     found.push(:near_end(NearEnd {
       rod: piece.name,
-      side: if left <= right { :left } else { :right },
-      distance: min(left, right),
+      mark: point.mark,
+      side: if 2 * point.mark <= rod.length { :left } else { :right },
       needed: balance.end_room(rod),
     }))
   }
@@ -55,7 +53,7 @@ pub fn Warning.is_about(self, name: Str) -> Bool {
 
 pub fn Warning.message(self) -> Text {
   match self {
-    :near_end(near) => "{near.rod} balances only {near.distance} mm from its {near.side.name} end, and needs {near.needed} mm."
+    :near_end(near) => "{near.rod} balances at {near.mark} mm, less than {near.needed} mm from its {near.side.name} end."
     :clash(clash) => {
       (first, second) =
         (describe(clash.first, clash.first_part), describe(clash.second, clash.second_part))

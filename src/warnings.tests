@@ -7,8 +7,8 @@ test "a sound mobile has no warnings" { expect find(two_tiers()).is_empty() }
 test "a rod is flagged at any depth, with the end that it's near" {
   low = rod("Low", 200, [(0, shape("Feather", 1)), (200, shape("Anvil", 500))])
   expect messages(rod("Top", 600, [(0, low)])) == [
-    "Top balances only 6 mm from its left end, and needs 60 mm.",
-    "Low balances only 1 mm from its right end, and needs 20 mm.",
+    "Top balances at 7 mm, less than 60 mm from its left end.",
+    "Low balances at 199 mm, less than 20 mm from its right end.",
   ]
 }
 
