@@ -1,7 +1,7 @@
-// Types into the built program, PROGRAM, on a terminal of its own, and checks what it draws.
-//
-// Keep this to starting, a key or two and quitting. Test whole screens with a ui.Session.
+// Types into the built program, PROGRAM, on a terminal of its own, and checks what it draws and
+// saves.
 import exec
+import io
 import net
 import settings
 import tasks
@@ -25,14 +25,19 @@ fn main() {
     input_permit: exec.any_input(),
   }
 
-  // To pass arguments, write "{program} ARG" in place of `program`.
-  :started(child) = exec.start(program, options) else panic("it didn't start")
+  :started(child) = exec.start("{program} new.json", options) else panic("it didn't start")
   terminal = Exec.stream(child, :input) else panic("it has no terminal")
   var screen = tui.Pane.new(80, 24, 0)
-  wait_for(terminal, edit screen, "Beam")
-  terminal.add("q".bytes)
+  wait_for(terminal, edit screen, "Nothing hangs")
+
+  // A 300 mm rod, with 200 g at one end and 100 g at the other.
+  terminal.add("rTop\r300\rsSun\r200\r50\r60\rsMoon\r100\r40\r40\rc".bytes)
+  wait_for(terminal, edit screen, "Top  300 mm  25 g/m     8 g   101 mm")
+  terminal.add("p".bytes)
+  wait_for(terminal, edit screen, "Hang Top from the ceiling")
 
   // Read to the end, since it can't end while the terminal's buffer is full.
   while tasks.limit_waits(10s, () => terminal.next()) is not none {}
   if not exec.wait_for_end(child) is :exited(0) { panic("it didn't end cleanly") }
+  if not io.read_text("new.json").contains("Moon") { panic("it didn't save the mobile") }
 }
