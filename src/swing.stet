@@ -8,7 +8,7 @@ import ./balance
 import ./pieces { Hanger, Piece, Position, Rod }
 
 // Wire has a thickness and strings stretch, so a miss by less than this isn't called clear.
-pub const min_gap = 5
+const min_gap = 5
 
 // What would do the striking.
 pub type Part = body | string
@@ -38,10 +38,6 @@ pub fn clashes(piece: Piece) -> List<Clash> {
   :rod(rod) = piece.body else return []
   var found = clashes_across(rod.hangers)
   for index, hanger in rod.hangers {
-    invariant every first: Text, second: Text, x: Position, y: Int {
-      if branches_meet(rod.hangers, first, second, x, y) { warns(found, first, second) }
-    }
-
     invariant every done in 0..index {
       every first: Text, second: Text, x: Position, y: Int {
         if can_meet(rod.hangers[done].piece, first, second, x, y) { warns(found, first, second) }
@@ -73,15 +69,13 @@ fn clashes_across(hangers: [Hanger]) -> List<Clash> {
 
   var found = List<Clash>()
   for later in 0..hangers.size {
-    invariant every done in 0..later {
-      every other in 0..done { is_checked(hangers[other], hangers[done], found) }
-    }
-
     for earlier in 0..later {
+      // The pairs that earlier rounds checked stay checked, since the list only grows.
       invariant every done in 0..later {
         every other in 0..done { is_checked(hangers[other], hangers[done], found) }
       }
 
+      // This round's pairs are checked one at a time.
       invariant every other in 0..earlier { is_checked(hangers[other], hangers[later], found) }
 
       found.append(clashes_of_pair(hangers[earlier], hangers[later]))
@@ -98,9 +92,6 @@ fn clashes_of_pair(one: Hanger, other: Hanger) -> List<Clash> {
   found = clashes_between(firsts, seconds, (one.at - other.at).abs())
   prove every first: Text, second: Text, x: Position, y: Int {
     if pair_meets(one, other, first, second, x, y) { warns(found, first, second) }
-  } by {
-    prove covers(firsts, first, (x - one.at).abs(), y)
-    prove covers(seconds, second, (x - other.at).abs(), y)
   }
 
   found
