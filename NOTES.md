@@ -14,3 +14,20 @@
 5. The cutting list has every rod and string once, and the assembly order never asks me to hang a rod that I haven't finished.
 6. Trying another arrangement never loses or doubles a piece, and I can undo it.
 7. What I've measured isn't lost: a saved file is never left half written, or written over when it can't be read.
+
+## Other rules
+- A shape weighs 1 g to a tonne, a length is 1 mm to 100 m, and wire weighs 1 g to 100 kg a metre.
+- No two pieces have the same name. A name that's left blank becomes "Shape 1", "Rod 1" and so on.
+- A balance point that's exactly between two millimetres is marked at the right-hand one.
+- A rod can hold any number of pieces. A new one goes to its left end, then its right end, and then the middle of its widest gap.
+- A piece that's added or put down while a shape is selected goes beside that shape.
+- A piece takes its string, and all that hangs from it, when it's moved or swapped.
+- When a rod's length changes, the pieces on it keep their places in proportion, to the nearest millimetre.
+- A new string is 100 mm. A new rod has the wire of the rod that it hangs from, or else 25 g/m.
+- The sketch, the warnings and the sheet cover only what hangs from the ceiling, and not the pile.
+- The sketch shows every arm flat to the viewer. A shape's form only changes the sketch, since any shape is taken to sweep its full width.
+- The cutting list has finished lengths, with nothing added for loops or knots.
+- Each pair of pieces gets one warning at most. The screen shows three, with the selected piece's first, and the sheet has them all.
+- Undo goes back to when the program started.
+- A new file is made at the first change. Changes are saved within about a quarter of a second, and at exit.
+- A save is refused if another program has changed the file. A save that fails is shown and tried again, and if the last one fails, the file's contents are printed and the exit code is 1.

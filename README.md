@@ -1,3 +1,90 @@
 # Hanging Mobile Balancer
 
-A full-screen terminal program for planning a hanging mobile.
+A full-screen terminal program for planning a hanging mobile before you bend any wire. Type in your
+shapes, and hang them from rods and rods from other rods. It works out the load on each string and
+where each rod balances, sketches the mobile from the side, warns where turning arms could strike
+each other, and prints a cutting list and an assembly order.
+
+```
+368 g in all, 760 mm tall, and 1710 mm across as it turns.
+╭ Outline (mm, g) ─────────────────────────╮╭ From the side ───────────────────╮
+│Piece              At String Load Balance ││          ⢸ Beam                  │
+│CEILING                                   ││   ⢰⠒⠒⠒⠒⠒⠒⠚⠒⠒⠒⠒⠒⠒⠒⠒⠒⠒⡆ Bough      │
+│Beam                     100  368     276 ││  ⢀⣸⣀           ⣀⣀⣀⣀⣀⣇⣀⣀⣀⣀⣀⣀      │
+│├ Sun               0    120  210         ││ ⣰⣿⣿⣿⣷⡀        ⢀⣇⡀         ⢸      │
+│└ Bough           680    110  141     189 ││ ⢿⣿⣿⣿⣿⠇       ⢠⣿⠋          ⢸ Twig │
+│  ├ Moon            0     90   75         ││ ⠈⠻⠿⠿⠋        ⠘⣿⣄        ⣀⣀⣸⣀⣀⣀⣀  │
+│  └ Twig          440    230   55     102 ││  Sun          ⠈⠉⠁      ⢀⡇     ⢸  │
+│    ├ Star          0     70   30         ││              Moon     ⠰⣿⣿⠆    ⣸⡀ │
+│    └ Leaf        260    150   18         ││                        ⠈⠁    ⢰⣿⣷ │
+│PILE                                      ││                       Star   ⠘⢿⠟ │
+│Sail                     100   95         ││                             Leaf │
+╰──────────────────────────────────────────╯╰──────────────────────────────────╯
+```
+
+## Running it
+
+    stet build
+    tmp/main                      # play with an example, which isn't saved
+    tmp/main mine.json            # start or open your own, and save each change
+    tmp/main mine.json --print    # print its cutting list and assembly order
+
+In a new file, press `r` for the top rod and then `s` for each shape on it. The terminal has to show
+Unicode, and should have at least 80 columns and 24 rows.
+
+| Key | What it does |
+|-|-|
+| ↑ ↓ | Select a piece |
+| `s` `r` | Add a shape or a rod, on the selected rod or in the pile |
+| `a` | Add a rod above the piece |
+| Enter | Change its name and measurements |
+| Space | Pick it up. Select a place, and press Space to hang it there, or `w` to swap |
+| `t` | Take it down to the pile |
+| ← → | Slide it along its rod |
+| `-` `+` | Shorten or lengthen its string |
+| `[` `]` | Shorten or lengthen the rod |
+| `f` | Flip the rod end for end |
+| `x` | Delete it, with all that hangs from it |
+| `u` `U` | Undo or redo |
+| `z` | Zoom the sketch |
+| `c` | Read every warning, the cutting list and the assembly order. There, `p` prints them and quits |
+| `?` `q` | List the keys, or quit |
+
+Everything is in whole grams and millimetres. *At* and *Balance* are measured from a rod's left end.
+A shape is taken to hang by the middle of its top, so for a lopsided one, give twice its longest
+reach from the string as its width. Rods are taken to be straight and level. `!` marks a rod that
+balances too near an end, and `*` a piece that could strike another. NOTES.md says how near is too
+near.
+
+## What's proved
+These hold for every mobile.
+- A string's load is exactly the sum of the shapes and rods below it, and a rod's weight is its
+  wire's to the nearest gram, and at least 1 g.
+- A rod's mark is within half a millimetre of where it balances, counting its own weight, and is on
+  the rod.
+- The mark of a rod that isn't flagged is at least a tenth of its length, and at least 10 mm, from
+  each end.
+- If some turn of the arms could bring two pieces in different branches, or their strings, to the
+  same place (to the millimetre), the pair is in the list of clashes.
+
+## What's only tested
+- That those answers reach the screen and the sheet unchanged, that there are no false alarms, and
+  that a miss by less than 5 mm is warned of. test/large.py compares the printed sheet with a plain
+  model, on mobiles of up to 1,000 pieces.
+- That the cutting list has everything once, and that the assembly order goes from the bottom up.
+- That rearranging loses no piece, and that undo leads back to the start.
+- Saving, including a failing disk, a power cut and two programs on one file.
+- The sketch and the keys.
+
+Each number's range, and that a piece is tied within its rod's length, are checked as it runs.
+
+## The code
+| In src/ | What it has |
+|-|-|
+| pieces, studio | Shapes and rods; the mobile and the pile, and the ways to rearrange them |
+| balance | Loads and balance points |
+| swing, swing_spec | Which pieces could strike, and what that means in the proof |
+| warnings, sheet, outline, sketch, dots | What's written and drawn from those |
+| app, card, view, panels | The interface's state, the card for measurements, the keys and the screen |
+| saved, document | The file's format, and keeping the file up to date |
+| main, example | The command line, and the example mobile |
