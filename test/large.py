@@ -2,7 +2,8 @@
 """Prints large mobiles with the built program, $PROGRAM, and checks them against a plain model.
 
 The model works in exact fractions, and compares each pair of pieces by walking up to the rod that
-they share. Its warnings have to be exactly the program's, so a false alarm fails too.
+they share. Every figure on the sheet is compared. Its warnings have to be exactly the program's, so
+a false alarm fails too.
 """
 import json
 import math
@@ -51,9 +52,9 @@ def weigh(pieces):
             piece.load = piece.shape["grams"]
             continue
         length = piece.rod["length"]
-        grams = max(nearest(Fraction(length * piece.rod["wire"], 1000)), 1)
-        piece.load = grams + sum(below.load for below in piece.hung)
-        piece.point = (Fraction(grams * length, 2) + sum(below.load * below.at for below in piece.hung)) / piece.load
+        piece.grams = max(nearest(Fraction(length * piece.rod["wire"], 1000)), 1)
+        piece.load = piece.grams + sum(below.load for below in piece.hung)
+        piece.point = (Fraction(piece.grams * length, 2) + sum(below.load * below.at for below in piece.hung)) / piece.load
 
 
 def measure(pieces):
@@ -70,18 +71,89 @@ def measure(pieces):
         piece.path.append((piece, 0))
 
 
-def could_strike(one, other):
+def worst_gap(one, other):
+    """The least room between the circles of two parts at one height, or None if the pair is clear."""
     if one.knot - other.bottom >= 5 or other.knot - one.bottom >= 5:
-        return False
+        return None
     for (branch, reach), (other_branch, other_reach) in zip(one.path, other.path):
         if branch is not other_branch:
             room = abs(branch.at - other_branch.at) - reach - other_reach
-            return any(
-                room - radius - other_radius < 5 and top - other_bottom < 5 and other_top - bottom < 5
+            gaps = [
+                room - radius - other_radius
                 for radius, top, bottom in [(one.radius, one.top, one.bottom), (0, one.knot, one.top)]
                 for other_radius, other_top, other_bottom in [(other.radius, other.top, other.bottom), (0, other.knot, other.top)]
-            )
-    return False  # One hangs from the other.
+                if top - other_bottom < 5 and other_top - bottom < 5
+            ]
+            return min((gap for gap in gaps if gap < 5), default=None)
+    return None  # One hangs from the other.
+
+
+def end_room(rod):
+    return max(math.ceil(Fraction(rod.rod["length"], 10)), 10)
+
+
+def is_near_end(rod):
+    return min(rod.point, rod.rod["length"] - rod.point) < end_room(rod)
+
+
+def found(pattern, sheet):
+    return sorted(re.findall(pattern, sheet, re.MULTILINE))
+
+
+def check_summary(sheet, pieces):
+    tall = max(each.bottom for each in pieces)
+    across = 2 * max(each.path[0][1] + each.radius for each in pieces)
+    assert sheet.splitlines()[1] == f"{pieces[0].load} g in all, {tall} mm tall, and {across} mm across as it turns."
+
+
+def check_warnings(sheet, pieces, rods):
+    near_ends = sorted(
+        (each.name, str(nearest(each.point)), str(end_room(each)), "left" if 2 * nearest(each.point) <= each.rod["length"] else "right")
+        for each in rods
+        if is_near_end(each)
+    )
+    assert found(r"^- (P\d+) balances at (\d+) mm, less than (\d+) mm from its (\w+) end\.$", sheet) == near_ends
+
+    clashes = sorted(
+        (sorted([one.name, other.name]), f"overlap by {-gap} mm." if gap < 0 else f"are only {gap} mm apart.")
+        for index, one in enumerate(pieces)
+        for other in pieces[:index]
+        if (gap := worst_gap(one, other)) is not None
+    )
+    printed = found(r"^- (P\d+).* could strike (P\d+).*: their circles (.*)$", sheet)
+    assert sorted((sorted([one, other]), circles) for one, other, circles in printed) == clashes
+    assert ("swings clear" in sheet) == (not near_ends and not clashes)
+
+
+def check_cutting_list(sheet, pieces, rods):
+    assert found(r"^(P\d+) +(\d+) mm +(\d+) g$", sheet) == sorted((each.name, str(each.string), str(each.load)) for each in pieces)
+    assert found(r"^(P\d+) +(\d+) mm +(\d+) g/m +(\d+) g +(\d+) mm$", sheet) == sorted(
+        (each.name, str(each.rod["length"]), str(each.rod["wire"]), str(each.grams), str(nearest(each.point))) for each in rods
+    )
+    assert found(r"^In all, (\d+) mm of string\.$", sheet) == [str(sum(each.string for each in pieces))]
+    assert found(r"^In all, (\d+) mm of (\d+) g/m wire\.$", sheet) == sorted(
+        (str(sum(each.rod["length"] for each in rods if each.rod["wire"] == wire)), str(wire))
+        for wire in {each.rod["wire"] for each in rods}
+    )
+
+
+def check_assembly(sheet, pieces, rods):
+    """Follows the steps as the sculptor would, and expects to finish every rod."""
+    _, *steps, last = sheet.partition("ASSEMBLY")[2].split("\n\n")
+    unfinished = {each.name: each for each in rods}
+    for number, step in enumerate(steps, 1):
+        rod = unfinished.pop(re.search(r"P\d+", step)[0])
+        assert not any(below.name in unfinished for below in rod.hung)
+        caution = ", which is TOO NEAR THE END" if is_near_end(rod) else ""
+        assert step.splitlines() == [
+            f"{number}. Take {rod.name}, the {rod.rod['length']} mm rod.",
+            *(f"   At {each.at} mm, hang {each.name} by its {each.string} mm string." for each in sorted(rod.hung, key=lambda each: each.at)),
+            f"   It balances at {nearest(rod.point)} mm{caution}. Tie its {rod.string} mm string there.",
+        ]
+
+    top = pieces[0]
+    assert not unfinished
+    assert last == f"Hang {top.name} from the ceiling by its {top.string} mm string, which carries {top.load} g.\n"
 
 
 def check(pieces):
@@ -89,24 +161,13 @@ def check(pieces):
         json.dump({"pieces": [piece.entry() for piece in pieces]}, file)
     sheet = subprocess.run([os.environ["PROGRAM"], "mobile.json", "--print"], capture_output=True, text=True, check=True).stdout
 
-    def found(pattern):
-        return sorted(re.findall(pattern, sheet, re.MULTILINE))
-
     weigh(pieces)
     measure(pieces)
     rods = [piece for piece in pieces if piece.rod]
-    assert found(r"^(P\d+) +(\d+) mm +(\d+) g$") == sorted((each.name, str(each.string), str(each.load)) for each in pieces)
-    assert found(r"^(P\d+) +(\d+) mm .* g +(\d+) mm$") == sorted(
-        (each.name, str(each.rod["length"]), str(nearest(each.point))) for each in rods
-    )
-    assert found(r"^- (P\d+) balances") == sorted(
-        each.name
-        for each in rods
-        if min(each.point, each.rod["length"] - each.point) < max(math.ceil(Fraction(each.rod["length"], 10)), 10)
-    )
-    assert sorted(sorted(pair) for pair in found(r"^- (P\d+).* could strike (P\d+)")) == sorted(
-        sorted([one.name, other.name]) for index, one in enumerate(pieces) for other in pieces[:index] if could_strike(one, other)
-    )
+    check_summary(sheet, pieces)
+    check_warnings(sheet, pieces, rods)
+    check_cutting_list(sheet, pieces, rods)
+    check_assembly(sheet, pieces, rods)
 
 
 rng = random.Random(1)
