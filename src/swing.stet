@@ -26,7 +26,10 @@ pub data Clash {
 // that are measured down from the top of that string.
 data Sweep { radius: Int, top: Int, bottom: Int }
 
-data Swing { name: Text, body: Sweep, string: Sweep }
+type Swing { name: Text, body: Sweep, string: Sweep }
+  // A piece begins where its string ends, and swings at least as wide.
+  claim @string.top <= @string.bottom and @string.bottom == @body.top <= @body.bottom
+  claim @string.radius <= @body.radius
 
 // Lists each pair of pieces that isn't clear. A piece is always clear of the rods that it hangs
 // from, since it's below them.
@@ -52,8 +55,18 @@ pub fn clashes(piece: Piece) -> List<Clash> {
 
 // The width and the height, in millimetres, of the space that the whole mobile turns in.
 pub fn room_needed(mobile: Piece) -> (Int, Int) {
+  // However the arms turn, nothing leaves that space.
+  claim every name: Text, out: Int, down: Int {
+    if reaches(mobile, name, out, down) { 2 * out <= result.0 and down <= result.1 }
+  }
+
+  listed = swings(mobile, 0, 0)
   var reach = 0, drop = 0
-  for swing in swings(mobile, 0, 0) {
+  for index, swing in listed {
+    invariant every done in listed[..index] {
+      done.body.radius <= reach and done.body.bottom <= drop
+    }
+
     reach = max(reach, swing.body.radius)
     drop = max(drop, swing.body.bottom)
   }

@@ -63,6 +63,13 @@ test "two pieces tied at one place aren't clear" {
   expect strikes(mobile) == ["Short body, Long string"]
 }
 
+test "the room that's needed is set by the widest and the lowest pieces, wherever they're listed" {
+  (wide, low) = (shape("Wide", width: 300), shape("Low", height: 400))
+  hung: List<(Position, Piece)> = [(0, wide), (100, low), (50, shape("Small"))]
+  expect room_needed(rod("Top", 100, each(hung, hung.reversed()))) == (400, 500)
+  expect room_needed(shape("Odd", width: 41)) == (42, 90)
+}
+
 // A slow model, which turns every arm and looks for pieces that touch. A string or a shape is an
 // upright cylinder, and a rod is a row of beads.
 data Solid { name: Text, above: List<Text>, x: F64, z: F64, radius: F64, top: Int, bottom: Int }
@@ -119,11 +126,23 @@ fn touch(a: Solid, b: Solid) -> Bool {
   a.top <= b.bottom and b.top <= a.bottom and (a.x - b.x).hypot(a.z - b.z) <= a.radius + b.radius
 }
 
+const ceiling = Solid { name: "", above: [], x: 0.0, z: 0.0, radius: 0.0, top: 0, bottom: 0 }
+
+test "however the arms turn, the mobile stays in the room that it's said to need" (seed: Seed) {
+  mobile = random_mobile(seed)
+  (across, drop) = room_needed(mobile)
+  var rng = random.new(seed), solids = List<Solid>()
+  for _ in 0..10 { pose(mobile, ceiling, edit rng, edit solids) }
+
+  // The micrometre is for the model's floats.
+  expect solids.all(solid => 2.0 * (solid.x.hypot(solid.z) + solid.radius) <= F64(across) + 0.001)
+  expect solids.map(solid => solid.bottom).max() == drop
+}
+
 test "however the arms turn, pieces that touch have been warned of" (seed: Seed) {
   mobile = random_mobile(seed)
   warned =
     Set.of(clashes(mobile).flat_map(each => [(each.first, each.second), (each.second, each.first)]))
-  ceiling = Solid { name: "", above: [], x: 0.0, z: 0.0, radius: 0.0, top: 0, bottom: 0 }
   var rng = random.new(seed)
   for _ in 0..10 {
     var solids = List<Solid>()
