@@ -5,7 +5,7 @@
 part swing_spec
 
 import ./balance
-import ./pieces { Hanger, Piece, Position, Rod }
+import ./pieces { Hanger, Piece, Rod }
 
 // Wire has a thickness and strings stretch, so a miss by less than this isn't called clear.
 const min_gap = 5
@@ -34,16 +34,16 @@ type Swing { name: Text, body: Sweep, string: Sweep }
 // Lists each pair of pieces that isn't clear. A piece is always clear of the rods that it hangs
 // from, since it's below them.
 pub fn clashes(piece: Piece) -> List<Clash> {
-  claim every first: Text, second: Text, x: Position, y: Int {
-    if can_meet(piece, first, second, x, y) { warns(result, first, second) }
+  claim every meeting: Meeting {
+    if can_meet(piece, meeting) { warns(result, meeting) }
   }
 
   :rod(rod) = piece.body else return []
   var found = clashes_across(rod.hangers)
   for index, hanger in rod.hangers {
     invariant every done in 0..index {
-      every first: Text, second: Text, x: Position, y: Int {
-        if can_meet(rod.hangers[done].piece, first, second, x, y) { warns(found, first, second) }
+      every meeting: Meeting {
+        if can_meet(rod.hangers[done].piece, meeting) { warns(found, meeting) }
       }
     }
 
@@ -76,8 +76,8 @@ pub fn room_needed(mobile: Piece) -> (Int, Int) {
 
 // Compares each of a rod's branches with each of the others.
 fn clashes_across(hangers: [Hanger]) -> List<Clash> {
-  claim every first: Text, second: Text, x: Position, y: Int {
-    if branches_meet(hangers, first, second, x, y) { warns(result, first, second) }
+  claim every meeting: Meeting {
+    if branches_meet(hangers, meeting) { warns(result, meeting) }
   }
 
   var found = List<Clash>()
@@ -103,8 +103,8 @@ fn clashes_of_pair(one: Hanger, other: Hanger) -> List<Clash> {
 
   (firsts, seconds) = (swings(one.piece, 0, 0), swings(other.piece, 0, 0))
   found = clashes_between(firsts, seconds, (one.at - other.at).abs())
-  prove every first: Text, second: Text, x: Position, y: Int {
-    if pair_meets(one, other, first, second, x, y) { warns(found, first, second) }
+  prove every meeting: Meeting {
+    if pair_meets(one, other, meeting) { warns(found, meeting) }
   }
 
   found
@@ -113,7 +113,8 @@ fn clashes_of_pair(one: Hanger, other: Hanger) -> List<Clash> {
 fn clashes_between(firsts: [Swing], seconds: [Swing], distance: Int) -> List<Clash> {
   claim every first in firsts {
     every second in seconds {
-      are_apart(first, second, distance) or warns(result, first.name, second.name)
+      are_apart(first, second, distance)
+        or any each in result { is_clash_of(each, first, second, distance) }
     }
   }
 
@@ -138,7 +139,7 @@ const part_pairs: [(Part, Part); 4] = [
 // `distance` is between the centres of the two circles.
 fn clash(first: Swing, second: Swing, distance: Int) -> Clash? {
   claim (result is none) == are_apart(first, second, distance)
-  claim if result is some(found) { found.first == first.name and found.second == second.name }
+  claim if result is some(found) { is_clash_of(found, first, second, distance) }
 
   for (first_part, second_part) in part_pairs {
     (a, b) = (first.sweep(first_part), second.sweep(second_part))

@@ -1,6 +1,6 @@
 import math
 import random
-import ./pieces { Length }
+import ./pieces { Length, Position }
 import ./samples { Seed, random_mobile, rod, shape, two_tiers }
 
 fn pair(length: Length, left: Piece, right: Piece) -> Piece {
@@ -23,6 +23,7 @@ test "shapes at one height are clear once their circles are 5 mm apart" {
   expect clashes(pair(80, left, right)).map(each => each.gap) == [0]
   expect clashes(pair(60, left, right))
     == [Clash { first: "L", first_part: :body, second: "R", second_part: :body, gap: -20 }]
+  expect clashes(pair(1, left, right)).map(each => each.gap) == [-79]
 }
 
 test "shapes whose circles overlap are clear once their heights are 5 mm apart" {

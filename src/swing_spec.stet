@@ -27,43 +27,45 @@ spec fn arm(rod: Rod, at: Int) -> Int {
   max((at - low).abs(), (at - high).abs())
 }
 
-// Whether two branches of a rod can bring these pieces to one place, `x` along the rod and `y`
-// below it. Two circles that overlap at all do so somewhere between their centres.
-spec fn pair_meets(
-  one: Hanger,
-  other: Hanger,
-  first: Text,
-  second: Text,
-  x: Position,
-  y: Int,
-) -> Bool {
-  reaches(one.piece, first, (x - one.at).abs(), y)
-    and reaches(other.piece, second, (x - other.at).abs(), y)
+// Two pieces that come to one height, `down` below the rod that they share. Each swings out from
+// its branch's string, and that leaves `gap` between their circles, which is negative if those
+// overlap.
+data Meeting { first: Text, first_out: Int, second: Text, second_out: Int, down: Int, gap: Int }
+
+// Whether two branches of a rod can bring that about, with less than 5 mm to spare.
+spec fn pair_meets(one: Hanger, other: Hanger, meeting: Meeting) -> Bool {
+  reaches(one.piece, meeting.first, meeting.first_out, meeting.down)
+    and reaches(other.piece, meeting.second, meeting.second_out, meeting.down)
+    and meeting.first_out + meeting.gap + meeting.second_out == (one.at - other.at).abs()
+    and meeting.gap < 5
 }
 
 spec fn is_checked(one: Hanger, other: Hanger, found: [Clash]) -> Bool {
-  every first: Text, second: Text, x: Position, y: Int {
-    if pair_meets(one, other, first, second, x, y) { warns(found, first, second) }
+  every meeting: Meeting {
+    if pair_meets(one, other, meeting) { warns(found, meeting) }
   }
 }
 
-spec fn branches_meet(hangers: [Hanger], first: Text, second: Text, x: Position, y: Int) -> Bool {
+spec fn branches_meet(hangers: [Hanger], meeting: Meeting) -> Bool {
   any later in 0..hangers.size {
-    any earlier in 0..later {
-      pair_meets(hangers[earlier], hangers[later], first, second, x, y)
-    }
+    any earlier in 0..later { pair_meets(hangers[earlier], hangers[later], meeting) }
   }
 }
 
 // Whether that happens under this rod, or under any rod below it.
-spec fn can_meet(piece: Piece, first: Text, second: Text, x: Position, y: Int) -> Bool {
+spec fn can_meet(piece: Piece, meeting: Meeting) -> Bool {
   :rod(rod) = piece.body else return false
-  branches_meet(rod.hangers, first, second, x, y)
-    or any hanger in rod.hangers { can_meet(hanger.piece, first, second, x, y) }
+  branches_meet(rod.hangers, meeting)
+    or any hanger in rod.hangers { can_meet(hanger.piece, meeting) }
 }
 
-spec fn warns(found: [Clash], first: Text, second: Text) -> Bool {
-  any each in found { each.first == first and each.second == second }
+spec fn warns(found: [Clash], meeting: Meeting) -> Bool {
+  any each in found { reports(each, meeting) }
+}
+
+// Whether a clash names the two pieces, and doesn't understate how close they come.
+spec fn reports(found: Clash, meeting: Meeting) -> Bool {
+  found.first == meeting.first and found.second == meeting.second and found.gap <= meeting.gap
 }
 
 spec fn holds(sweep: Sweep, out: Int, down: Int) -> Bool {
@@ -87,9 +89,24 @@ spec fn are_apart(first: Swing, second: Swing, distance: Int) -> Bool {
     and miss(first.string, second.string, distance)
 }
 
-proof fn warns_of_both(a: [Clash], b: [Clash], first: Text, second: Text) {
-  about warns(a + b, first, second)
-  claim warns(a + b, first, second) == (warns(a, first, second) or warns(b, first, second))
+// Whether a clash names these two, and no parts of theirs that could strike have less room than it
+// says.
+spec fn is_clash_of(found: Clash, first: Swing, second: Swing, distance: Int) -> Bool {
+  found.first == first.name
+    and found.second == second.name
+    and has_room(first.body, second.body, distance, found.gap)
+    and has_room(first.body, second.string, distance, found.gap)
+    and has_room(first.string, second.body, distance, found.gap)
+    and has_room(first.string, second.string, distance, found.gap)
+}
+
+spec fn has_room(a: Sweep, b: Sweep, distance: Int, gap: Int) -> Bool {
+  miss(a, b, distance) or a.radius + b.radius + gap <= distance
+}
+
+proof fn warns_of_both(a: [Clash], b: [Clash], meeting: Meeting) {
+  about warns(a + b, meeting)
+  claim warns(a + b, meeting) == (warns(a, meeting) or warns(b, meeting))
 }
 
 proof fn covers_both(a: [Swing], b: [Swing], name: Text, out: Int, down: Int) {
