@@ -50,7 +50,16 @@ spec fn pull(hangers: [Hanger], halves: Int) -> Int {
 }
 
 // The nearest that a balance point may be to an end without being flagged.
-pub fn end_room(rod: Rod) -> Int { max(rod.length.ceil_div(10), min_end_room) }
+pub fn end_room(rod: Rod) -> Int {
+  claim if rod.length <= 100 { result == 10 } else { 0 <= 10 * result - rod.length < 10 }
+
+  max(rod.length.ceil_div(10), min_end_room)
+}
+
+// Whether a rod still tips toward an end when it's hung as near to that end as it may be.
+pub spec fn is_too_near_end(rod: Rod) -> Bool {
+  tilt(rod, 2 * end_room(rod)) < 0 or tilt(rod, 2 * (rod.length - end_room(rod))) > 0
+}
 
 pub fn point(rod: Rod) -> Balance {
   // Half a millimetre to either side of the mark, the rod tips back toward it.
@@ -58,8 +67,7 @@ pub fn point(rod: Rod) -> Balance {
   claim tilt(rod, 2 * result.low) >= 0 >= tilt(rod, 2 * result.high)
   claim result.low <= result.mark <= result.high <= result.low + 1
   claim (result.low, result.high) == bounds(rod)
-  claim result.is_near_end
-    == (tilt(rod, 2 * end_room(rod)) < 0 or tilt(rod, 2 * (rod.length - end_room(rod))) > 0)
+  claim result.is_near_end == is_too_near_end(rod)
 
   // Nobody is sent to mark a place that isn't on the rod, or left unwarned about one at its tip.
   claim 0 <= result.low and result.high <= rod.length
@@ -74,6 +82,9 @@ pub fn point(rod: Rod) -> Balance {
     invariant total == 2 * (rod.grams() + hung_weight(rod.hangers[..index]))
     invariant moment == rod.grams() * rod.length + 2 * hung_moment(rod.hangers[..index])
 
+    // Every weight pulls somewhere on the rod, so the point is on it too.
+    invariant 0 <= moment <= total * rod.length
+
     grams = load(hanger.piece)
     total += 2 * grams
     moment += 2 * grams * hanger.at
@@ -87,6 +98,13 @@ pub fn point(rod: Rod) -> Balance {
   proof pull_is_linear(rod.hangers, 2 * high)
   proof pull_is_linear(rod.hangers, 2 * end_room(rod))
   proof pull_is_linear(rod.hangers, 2 * (rod.length - end_room(rod)))
+
+  // The rod tips to the right just when it's hung to the left of the exact point.
+  prove (tilt(rod, 2 * end_room(rod)) < 0) == (moment < total * end_room(rod))
+  prove (tilt(rod, 2 * (rod.length - end_room(rod))) > 0)
+    == (moment > total * (rod.length - end_room(rod)))
+  prove (low < end_room(rod)) == (moment < total * end_room(rod))
+  prove (high > rod.length - end_room(rod)) == (moment > total * (rod.length - end_room(rod)))
   Balance { mark, low, high, is_near_end: low < end_room(rod) or high > rod.length - end_room(rod) }
 }
 

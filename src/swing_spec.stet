@@ -1,5 +1,5 @@
 // What it means for two pieces to be able to strike, in terms of the places that each can reach.
-// Only the claims in swing.stet use this.
+// Only claims use this.
 part of swing
 
 // Whether some turn of the arms brings the named piece, or its string, as far as `out` from this
@@ -30,7 +30,7 @@ spec fn arm(rod: Rod, at: Int) -> Int {
 // Two pieces that come to one height, `down` below the rod that they share. Each swings out from
 // its branch's string, and that leaves `gap` between their circles, which is negative if those
 // overlap.
-data Meeting { first: Text, first_out: Int, second: Text, second_out: Int, down: Int, gap: Int }
+pub data Meeting { first: Text, first_out: Int, second: Text, second_out: Int, down: Int, gap: Int }
 
 // Whether two branches of a rod can bring that about, with less than 5 mm to spare.
 spec fn pair_meets(one: Hanger, other: Hanger, meeting: Meeting) -> Bool {
@@ -53,7 +53,7 @@ spec fn branches_meet(hangers: [Hanger], meeting: Meeting) -> Bool {
 }
 
 // Whether that happens under this rod, or under any rod below it.
-spec fn can_meet(piece: Piece, meeting: Meeting) -> Bool {
+pub spec fn can_meet(piece: Piece, meeting: Meeting) -> Bool {
   :rod(rod) = piece.body else return false
   branches_meet(rod.hangers, meeting)
     or any hanger in rod.hangers { can_meet(hanger.piece, meeting) }
@@ -64,7 +64,7 @@ spec fn warns(found: [Clash], meeting: Meeting) -> Bool {
 }
 
 // Whether a clash names the two pieces, and doesn't understate how close they come.
-spec fn reports(found: Clash, meeting: Meeting) -> Bool {
+pub spec fn reports(found: Clash, meeting: Meeting) -> Bool {
   found.first == meeting.first and found.second == meeting.second and found.gap <= meeting.gap
 }
 

@@ -1,7 +1,7 @@
 // What the sculptor should know before she bends any wire, in her words.
 import ./balance
 import ./pieces { Piece }
-import ./swing { Clash }
+import ./swing { Clash, Meeting }
 
 pub const all_clear = "Every piece swings clear, and no rod balances too near an end."
 
@@ -10,7 +10,27 @@ pub type Warning = near_end(NearEnd) | clash(Clash)
 pub data NearEnd { rod: Text, mark: Int, side: Side, needed: Int }
 pub type Side = left | right
 
+// Whether this piece, or one below it, is a rod of that name which balances too near an end.
+spec fn needs_flag(piece: Piece, name: Text) -> Bool {
+  :rod(rod) = piece.body else return false
+  (piece.name == name and balance.is_too_near_end(rod))
+    or any hanger in rod.hangers { needs_flag(hanger.piece, name) }
+}
+
+spec fn flags(found: [Warning], name: Text) -> Bool {
+  any warning in found { warning is :near_end(near) and near.rod == name }
+}
+
+spec fn warns(found: [Warning], meeting: Meeting) -> Bool {
+  any warning in found { warning is :clash(clash) and swing.reports(clash, meeting) }
+}
+
 pub fn find(mobile: Piece) -> List<Warning> {
+  claim every name: Text { flags(result, name) == needs_flag(mobile, name) }
+  claim every meeting: Meeting {
+    if swing.can_meet(mobile, meeting) { warns(result, meeting) }
+  }
+
   var found = List<Warning>()
   add_near_ends(edit found, mobile)
   for clash in take swing.clashes(mobile) { found.push(:clash(clash)) }
@@ -18,6 +38,10 @@ pub fn find(mobile: Piece) -> List<Warning> {
 }
 
 fn add_near_ends(edit found: List<Warning>, piece: Piece) {
+  claim every name: Text {
+    flags(found, name) == (flags(old found, name) or needs_flag(piece, name))
+  }
+
   :rod(rod) = piece.body else return
   point = balance.point(rod)
   if point.is_near_end {
@@ -34,6 +58,12 @@ fn add_near_ends(edit found: List<Warning>, piece: Piece) {
 
 // The names of all the pieces that aren't clear.
 pub fn striking(warnings: [Warning]) -> Set<Text> {
+  claim every name: Text {
+    result.has(name) == any warning in warnings {
+      warning is :clash(clash) and (clash.first == name or clash.second == name)
+    }
+  }
+
   var names = Set<Text>()
   for warning in warnings {
     :clash(clash) = warning else continue

@@ -24,3 +24,19 @@ test "only the pieces in a clash are striking" {
   expect striking(found) == Set.of(["Sun", "Moon"])
   expect found[0].is_about("Moon") and not found[0].is_about("Star")
 }
+
+test "a piece is named and marked when only its string could be struck" {
+  (long, short) = (shape("Long", string: 200), shape("Short"))
+  expect messages(rod("Top", 21, [(0, long), (19, short)])).last()
+    == "Long's string could strike Short: their circles overlap by 1 mm."
+  (left, right) = each((long, short), (short, long))
+  expect striking(find(rod("Top", 21, [(0, left), (19, right)]))) == Set.of(["Long", "Short"])
+}
+
+test "a warning is about the pieces that it names, and no others" {
+  [near_end, clash] = find(rod("Top", 500, [(0, shape("Sun")), (30, shape("Moon"))]))[..]
+    else panic("there should be two warnings")
+  names: List<Text> = ["Top", "Sun", "Moon"]
+  expect names.filter(name => near_end.is_about(name)) == ["Top"]
+  expect names.filter(name => clash.is_about(name)) == ["Sun", "Moon"]
+}
