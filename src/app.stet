@@ -63,6 +63,9 @@ pub type App {
   past: List<Version> = [],
   future: List<Version> = [],
 }
+  // The loads, marks and warnings that are kept for the screen are never out of date.
+  claim identical(@review.value, Review(@studio.value))
+  claim if @studio.mobile is some(mobile) { @review.warnings == warnings.find(mobile) }
 
 pub fn App.new(take studio: Studio) -> App {
   App {

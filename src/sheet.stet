@@ -24,6 +24,8 @@ fn bottom_up(mobile: Piece) -> List<Member> {
 
 // `found` has the mobile's warnings, which come first so that they're read before anything is cut.
 pub fn write(mobile: Piece, found: [Warning]) -> Text {
+  proved require found == warnings.find(mobile)
+
   members = bottom_up(mobile)
   [
     "HANGING MOBILE\n{summary(mobile)}\n",

@@ -38,6 +38,17 @@ test "a rod that balances near its end is marked" {
   expect frame.text().contains("! Top balances at 4 mm") and not frame.text().contains("clear")
 }
 
+test "a flagged rod shows its mark, and not the millimetre below it" {
+  frame = screen_after("", studio_with(rod("Top", 200, [(0, shape("Sun", 100))])))
+  expect selected_line(frame) == "Top 50 104 ! 4"
+}
+
+test "a mobile with a clash isn't called clear, though its rods balance well" {
+  text = screen_after("", studio_with(rod("Top", 30, [(0, shape("A")), (30, shape("B"))]))).text()
+  expect text.contains("1 warning") and text.contains("* A could strike B")
+  expect not text.contains("clear")
+}
+
 test "the warnings about the selected piece are the ones that are shown" {
   top = rod("Top", 500, [
     (0, shape("A")),
@@ -197,6 +208,15 @@ test "c shows the sheet, which scrolls, and Escape goes back to the same piece" 
   expect screen_after("c\x1b[F").text().contains("Hang Top from the ceiling")
   expect selected_line(screen_after("{down}c{down}\x1b{down}")) == "└ Arm 500 50 44 55"
   expect notice_after("tc").starts_with("There's nothing to cut")
+}
+
+test "the sheet that c shows has the warnings of the arrangement as it is now" {
+  shortened = "[".repeat(35)
+  text = screen_after("{shortened}c").text()
+  expect text.contains("- Sun could strike") and not text.contains("clear")
+  expect screen_after("{shortened}c\x1b{"u".repeat(35)}c")
+    .text()
+    .contains("Every piece swings clear")
 }
 
 test "the keys fit on the bottom line, and ? explains the rest" {
