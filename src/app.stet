@@ -141,6 +141,8 @@ fn App.update(edit self, piece: Piece) {
 
 // Moves the selected piece along its rod. It stops at an end.
 pub fn App.slide(edit self, distance: Int) {
+  claim @studio.value.has_pieces_of(old @studio.value)
+
   name = (@require_piece() else return).name
   :rod(holder, at) = copy @studio.get(name).spot else return @tell("{name} isn't on a rod.")
   target = (at + distance).clamp(0, @studio.rod(holder).length)
@@ -204,6 +206,8 @@ pub fn App.pick_up(edit self) {
 
 // After a refusal the piece is still being carried, so that another place can be chosen.
 pub fn App.put_down(edit self, carried: Str) {
+  claim @studio.value.has_pieces_of(old @studio.value)
+
   spot = @selected_spot()
   if @selected_name() != carried {
     @change(carried, changed => changed.move(carried, spot)) catch refusal {
@@ -215,6 +219,8 @@ pub fn App.put_down(edit self, carried: Str) {
 }
 
 pub fn App.swap_with_selected(edit self, carried: Str) {
+  claim @studio.value.has_pieces_of(old @studio.value)
+
   other = @require_piece() else return
   @change(carried, changed => changed.swap(carried, other.name)) catch refusal {
     return @tell(refusal.message())
@@ -224,6 +230,8 @@ pub fn App.swap_with_selected(edit self, carried: Str) {
 }
 
 pub fn App.take_down(edit self) {
+  claim @studio.value.has_pieces_of(old @studio.value)
+
   name = (@require_piece() else return).name
   if @studio.get(name).spot is :pile { return @tell("{name} is already in the pile.") }
   @try_change(name, changed => changed.move(name, :pile))

@@ -1,5 +1,6 @@
 // Everything in the studio, and the ways to rearrange it. Pieces are known by their names, so no
 // two have the same one. A change that's refused leaves the studio as it was.
+import ./census { Wanted, count }
 import ./pieces { Hanger, Piece, Position, Rod }
 
 // The pile holds what isn't hanging in the mobile, which may be a rod with pieces on it.
@@ -25,6 +26,17 @@ pub fn Refusal.message(self) -> Text {
     :hangs_below(lower, upper) if lower == upper => "{upper} can't hang from itself."
     :hangs_below(lower, upper) => "{lower} hangs below {upper}."
   }
+}
+
+// How many are wanted, in the mobile and the pile together.
+pub spec fn Studio.count(self, wanted: Wanted) -> Int {
+  hung = if @mobile is some(top) { count(top, wanted) } else { 0 }
+  hung + @pile.sum(top => count(top, wanted))
+}
+
+// Whether the two have just the same pieces, however those are arranged.
+pub spec fn Studio.has_pieces_of(self, other: Studio) -> Bool {
+  every wanted: Wanted { @count(wanted) == other.count(wanted) }
 }
 
 pub fn Studio.new() -> Studio { Studio {} }
@@ -73,6 +85,13 @@ pub fn Studio.rod(self, name: Str) -> read Rod {
 }
 
 pub fn Studio.add(edit self, take piece: Piece, spot: Spot) {
+  claim if fails { self == old self }
+  claim every wanted: Wanted {
+    if succeeds {
+      @count(wanted) == (old self).count(wanted) + count(old piece, wanted)
+    }
+  }
+
   var names = Set.of(@all().map(placed => placed.piece.name))
   for Placed { piece: added, .. } in branch(piece, spot) {
     if not is_valid_name(added.name) { fail Refusal.bad_name }
@@ -91,19 +110,25 @@ fn is_valid_name(name: Str) -> Bool {
 
 // Takes a piece away, with all that hangs from it.
 pub fn Studio.remove(edit self, name: Str) -> Piece {
-  Placed { piece, spot } = @get(name)
-  removed = copy piece
-  match copy spot {
-    :ceiling => @mobile = none
-    :pile => @pile.retain(each => each.name != name)
-    :rod(holder, _) =>
-      @change_hangers(holder, hangers => hangers.retain(each => each.piece.name != name))
+  claim result.name == name
+  claim every wanted: Wanted {
+    @count(wanted) == (old self).count(wanted) - count(result, wanted)
   }
 
-  removed
+  if @mobile is some(top) and top.name == name { return @mobile.take() else never }
+  if edit @mobile is some(top) and untie(edit top, name) is some(piece) { return piece }
+  if @pile.find_where(top => top.name == name) is some(row) { return @pile.remove(row) }
+  for edit top in @pile {
+    if untie(edit top, name) is some(piece) { return piece }
+  }
+
+  panic("the piece is in the studio")
 }
 
 pub fn Studio.move(edit self, name: Str, spot: Spot) {
+  claim @has_pieces_of(old self)
+  claim if fails { self == old self }
+
   if spot is :rod(holder, _) { @refuse_if_below(holder, name) }
   var moved = copy self
   piece = moved.remove(name)
@@ -113,17 +138,24 @@ pub fn Studio.move(edit self, name: Str, spot: Spot) {
 
 // Each piece takes its string, and all that hangs from it, to the other's place.
 pub fn Studio.swap(edit self, one: Str, other: Str) {
+  claim @has_pieces_of(old self)
+  claim if fails { self == old self }
+
   if one == other { return }
   @refuse_if_below(one, other)
   @refuse_if_below(other, one)
   (one_spot, other_spot) = (copy @get(one).spot, copy @get(other).spot)
-  (first, second) = (@remove(one), @remove(other))
-  @put(first, other_spot)
-  @put(second, one_spot)
+  var swapped = copy self
+  (first, second) = (swapped.remove(one), swapped.remove(other))
+  swapped.put(first, other_spot)
+  swapped.put(second, one_spot)
+  self = swapped
 }
 
 // Puts a changed piece in the place of the one with this name.
 pub fn Studio.replace(edit self, name: Str, take piece: Piece) {
+  claim if fails { self == old self }
+
   spot = copy @get(name).spot
   row = @pile.find_where(each => each.name == name)
   var changed = copy self
@@ -144,6 +176,13 @@ fn Studio.refuse_if_below(self, lower: Str, upper: Str) {
 }
 
 fn Studio.put(edit self, take piece: Piece, spot: Spot) {
+  claim if fails { self == old self }
+  claim every wanted: Wanted {
+    if succeeds {
+      @count(wanted) == (old self).count(wanted) + count(old piece, wanted)
+    }
+  }
+
   match spot {
     :ceiling => {
       if @mobile is some(top) { fail Refusal.ceiling_taken(top.name) }
@@ -151,22 +190,60 @@ fn Studio.put(edit self, take piece: Piece, spot: Spot) {
     }
     :pile => @pile.push(piece)
     :rod(holder, at) => {
-      found = @find(holder) else fail Refusal.no_such_rod(holder)
-      :rod(rod) = found.piece.body else fail Refusal.no_such_rod(holder)
-      if at > rod.length { fail Refusal.past_end(holder, rod.length) }
-      @change_hangers(holder, hangers => hangers.push(Hanger { at, piece }))
+      hanger = Hanger { at, piece }
+      if edit @mobile is some(top) and tie(edit top, holder, hanger) { return }
+      for edit top in @pile {
+        if tie(edit top, holder, hanger) { return }
+      }
+
+      fail Refusal.no_such_rod(holder)
     }
   }
 }
 
-fn Studio.change_hangers(edit self, holder: Str, change: fn(edit List<Hanger>)) {
-  if edit @mobile is some(top) { change_hangers_below(edit top, holder, change) }
-  for edit top in @pile { change_hangers_below(edit top, holder, change) }
+// Returns false if neither this piece nor any below it is the rod called `holder`.
+fn tie(edit piece: Piece, holder: Str, added: Hanger) -> Bool fails Refusal {
+  claim if succeeds and result {
+    every wanted: Wanted {
+      count(piece, wanted) == count(old piece, wanted) + count(added.piece, wanted)
+    }
+  } else {
+    piece == old piece
+  }
+
+  is_holder = piece.name == holder
+  :rod(rod) = edit piece.body else return false
+  if is_holder {
+    if added.at > rod.length { fail Refusal.past_end(holder, rod.length) }
+    rod.hangers.push(copy added)
+    return true
+  }
+
+  for edit hanger in rod.hangers {
+    if tie(edit hanger.piece, holder, added) { return true }
+  }
+
+  false
 }
 
-fn change_hangers_below(edit piece: Piece, holder: Str, change: fn(edit List<Hanger>)) {
-  is_holder = piece.name == holder
-  :rod(rod) = edit piece.body else return
-  if is_holder { return change(edit rod.hangers) }
-  for edit hanger in rod.hangers { change_hangers_below(edit hanger.piece, holder, change) }
+// Takes the named piece from below this one, if it's there.
+fn untie(edit piece: Piece, name: Str) -> Piece? {
+  claim if result is some(gone) {
+    gone.name == name and every wanted: Wanted {
+      count(piece, wanted) == count(old piece, wanted) - count(gone, wanted)
+    }
+  } else {
+    piece == old piece
+  }
+
+  :rod(rod) = edit piece.body else return none
+  if rod.hangers.find_where(hanger => hanger.piece.name == name) is some(index) {
+    return rod.hangers.remove(index).piece
+  }
+
+  for edit hanger in rod.hangers {
+    if untie(edit hanger.piece, name) is some(gone) { return gone }
+  }
+
+  none
 }

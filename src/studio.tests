@@ -46,6 +46,7 @@ test "what can't be built is refused" {
   expect studio.move("Fin", :rod("Arm", 201)) fails :past_end("Arm", 200)
   expect studio.move("Fin", :ceiling) fails :ceiling_taken("Top")
   expect studio.add(rod("New", 10, [(0, shape("Moon"))]), :pile) fails :name_taken("Moon")
+  expect studio.add(rod("New", 10, [(0, shape("New"))]), :pile) fails :name_taken("New")
   expect studio.replace("Fin", shape("Moon")) fails :name_taken("Moon")
   expect studio.add(shape(each("", " Fin", "a\nb", "\x1b[2J")), :pile) fails :bad_name
   expect studio == stocked()

@@ -144,6 +144,11 @@ test "a rod can't hang from its own branch, and is still carried after that" {
   expect app.notice == "Arm hangs below Top." and app.mode == :carrying("Top")
 }
 
+test "a rod can't be swapped with a piece below it" {
+  (app, _) = after(" {down.repeat(3)}w")
+  expect app.notice == "Moon hangs below Top." and app.studio.value == stocked()
+}
+
 test "a piece stays where it was after Escape, or if it's put down on itself" {
   (app, _) = after(each("{down} {down}\x1b", "{down}  "))
   expect app.studio.value == stocked() and app.mode is :browsing
