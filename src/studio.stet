@@ -5,6 +5,7 @@ import ./pieces { Hanger, Piece, Position, Rod }
 
 // The pile holds what isn't hanging in the mobile, which may be a rod with pieces on it.
 pub type Studio { pub readonly mobile: Piece? = none, pub readonly pile: List<Piece> = [] }
+  claim every name: Text { count_in(@mobile, @pile, :named(name)) <= 1 }
 
 pub type Spot = ceiling | pile | rod(name: Text, at: Position)
 
@@ -29,9 +30,11 @@ pub fn Refusal.message(self) -> Text {
 }
 
 // How many are wanted, in the mobile and the pile together.
-pub spec fn Studio.count(self, wanted: Wanted) -> Int {
-  hung = if @mobile is some(top) { count(top, wanted) } else { 0 }
-  hung + @pile.sum(top => count(top, wanted))
+pub spec fn Studio.count(self, wanted: Wanted) -> Int { count_in(@mobile, @pile, wanted) }
+
+spec fn count_in(mobile: Piece?, pile: [Piece], wanted: Wanted) -> Int {
+  hung = if mobile is some(top) { count(top, wanted) } else { 0 }
+  hung + pile.sum(top => count(top, wanted))
 }
 
 // Whether the two have just the same pieces, however those are arranged.
@@ -44,8 +47,18 @@ pub fn Studio.new() -> Studio { Studio {} }
 // A piece, and what it hangs from or lies in.
 pub data Placed { piece: read Piece, spot: Spot }
 
+spec fn count_listed(listed: [Placed], wanted: Wanted) -> Int {
+  listed.count(placed => census.matches(placed.piece, wanted))
+}
+
+spec fn count_waiting(waiting: [Placed], wanted: Wanted) -> Int {
+  waiting.sum(placed => count(placed.piece, wanted))
+}
+
 // Lists every piece, with each rod before what hangs from it.
 pub fn Studio.all(self) -> List<Placed> {
+  claim every wanted: Wanted { count_listed(result, wanted) == @count(wanted) }
+
   var listed = List<Placed>()
   if @mobile is some(top) { listed.append(branch(top, :ceiling)) }
   for top in @pile { listed.append(branch(top, :pile)) }
@@ -53,12 +66,25 @@ pub fn Studio.all(self) -> List<Placed> {
 }
 
 fn branch(top: Piece, take spot: Spot) -> List<Placed> {
+  claim every wanted: Wanted { count_listed(result, wanted) == count(top, wanted) }
+
   var listed = List<Placed>(), waiting: List<Placed> = [Placed { piece: top, spot }]
   while waiting.pop() is some(next) {
+    invariant every wanted: Wanted {
+      count_listed(listed, wanted) + count_waiting(waiting, wanted) == count(top, wanted)
+    }
+
     piece = next.piece
     listed.push(next)
     :rod(rod) = piece.body else continue
-    for _, hanger in reverse rod.hangers {
+    for index, hanger in reverse rod.hangers {
+      invariant every wanted: Wanted {
+        count_listed(listed, wanted)
+            + count_waiting(waiting, wanted)
+            + rod.hangers[..index].sum(each => count(each.piece, wanted))
+          == count(top, wanted)
+      }
+
       waiting.push(Placed { piece: hanger.piece, spot: :rod(piece.name, hanger.at) })
     }
   }
@@ -93,7 +119,13 @@ pub fn Studio.add(edit self, take piece: Piece, spot: Spot) {
   }
 
   var names = Set.of(@all().map(placed => placed.piece.name))
-  for Placed { piece: added, .. } in branch(piece, spot) {
+  listed = branch(piece, spot)
+  for index, Placed { piece: added, .. } in listed {
+    invariant every name: Text {
+      @count(:named(name)) + count_listed(listed[..index], :named(name))
+        == if names.has(name) { 1 } else { 0 }
+    }
+
     if not is_valid_name(added.name) { fail Refusal.bad_name }
     if names.has(added.name) { fail Refusal.name_taken(added.name) }
     names.add(added.name)
@@ -176,6 +208,7 @@ fn Studio.refuse_if_below(self, lower: Str, upper: Str) {
 }
 
 fn Studio.put(edit self, take piece: Piece, spot: Spot) {
+  proved require every name: Text { @count(:named(name)) + count(piece, :named(name)) <= 1 }
   claim if fails { self == old self }
   claim every wanted: Wanted {
     if succeeds {
