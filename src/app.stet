@@ -151,6 +151,8 @@ pub fn App.slide(edit self, distance: Int) {
 }
 
 pub fn App.lengthen_string(edit self, extra: Int) {
+  claim @studio.value.has_names_of(old @studio.value)
+
   piece = @require_piece() else return
   length = piece.string + extra
   string = Length.of(length) else return @tell("A string can't be {length} mm long.")
@@ -158,6 +160,8 @@ pub fn App.lengthen_string(edit self, extra: Int) {
 }
 
 pub fn App.lengthen_rod(edit self, extra: Int) {
+  claim @studio.value.has_names_of(old @studio.value)
+
   (piece, rod) = @require_rod() else return
   wanted = rod.length + extra
   length = Length.of(wanted) else return @tell("A rod can't be {wanted} mm long.")
@@ -165,6 +169,8 @@ pub fn App.lengthen_rod(edit self, extra: Int) {
 }
 
 pub fn App.flip(edit self) {
+  claim @studio.value.has_pieces_of(old @studio.value)
+
   (piece, rod) = @require_rod() else return
   @update(Piece { ..piece, body: :rod(rod.flipped()) })
 }

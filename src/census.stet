@@ -26,3 +26,42 @@ pub spec fn count(piece: Piece, wanted: Wanted) -> Int {
   :rod(rod) = piece.body else return own
   own + rod.hangers.sum(hanger => count(hanger.piece, wanted))
 }
+
+// Whether `part` is this piece or one below it, with all that hangs from it.
+pub spec fn contains(piece: Piece, part: Piece) -> Bool {
+  piece == part
+    or (piece.body is :rod(rod) and any hanger in rod.hangers { contains(hanger.piece, part) })
+}
+
+pub proof fn contains_what_hangs(piece: Piece, part: Piece) {
+  require contains(piece, part)
+  claim if part.body is :rod(rod) {
+    every hanger in rod.hangers { contains(piece, hanger.piece) }
+  }
+}
+
+pub proof fn part_is_counted(piece: Piece, part: Piece) {
+  claim if contains(piece, part) { count(piece, :named(part.name)) >= 1 }
+}
+
+// A name that's used once picks out one part.
+pub proof fn name_settles_part(piece: Piece, one: Piece, other: Piece) {
+  require contains(piece, one), contains(piece, other), one.name == other.name
+  require count(piece, :named(one.name)) <= 1
+  claim one == other
+
+  if piece.body is :rod(rod) {
+    prove every hanger in rod.hangers {
+      if contains(hanger.piece, one) or contains(hanger.piece, other) {
+        count(hanger.piece, :named(one.name)) >= 1
+      }
+    } by {
+      part_is_counted(hanger.piece, one)
+      part_is_counted(hanger.piece, other)
+    }
+
+    if rod.hangers.first_where(hanger => contains(hanger.piece, one)) is some(hanger) {
+      name_settles_part(hanger.piece, one, other)
+    }
+  }
+}

@@ -1,6 +1,6 @@
 // Everything in the studio, and the ways to rearrange it. Pieces are known by their names, so no
 // two have the same one. A change that's refused leaves the studio as it was.
-import ./census { Wanted, count }
+import ./census { Wanted, contains, count }
 import ./pieces { Hanger, Piece, Position, Rod }
 
 // The pile holds what isn't hanging in the mobile, which may be a rod with pieces on it.
@@ -42,6 +42,38 @@ pub spec fn Studio.has_pieces_of(self, other: Studio) -> Bool {
   every wanted: Wanted { @count(wanted) == other.count(wanted) }
 }
 
+// The same, except that the pieces may have other measurements.
+pub spec fn Studio.has_names_of(self, other: Studio) -> Bool {
+  every name: Text { @count(:named(name)) == other.count(:named(name)) }
+}
+
+pub spec fn Studio.contains(self, part: Piece) -> Bool {
+  (@mobile is some(top) and contains(top, part)) or any top in @pile { contains(top, part) }
+}
+
+proof fn name_settles_piece(studio: Studio, one: Piece, other: Piece) {
+  require studio.contains(one), studio.contains(other), one.name == other.name
+  claim one == other
+
+  prove studio.count(:named(one.name)) <= 1
+  prove every top in studio.pile {
+    if contains(top, one) or contains(top, other) { count(top, :named(one.name)) >= 1 }
+  } by {
+    census.part_is_counted(top, one)
+    census.part_is_counted(top, other)
+  }
+
+  if studio.mobile is some(top) {
+    census.part_is_counted(top, one)
+    census.part_is_counted(top, other)
+    if contains(top, one) { census.name_settles_part(top, one, other) }
+  }
+
+  if studio.pile.first_where(top => contains(top, one)) is some(top) {
+    census.name_settles_part(top, one, other)
+  }
+}
+
 pub fn Studio.new() -> Studio { Studio {} }
 
 // A piece, and what it hangs from or lies in.
@@ -58,6 +90,7 @@ spec fn count_waiting(waiting: [Placed], wanted: Wanted) -> Int {
 // Lists every piece, with each rod before what hangs from it.
 pub fn Studio.all(self) -> List<Placed> {
   claim every wanted: Wanted { count_listed(result, wanted) == @count(wanted) }
+  claim every placed in result { @contains(placed.piece) }
 
   var listed = List<Placed>()
   if @mobile is some(top) { listed.append(branch(top, :ceiling)) }
@@ -67,6 +100,7 @@ pub fn Studio.all(self) -> List<Placed> {
 
 fn branch(top: Piece, take spot: Spot) -> List<Placed> {
   claim every wanted: Wanted { count_listed(result, wanted) == count(top, wanted) }
+  claim every placed in result { contains(top, placed.piece) }
 
   var listed = List<Placed>(), waiting: List<Placed> = [Placed { piece: top, spot }]
   while waiting.pop() is some(next) {
@@ -75,6 +109,7 @@ fn branch(top: Piece, take spot: Spot) -> List<Placed> {
     }
 
     piece = next.piece
+    proof census.contains_what_hangs(top, piece)
     listed.push(next)
     :rod(rod) = piece.body else continue
     for index, hanger in reverse rod.hangers {
@@ -102,6 +137,8 @@ pub fn Studio.find(self, name: Str) -> Placed? {
 
 // Like `find`, for a name that came from this studio.
 pub fn Studio.get(self, name: Str) -> Placed {
+  claim result.piece.name == name and @contains(result.piece)
+
   @find(name) else panic("the piece is in the studio")
 }
 
@@ -142,7 +179,7 @@ fn is_valid_name(name: Str) -> Bool {
 
 // Takes a piece away, with all that hangs from it.
 pub fn Studio.remove(edit self, name: Str) -> Piece {
-  claim result.name == name
+  claim result.name == name and (old self).contains(result)
   claim every wanted: Wanted {
     @count(wanted) == (old self).count(wanted) - count(result, wanted)
   }
@@ -187,17 +224,29 @@ pub fn Studio.swap(edit self, one: Str, other: Str) {
 // Puts a changed piece in the place of the one with this name.
 pub fn Studio.replace(edit self, name: Str, take piece: Piece) {
   claim if fails { self == old self }
+  claim every wanted: Wanted {
+    if succeeds {
+      @count(wanted)
+        == (old self).count(wanted)
+          - count((old self).get(name).piece, wanted)
+          + count(old piece, wanted)
+    }
+  }
 
   spot = copy @get(name).spot
   row = @pile.find_where(each => each.name == name)
   var changed = copy self
-  _ = changed.remove(name)
+  gone = changed.remove(name)
+  proof name_settles_piece(self, gone, @get(name).piece)
   changed.add(piece, spot)
-  if row is some(index) {
-    changed.pile.insert(index, changed.pile.remove(changed.pile.size - 1))
-  }
-
+  if row is some(index) { changed.move_last_in_pile(index) }
   self = changed
+}
+
+fn Studio.move_last_in_pile(edit self, row: Size) {
+  claim @has_pieces_of(old self)
+
+  @pile.insert(row, @pile.remove(@pile.size - 1))
 }
 
 fn Studio.refuse_if_below(self, lower: Str, upper: Str) {
@@ -262,7 +311,7 @@ fn tie(edit piece: Piece, holder: Str, added: Hanger) -> Bool fails Refusal {
 // Takes the named piece from below this one, if it's there.
 fn untie(edit piece: Piece, name: Str) -> Piece? {
   claim if result is some(gone) {
-    gone.name == name and every wanted: Wanted {
+    gone.name == name and contains(old piece, gone) and every wanted: Wanted {
       count(piece, wanted) == count(old piece, wanted) - count(gone, wanted)
     }
   } else {

@@ -87,6 +87,7 @@ test "the arrows slide a piece along its rod, and it stays selected as it passes
   expect selected_line(screen_after("{down.repeat(2)}{left.repeat(30)}{up}{right.repeat(25)}"))
     == "└ * Sun 250 50 120"
   expect notice_after("{down}{left}") == "Sun is at the end of Top."
+  expect studio_after("{down}\r\t\t\t\t\t{erase}495\r{right}").get("Sun").spot == :rod("Top", 500)
   expect notice_after(left) == "Top isn't on a rod."
 }
 
