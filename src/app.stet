@@ -66,6 +66,15 @@ pub type App {
   // The loads, marks and warnings that are kept for the screen are never out of date.
   claim identical(@review.value, Review(@studio.value))
   claim if @studio.mobile is some(mobile) { @review.warnings == warnings.find(mobile) }
+  // Whatever changes the studio leaves the one before it for undo, and forgets no earlier one.
+  claim every method except [undo, show] {
+    (@studio == old @studio and @past == old @past) or is_next(@past, old @past, old @studio.value)
+  }
+
+// Whether `versions` is `earlier`, and then a version of this studio.
+spec fn is_next(versions: [Version], earlier: [Version], studio: Studio) -> Bool {
+  versions.last() is some(last) and last.studio.value == studio and versions == earlier + [last]
+}
 
 pub fn App.new(take studio: Studio) -> App {
   App {
@@ -108,12 +117,24 @@ fn App.show(edit self, version: Version) {
 }
 
 pub fn App.undo(edit self) {
+  claim if (old @past).is_empty() {
+    @studio == old @studio
+  } else {
+    is_next(old @past, @past, @studio.value) and is_next(@future, old @future, old @studio.value)
+  }
+
   earlier = @past.pop() else return @tell("There's nothing to undo.")
   @future.push(@version())
   @show(earlier)
 }
 
 pub fn App.redo(edit self) {
+  claim if (old @future).is_empty() {
+    @studio == old @studio
+  } else {
+    is_next(old @future, @future, @studio.value)
+  }
+
   later = @future.pop() else return @tell("There's nothing to redo.")
   @past.push(@version())
   @show(later)

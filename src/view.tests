@@ -123,6 +123,11 @@ test "a deleted rod comes back with all that hung from it" {
   expect notice_after("+u-U") == "There's nothing to redo."
 }
 
+test "undo goes all the way back after many changes, and what's redone can be undone again" {
+  expect studio_after("+".repeat(200) + "u".repeat(200)) == stocked()
+  expect studio_after("+fuuUUu") == studio_after("+")
+}
+
 test "a shape from the pile goes to a rod's left end, its right end, or its widest gap" {
   fin_to_spare = "{down.repeat(6)} {down} "
   expect selected_line(screen_after(fin_to_spare)) == "└ Fin 0 50 7"
