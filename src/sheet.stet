@@ -1,6 +1,7 @@
 // The sheet to take to the bench: a cutting list, and an assembly order from the bottom up.
 import unicode
 import ./balance
+import ./census { Wanted, count }
 import ./pieces { Piece, Rod }
 import ./swing
 import ./warnings { Warning }
@@ -8,14 +9,63 @@ import ./warnings { Warning }
 // `tier` is 0 for the top piece, 1 for those that hang from it, and so on.
 data Member { piece: read Piece, tier: Int }
 
+spec fn count_listed(members: [Member], wanted: Wanted) -> Int {
+  members.count(member => census.matches(member.piece, wanted))
+}
+
+// This counts what hangs from the members too.
+spec fn count_below(members: [Member], wanted: Wanted) -> Int {
+  members.sum(member => count(member.piece, wanted))
+}
+
+// Whether each piece that hangs from this member is listed, one tier below it.
+spec fn has_hangers_of(members: [Member], upper: Member) -> Bool {
+  :rod(rod) = upper.piece.body else return true
+  every hanger in rod.hangers {
+    any lower in members { lower.piece == hanger.piece and lower.tier == upper.tier + 1 }
+  }
+}
+
 // Lists every piece with the lowest tier first, so each comes before the rod that it hangs from.
 fn bottom_up(mobile: Piece) -> List<Member> {
+  claim every wanted: Wanted { count_listed(result, wanted) == count(mobile, wanted) }
+
+  // By the time that a rod is reached, all that hangs from it has been dealt with.
+  claim every index, member in result {
+    if member.piece.body is :rod(rod) {
+      every hanger in rod.hangers {
+        any earlier in 0..index { result[earlier].piece == hanger.piece }
+      }
+    }
+  }
+
   var members: List<Member> = [Member { piece: mobile, tier: 0 }], next = 0
   while next < members.size {
+    invariant next <= members.size
+    invariant every wanted: Wanted {
+      count_listed(members[..next], wanted) + count_below(members[next..], wanted)
+        == count(mobile, wanted)
+    }
+
+    invariant every done in 0..next { has_hangers_of(members, members[done]) }
+
     Member { piece, tier } = members[next]
     next += 1
     :rod(rod) = piece.body else continue
-    for hanger in rod.hangers { members.push(Member { piece: hanger.piece, tier: tier + 1 }) }
+    spec before = members
+    for index, hanger in rod.hangers {
+      invariant members
+        == before + rod.hangers[..index].map(each => Member { piece: each.piece, tier: tier + 1 })
+
+      invariant every wanted: Wanted {
+        count_listed(members[..next], wanted)
+            + count_below(members[next..], wanted)
+            + rod.hangers[index..].sum(each => count(each.piece, wanted))
+          == count(mobile, wanted)
+      }
+
+      members.push(Member { piece: hanger.piece, tier: tier + 1 })
+    }
   }
 
   members.sort_by(member => -member.tier)
