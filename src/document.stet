@@ -31,6 +31,11 @@ pub fn Document.holds(self, studio: Studio) -> Bool { @current is some(held) and
 
 // Refuses to write over what another program has saved since this one read the file.
 pub fn Document.save(edit self, studio: Studio) {
+  // The file is only ever replaced whole, and a save that failed is never taken to have worked.
+  claim never uses files except [io.update]
+  claim @holds(studio) == succeeds
+  claim if succeeds and not (old self).holds(studio) { io.update returned _ }
+
   if @holds(studio) { return }
   bytes = saved.encode(studio)
   @current = none

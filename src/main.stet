@@ -25,6 +25,9 @@ data Options {
 
 Options is cli.Cli { file as "FILE" }
 
+// Nothing but a save changes a file.
+claim never uses files except [files.read, Document.save]
+
 // How long the program has to finish after a signal such as SIGTERM.
 const time_to_stop = 5s
 const save_interval = 250ms

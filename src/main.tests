@@ -116,6 +116,26 @@ test "a change is saved however soon the program ends" {
   })
 }
 
+test "a change is saved while a card or the sheet is open" {
+  with_machine(() => {
+    process = open("m.json")
+    process.type_text(each("+s", "+c"))
+    wait(300ms)
+    power_loss()
+    expect top_string(read_file_bytes("m.json")) == 60
+  })
+}
+
+test "a change is saved if the keyboard goes away" {
+  with_machine(() => {
+    process = open("m.json")
+    press(process, "+", "200 mm tall")
+    process.close_input()
+    expect process.wait_for_exit(1s) is not none
+    expect top_string(read_file_bytes("m.json")) == 60
+  })
+}
+
 test "a file that isn't a mobile is left alone" {
   with_machine(() => {
     write_file("list.txt", "shopping list")

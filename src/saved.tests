@@ -17,7 +17,12 @@ test "a studio reads back as it was" (seed: Seed) {
   expect decode(encode(studio)) == studio
 }
 
-test "so does an empty one, and one with rods 100 deep" {
+test "so does a shape of any form and size" (measured: Shape, string: Length) {
+  studio = studio_with(Piece { name: "Sun", string, body: :shape(measured) })
+  expect decode(encode(studio)) == studio
+}
+
+test "so does an empty studio, and one with rods 100 deep" {
   var chain = shape(`Last "one" ☾`)
   for tier in 0..100 { chain = rod("Rod {tier}", 100, [(0, chain)]) }
   studio = each(Studio.new(), studio_with(chain))
