@@ -65,6 +65,12 @@ test "the warnings about the selected piece are the ones that are shown" {
   expect selected_line(at_z) == "└ * Z 500 50 100"
 }
 
+test "the status line has the selected shape's measurements" {
+  expect screen_after("", studio_with(shape("Sun", 120, width: 70, height: 30)))
+    .text()
+    .contains("Sun: a 120 g disc, 70 mm wide and 30 mm tall")
+}
+
 test "z gives the sketch the whole width, and brings the outline back" {
   expect not screen_after("z").text().contains("Outline")
     and screen_after("z").text().contains("Moon")

@@ -1,0 +1,22 @@
+import ./samples { Seed, random_mobile, shape, stocked, studio_with }
+
+test "a card that's accepted as it opens changes no measurement" (seed: Seed, measured: Shape) {
+  start = studio_with(random_mobile(seed), [Piece { ..shape("Loose"), body: :shape(measured) }])
+  for placed in start.all() {
+    var studio = copy start
+    for_piece(start, placed.piece.name).apply(edit studio)
+    expect studio == start
+  }
+}
+
+test "a rod takes the wire that's typed, and keeps its pieces" {
+  var studio = stocked(), card = for_piece(studio, "Arm")
+  card.typed[:wire] = "90"
+  card.apply(edit studio)
+  expect studio.rod("Arm") == Rod { ..stocked().rod("Arm"), wire: 90 }
+}
+
+test "a blank name takes the first number that's free" {
+  studio = studio_with(shape("Shape 1"), [shape("Shape 2"), shape("Shape 4")])
+  expect for_new_shape(studio, :pile).name() == "Shape 3"
+}
