@@ -56,7 +56,6 @@ pub proof fn name_settles_part(piece: Piece, one: Piece, other: Piece) {
         count(hanger.piece, :named(one.name)) >= 1
       }
     } by {
-      part_is_counted(hanger.piece, one)
       part_is_counted(hanger.piece, other)
     }
 

@@ -55,16 +55,13 @@ proof fn name_settles_piece(studio: Studio, one: Piece, other: Piece) {
   require studio.contains(one), studio.contains(other), one.name == other.name
   claim one == other
 
-  prove studio.count(:named(one.name)) <= 1
   prove every top in studio.pile {
     if contains(top, one) or contains(top, other) { count(top, :named(one.name)) >= 1 }
   } by {
-    census.part_is_counted(top, one)
     census.part_is_counted(top, other)
   }
 
   if studio.mobile is some(top) {
-    census.part_is_counted(top, one)
     census.part_is_counted(top, other)
     if contains(top, one) { census.name_settles_part(top, one, other) }
   }
