@@ -89,3 +89,34 @@ test "no rearranging loses, doubles or alters a piece, and a refusal changes not
     expect inventory(studio) == inventory(stocked())
   }
 }
+
+test "a piece goes just where it's sent, and every other stays where it was" (steps: List<Step>) {
+  var studio = stocked(), model = Map.of(studio.all(), each => (each.piece.name, each.spot))
+  for step in steps {
+    (name, spot): (Text, Spot) = match step {
+      :hang(piece, holder, at) => (piece.text, :rod(holder.text, at))
+      :to_ceiling(piece) => (piece.text, :ceiling)
+      :to_pile(piece) => (piece.text, :pile)
+      :swap(one, other) => (one.text, model[other.text])
+    }
+
+    if step is :swap(one, other) {
+      studio.swap(one.text, other.text) catch _ { continue }
+      model[other.text] = model[one.text]
+    } else {
+      studio.move(name, spot) catch _ { continue }
+    }
+
+    model[name] = spot
+    expect Map.of(studio.all(), each => (each.piece.name, each.spot)) == model
+  }
+}
+
+test "a rod that's deep in the pile can be added to and taken from" {
+  var studio = stocked()
+  studio.move("Top", :pile)
+  studio.move("Fin", :rod("Arm", 200))
+  studio.move("Moon", :ceiling)
+  expect places(studio).difference(places(stocked()))
+    == Set.of(["Top pile", "Fin Arm 200", "Moon ceiling"])
+}
