@@ -26,8 +26,9 @@
 - A new string is 100 mm. A new rod has the wire of the rod that it hangs from, or else 25 g/m.
 - The sketch, the warnings and the sheet cover only what hangs from the ceiling, and not the pile.
 - The sketch shows every arm flat to the viewer. A shape's form only changes the sketch, since any shape is taken to sweep its full width.
+- "Across" is the width of the circle that the mobile can sweep around its hook, and "tall" is measured from the ceiling.
 - The cutting list has finished lengths, with nothing added for loops or knots.
-- Each pair of pieces gets one warning at most. The screen shows three, with the selected piece's first, and the sheet has them all.
+- Each pair of pieces gets one warning at most, which gives their greatest overlap. The screen shows three, with the selected piece's first, and the sheet has them all.
 - Undo goes back to when the program started.
-- A new file is made at the first change. Changes are saved within about a quarter of a second, and at exit.
+- A new file is made at the first change, and one that has been deleted is made again at the next. Changes are saved within about a quarter of a second, and at exit.
 - A save is refused if another program has changed the file. A save that fails is shown and tried again, and if the last one fails, the file's contents are printed and the exit code is 1.

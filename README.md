@@ -57,31 +57,60 @@ balances too near an end, and `*` a piece that could strike another. NOTES.md sa
 near.
 
 ## What's proved
-These hold for every mobile.
+These hold for every mobile, of each call that returns. They're about the figures and lists that
+the program works out, and stop where those are put into words or drawn.
+
+**Balance**
 - A string's load is exactly the sum of the shapes and rods below it, and a rod's weight is its
   wire's to the nearest gram, and at least 1 g.
 - A rod's mark is within half a millimetre of where it balances, counting its own weight, and is on
   the rod.
-- The mark of a rod that isn't flagged is at least a tenth of its length, and at least 10 mm, from
-  each end.
-- If some turn of the arms could bring two pieces in different branches, or their strings, to the
-  same place (to the millimetre), the pair is in the list of clashes.
+- A rod has a warning if, and only if, it balances too near an end. The mark of a rod that isn't
+  flagged is at least a tenth of its length, and at least 10 mm, from each end.
+
+**Swing**, to the millimetre
+- If two pieces in different branches, or their strings, share a height, and their circles overlap
+  or are under 5 mm apart, the pair has a warning that doesn't understate the overlap.
+- However the arms turn, the mobile stays inside its stated height and width.
+
+**The sheet and the screen**
+- The list that the cutting list and the assembly steps are written from has each piece once, and
+  has each rod after all that hangs from it.
+- A sheet is always written from the warnings of its own mobile.
+- What the screen draws from was worked out from the arrangement as it is now.
+
+**Rearranging**
+- No two pieces have the same name.
+- Moving, sliding, swapping, taking down and flipping never lose or double a piece, or change its
+  measurements or its string. A move or a swap that's refused changes nothing.
+- The keys that change a string's or a rod's length never lose or double a piece.
+- Each change keeps the arrangement before it, and all the earlier ones. Undo brings back the
+  latest of those, and redo the latest that was undone.
+
+**Saving**
+- A file is only changed by a save, which uses the library's call that replaces it whole.
+- A save that fails is never counted as done.
 
 ## What's only tested
-- That those answers reach the screen and the sheet unchanged, that there are no false alarms, and
-  that a miss by less than 5 mm is warned of. test/large.py compares the printed sheet with a plain
-  model, on mobiles of up to 1,000 pieces.
-- That the cutting list has everything once, and that the assembly order goes from the bottom up.
-- That rearranging loses no piece, and that undo leads back to the start.
-- Saving, including a failing disk, a power cut and two programs on one file.
+- That those answers reach the screen and the sheet unchanged, with the right totals. test/large.py
+  compares every figure and step of the printed sheet with a plain model, on mobiles of up to 1,000
+  pieces.
+- That there are no false alarms of a clash, that no overlap, height or width is overstated, and
+  that heights which miss by less than 5 mm are warned of.
+- That a piece goes where it's sent, with what hangs from it, and that a fair move isn't refused.
+- That a card or a deletion changes just what it should.
+- That a file reads back as it was saved, and isn't written over if it can't be read or another
+  program has changed it. Also a failing disk, a power cut and two programs on one file.
 - The sketch and the keys.
 
-Each number's range, and that a piece is tied within its rod's length, are checked as it runs.
+Each number's range, and that a piece is tied within its rod's length, are checked as it runs. The
+last save after an error in writing to the terminal is neither proved nor tested.
 
 ## The code
 | In src/ | What it has |
 |-|-|
 | pieces, studio | Shapes and rods; the mobile and the pile, and the ways to rearrange them |
+| census, studio_spec | What it means, in the proofs, that no piece is lost or doubled |
 | balance | Loads and balance points |
 | swing, swing_spec | Which pieces could strike, and what that means in the proof |
 | warnings, sheet, outline, sketch, dots | What's written and drawn from those |
