@@ -116,6 +116,21 @@ test "a change is saved however soon the program ends" {
   })
 }
 
+fn has_left_screen(process: HostProcess) -> Bool {
+  process.terminal_output().contains("\x1b[?1049l")
+}
+
+// The simulated machine resumes it at once, so this looks before the next save is due.
+test "a change is saved before Ctrl-Z suspends the program" {
+  with_machine(() => {
+    process = open("m.json")
+    process.type_text("+\x1a")
+    wait(save_interval / 2)
+    expect has_left_screen(process)
+    expect top_string(read_file_bytes("m.json")) == 60
+  })
+}
+
 test "a change is saved while a card or the sheet is open" {
   with_machine(() => {
     process = open("m.json")
