@@ -131,6 +131,17 @@ test "a change is saved before Ctrl-Z suspends the program" {
   })
 }
 
+// These are q, p and every control key, on each of the screens.
+test "no key gives the terminal back while a change is unsaved" {
+  with_machine(() => {
+    process = open("m.json")
+    process.type_text("+{each("", " ", "s", "c", "?")}")
+    process.type_bytes([each(u8('q'), u8('p'), u8(each(0..32)))])
+    wait(save_interval / 2)
+    if has_left_screen(process) { expect top_string(read_file_bytes("m.json")) == 60 }
+  })
+}
+
 test "a change is saved while a card or the sheet is open" {
   with_machine(() => {
     process = open("m.json")
