@@ -73,9 +73,20 @@ fn open_state(file: cli.File?) -> State {
 // Work goes on after a failure, and the save is tried again.
 fn autosave(edit state: State) {
   edit file = state.file else return
-  if file.holds(state.app.studio.value) or not ui.every("save", save_interval) { return }
+  if file.holds(state.app.studio.value) or not is_time_to_save() { return }
   state.app.saving = :on
   file.save(state.app.studio.value) catch e { state.app.saving = :failed("{e}") }
+}
+
+// No timer runs while the program is suspended, so Ctrl-Z doesn't wait for one.
+fn is_time_to_save() -> Bool {
+  var is_suspending = false
+  ui.intercept_keys(event => {
+    is_suspending = event is :key(:char('z'), :ctrl)
+    false
+  })
+
+  ui.every("save", save_interval) or is_suspending
 }
 
 // If the last save fails too, the work is printed so that it isn't lost.
