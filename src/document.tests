@@ -43,6 +43,15 @@ test "so is an earlier version that somebody has put back" {
   expect on_disk() == stocked()
 }
 
+test "so is a version that this program once tried to save, and was refused" {
+  var document = open_stocked()
+  io.save("m.json", saved.encode(lone("Theirs")))
+  expect document.save(lone("Both")) fails ChangedElsewhere {}
+  io.save("m.json", saved.encode(lone("Both")))
+  expect document.save(lone("Mine")) fails ChangedElsewhere {}
+  expect on_disk() == lone("Both")
+}
+
 test "a file that has been deleted is made again" {
   var document = open_stocked()
   io.remove("m.json")
