@@ -52,6 +52,34 @@ test "so is a version that this program once tried to save, and was refused" {
   expect on_disk() == lone("Both")
 }
 
+// There are few versions, so that the two programs often write the same one.
+type Version = a | b | c
+type Turn = mine(Version) | theirs(Version)
+
+test "whoever saves in whatever order, only what this program last saved is written over" (
+  turns: List<Turn>,
+) {
+  io.save("m.json", saved.encode(lone("a")))
+  var document = open("m.json").0, last_saved = lone("a")
+  for turn in turns {
+    match turn {
+      :theirs(version) => io.save("m.json", saved.encode(lone(version.name)))
+      :mine(version) => {
+        (before, wanted) = (on_disk(), lone(version.name))
+        if document.holds(wanted) { continue }
+        if before == last_saved or before == wanted {
+          document.save(wanted)
+          last_saved = wanted
+          expect on_disk() == wanted
+        } else {
+          expect document.save(wanted) fails ChangedElsewhere {}
+          expect on_disk() == before
+        }
+      }
+    }
+  }
+}
+
 test "a file that has been deleted is made again" {
   var document = open_stocked()
   io.remove("m.json")
