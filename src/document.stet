@@ -39,9 +39,13 @@ pub fn Document.save(edit self, studio: Studio) {
   if @holds(studio) { return }
   bytes = saved.encode(studio)
   @current = none
-  @expected.push_unique(bytes)
   io.update(@path, wait: 1s, found => {
-    if found is some(contents) and not @expected.has(copy contents) { fail ChangedElsewhere {} }
+    if found is some(contents) and contents != bytes[..] and not @expected.has(copy contents) {
+      fail ChangedElsewhere {}
+    }
+
+    // From here on, the save may land even if it fails.
+    @expected.push_unique(bytes)
     copy bytes
   })
 
