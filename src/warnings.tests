@@ -19,6 +19,13 @@ test "a clash names both pieces, and says by how much" {
     == ["Sun could strike Moon's string: their circles are only 3 mm apart."]
 }
 
+test "a piece needs 5 mm below the rod that it hangs from" {
+  expect messages(rod("Top", 400, [(200, rod("Arm", 300, [], string: 5))])).is_empty()
+  tight = rod("Top", 400, [(200, rod("Arm", 300, [], string: 4))])
+  expect messages(tight) == ["Arm could strike Top: it hangs only 4 mm below it."]
+  expect striking(find(tight)) == Set.of(["Arm", "Top"])
+}
+
 test "only the pieces in a clash are striking" {
   found = find(rod("Top", 500, [(0, shape("Sun")), (30, shape("Moon")), (500, shape("Star"))]))
   expect striking(found) == Set.of(["Sun", "Moon"])
