@@ -25,10 +25,27 @@ spec fn warns(found: [Warning], meeting: Meeting) -> Bool {
   any warning in found { warning is :clash(clash) and swing.reports(clash, meeting) }
 }
 
+// Whether this rod, or one below it, is called `upper` and has `lower` less than 5 mm below it.
+spec fn hangs_tight(piece: Piece, lower: Text, upper: Text) -> Bool {
+  :rod(rod) = piece.body else return false
+  any hanger in rod.hangers {
+    (piece.name == upper and hanger.piece.name == lower and hanger.piece.string < 5)
+      or hangs_tight(hanger.piece, lower, upper)
+  }
+}
+
+spec fn names_both(found: [Warning], one: Text, other: Text) -> Bool {
+  any warning in found { warning.is_about(one) and warning.is_about(other) }
+}
+
 pub fn find(mobile: Piece) -> List<Warning> {
   claim every name: Text { flags(result, name) == needs_flag(mobile, name) }
   claim every meeting: Meeting {
     if swing.can_meet(mobile, meeting) { warns(result, meeting) }
+  }
+
+  claim every lower: Text, upper: Text {
+    if hangs_tight(mobile, lower, upper) { names_both(result, lower, upper) }
   }
 
   var found = List<Warning>()
