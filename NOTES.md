@@ -3,7 +3,7 @@
 ## Open questions about the spec
 - **How near an end is too near?** The spec gives no figure. A rod is flagged if its exact balance point is less than a tenth of its length (rounded up to a millimetre), or less than 10 mm, from an end.
 - **Where is a circle of swing centred?** Two pieces are compared from the lowest rod that they both hang from, since that rod turns them together. Each circle is centred where its branch is tied to that rod, and covers every turn of every arm in the branch. Measured from the ceiling, even two small shapes at opposite ends of a long rod would never be clear.
-- **Is a near miss clear?** No. Wire has a thickness, so two pieces need 5 mm between their heights or between their circles. A piece's string counts too, since an arm can catch it.
+- **Is a near miss clear?** No. Wire has a thickness, so two pieces need 5 mm between their heights or between their circles. A piece's string counts too, since an arm can catch it. So a piece whose string is under 5 mm isn't clear of the rod that it hangs from.
 - **What does a rod weigh?** It hasn't been cut yet, so it can't be weighed. Its weight is its length times its wire's grams per metre, to the nearest whole gram, and at least 1 g. Strings weigh nothing.
 
 ## Rules that must always hold

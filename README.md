@@ -71,6 +71,7 @@ the program works out, and stop where those are put into words or drawn.
 **Swing**, to the millimetre
 - If two pieces in different branches, or their strings, share a height, and their circles overlap
   or are under 5 mm apart, the pair has a warning that doesn't understate the overlap.
+- A piece that hangs less than 5 mm below its own rod has a warning that names both.
 - However the arms turn, the mobile stays inside its stated height and width.
 
 **The sheet and the screen**

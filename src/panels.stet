@@ -137,7 +137,7 @@ fn warnings_panel(app: App) {
         if shown == warning_lines { return }
         is_selected = selected is some(name) and warning.is_about(name)
         if is_selected != wants_selected { continue }
-        (mark, style) = if warning is :clash(_) { ("*", danger) } else { ("!", caution) }
+        (mark, style) = if warning is :near_end(_) { ("!", caution) } else { ("*", danger) }
         ui.label("{mark} {warning.message()}", style: Style { ..style, bold: is_selected })
         shown += 1
       }

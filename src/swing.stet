@@ -8,7 +8,7 @@ import ./balance
 import ./pieces { Hanger, Piece, Rod }
 
 // Wire has a thickness and strings stretch, so a miss by less than this isn't called clear.
-const min_gap = 5
+pub const min_gap = 5
 
 // What would do the striking.
 pub type Part = body | string
@@ -31,8 +31,7 @@ type Swing { name: Text, body: Sweep, string: Sweep }
   claim @string.top <= @string.bottom and @string.bottom == @body.top <= @body.bottom
   claim @string.radius <= @body.radius
 
-// Lists each pair of pieces that isn't clear. A piece is always clear of the rods that it hangs
-// from, since it's below them.
+// Lists each pair of pieces in different branches that isn't clear.
 pub fn clashes(piece: Piece) -> List<Clash> {
   claim every meeting: Meeting {
     if can_meet(piece, meeting) { warns(result, meeting) }

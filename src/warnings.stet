@@ -1,14 +1,17 @@
 // What the sculptor should know before she bends any wire, in her words.
 import ./balance
-import ./pieces { Piece }
+import ./pieces { Hanger, Piece }
 import ./swing { Clash, Meeting }
 
 pub const all_clear = "Every piece swings clear, and no rod balances too near an end."
 
-pub type Warning = near_end(NearEnd) | clash(Clash)
+pub type Warning = near_end(NearEnd) | short_string(ShortString) | clash(Clash)
 
 pub data NearEnd { rod: Text, mark: Int, side: Side, needed: Int }
 pub type Side = left | right
+
+// This piece hangs so close below its rod that the two aren't clear.
+pub data ShortString { piece: Text, rod: Text, length: Int }
 
 // Whether this piece, or one below it, is a rod of that name which balances too near an end.
 spec fn needs_flag(piece: Piece, name: Text) -> Bool {
@@ -34,8 +37,10 @@ spec fn hangs_tight(piece: Piece, lower: Text, upper: Text) -> Bool {
   }
 }
 
-spec fn names_both(found: [Warning], one: Text, other: Text) -> Bool {
-  any warning in found { warning.is_about(one) and warning.is_about(other) }
+spec fn names_both(found: [Warning], lower: Text, upper: Text) -> Bool {
+  any warning in found {
+    warning is :short_string(short) and short.piece == lower and short.rod == upper
+  }
 }
 
 pub fn find(mobile: Piece) -> List<Warning> {
@@ -50,6 +55,7 @@ pub fn find(mobile: Piece) -> List<Warning> {
 
   var found = List<Warning>()
   add_near_ends(edit found, mobile)
+  for short in take short_strings(mobile) { found.push(:short_string(short)) }
   for clash in take swing.clashes(mobile) { found.push(:clash(clash)) }
   found
 }
@@ -73,19 +79,57 @@ fn add_near_ends(edit found: List<Warning>, piece: Piece) {
   for hanger in rod.hangers { add_near_ends(edit found, hanger.piece) }
 }
 
+fn short_strings(piece: Piece) -> List<ShortString> {
+  claim every lower: Text, upper: Text {
+    if hangs_tight(piece, lower, upper) { lists(result, lower, upper) }
+  }
+
+  :rod(rod) = piece.body else return []
+  var found = List<ShortString>()
+  for index, Hanger { piece: hung, .. } in rod.hangers {
+    invariant every done in rod.hangers[..index] {
+      if done.piece.string < 5 { lists(found, done.piece.name, piece.name) }
+    }
+
+    invariant every done in rod.hangers[..index] {
+      every lower: Text, upper: Text {
+        if hangs_tight(done.piece, lower, upper) { lists(found, lower, upper) }
+      }
+    }
+
+    if hung.string < swing.min_gap {
+      found.push(ShortString { piece: hung.name, rod: piece.name, length: hung.string })
+    }
+
+    found.append(short_strings(hung))
+  }
+
+  found
+}
+
+spec fn lists(found: [ShortString], lower: Text, upper: Text) -> Bool {
+  any short in found { short.piece == lower and short.rod == upper }
+}
+
 // The names of all the pieces that aren't clear.
 pub fn striking(warnings: [Warning]) -> Set<Text> {
   claim every name: Text {
     result.has(name) == any warning in warnings {
-      warning is :clash(clash) and (clash.first == name or clash.second == name)
+      (warning is :clash(clash) and (clash.first == name or clash.second == name))
+        or (warning is :short_string(short) and (short.piece == name or short.rod == name))
     }
   }
 
   var names = Set<Text>()
   for warning in warnings {
-    :clash(clash) = warning else continue
-    names.add(clash.first)
-    names.add(clash.second)
+    (one, other): (Str, Str) = match warning {
+      :near_end(_) => continue
+      :short_string(short) => (short.piece, short.rod)
+      :clash(clash) => (clash.first, clash.second)
+    }
+
+    names.add(one)
+    names.add(other)
   }
 
   names
@@ -94,6 +138,7 @@ pub fn striking(warnings: [Warning]) -> Set<Text> {
 pub fn Warning.is_about(self, name: Str) -> Bool {
   match self {
     :near_end(near) => near.rod == name
+    :short_string(short) => short.piece == name or short.rod == name
     :clash(clash) => clash.first == name or clash.second == name
   }
 }
@@ -101,6 +146,8 @@ pub fn Warning.is_about(self, name: Str) -> Bool {
 pub fn Warning.message(self) -> Text {
   match self {
     :near_end(near) => "{near.rod} balances at {near.mark} mm, less than {near.needed} mm from its {near.side.name} end."
+    :short_string(short) =>
+      "{short.piece} could strike {short.rod}: it hangs only {short.length} mm below it."
     :clash(clash) => {
       (first, second) =
         (describe(clash.first, clash.first_part), describe(clash.second, clash.second_part))

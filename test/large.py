@@ -122,7 +122,10 @@ def check_warnings(sheet, pieces, rods):
     )
     printed = found(r"^- (P\d+).* could strike (P\d+).*: their circles (.*)$", sheet)
     assert sorted((sorted([one, other]), circles) for one, other, circles in printed) == clashes
-    assert ("swings clear" in sheet) == (not near_ends and not clashes)
+
+    tight = sorted((each.name, each.holder.name, str(each.string)) for each in pieces[1:] if each.top - each.holder.top < 5)
+    assert found(r"^- (P\d+) could strike (P\d+): it hangs only (\d+) mm below it\.$", sheet) == tight
+    assert ("swings clear" in sheet) == (not near_ends and not clashes and not tight)
 
 
 def check_cutting_list(sheet, pieces, rods):
