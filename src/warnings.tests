@@ -1,3 +1,4 @@
+import ./pieces { Position }
 import ./samples { rod, shape, two_tiers }
 
 fn messages(mobile: Piece) -> List<Text> { find(mobile).map(warning => warning.message()) }
@@ -10,6 +11,13 @@ test "a rod is flagged at any depth, with the end that it's near" {
     "Top balances at 7 mm, less than 60 mm from its left end.",
     "Low balances at 199 mm, less than 20 mm from its right end.",
   ]
+}
+
+test "a mark at the middle of a short rod doesn't hide which end is too near" {
+  // It balances 10.2 mm from its left end, and 9.8 mm from its right.
+  hung: List<(Position, Piece)> = [(0, shape("A", 100, 2)), (20, shape("B", 105, 2))]
+  expect messages(rod("Top", 20, hung))
+    == ["Top balances at 10 mm, less than 10 mm from its right end."]
 }
 
 test "a clash names both pieces, and says by how much" {
