@@ -25,6 +25,8 @@ pub fn load(piece: Piece) -> Int {
   total
 }
 
+pub type Side = left | right
+
 // Where a rod balances, in millimetres from its left end.
 pub data Balance {
   // The nearest millimetre, which is where the rod is marked.
@@ -33,6 +35,7 @@ pub data Balance {
   low: Int,
   high: Int,
   is_near_end: Bool,
+  nearer_end: Side,
 }
 
 // How far from the rod's string something is that's tied at this position. It's rounded up, so
@@ -57,8 +60,15 @@ pub fn end_room(rod: Rod) -> Int {
 }
 
 // Whether a rod still tips toward an end when it's hung as near to that end as it may be.
+spec fn is_too_near(rod: Rod, end: Side) -> Bool {
+  match end {
+    :left => tilt(rod, 2 * end_room(rod)) < 0
+    :right => tilt(rod, 2 * (rod.length - end_room(rod))) > 0
+  }
+}
+
 pub spec fn is_too_near_end(rod: Rod) -> Bool {
-  tilt(rod, 2 * end_room(rod)) < 0 or tilt(rod, 2 * (rod.length - end_room(rod))) > 0
+  is_too_near(rod, :left) or is_too_near(rod, :right)
 }
 
 pub fn point(rod: Rod) -> Balance {
@@ -68,6 +78,7 @@ pub fn point(rod: Rod) -> Balance {
   claim result.low <= result.mark <= result.high <= result.low + 1
   claim (result.low, result.high) == bounds(rod)
   claim result.is_near_end == is_too_near_end(rod)
+  claim if result.is_near_end { is_too_near(rod, result.nearer_end) }
 
   // Nobody is sent to mark a place that isn't on the rod, or left unwarned about one at its tip.
   claim 0 <= result.low and result.high <= rod.length
@@ -105,7 +116,13 @@ pub fn point(rod: Rod) -> Balance {
     == (moment > total * (rod.length - end_room(rod)))
   prove (low < end_room(rod)) == (moment < total * end_room(rod))
   prove (high > rod.length - end_room(rod)) == (moment > total * (rod.length - end_room(rod)))
-  Balance { mark, low, high, is_near_end: low < end_room(rod) or high > rod.length - end_room(rod) }
+  Balance {
+    mark,
+    low,
+    high,
+    is_near_end: low < end_room(rod) or high > rod.length - end_room(rod),
+    nearer_end: if 2 * mark <= rod.length { :left } else { :right },
+  }
 }
 
 spec fn hung_weight(hangers: [Hanger]) -> Int { hangers.sum(hanger => weight(hanger.piece)) }

@@ -29,12 +29,13 @@ test "the rod's own weight moves its balance point" {
 
   // (100 g * 300 mm + 300 g * 150 mm) / 600 g
   expect point_of(rod("Thick", 300, hung, wire: 1000))
-    == Balance { mark: 125, low: 125, high: 125, is_near_end: false }
+    == Balance { mark: 125, low: 125, high: 125, is_near_end: false, nearer_end: :left }
 }
 
 test "a rod carries the whole load of a rod below it" {
   // (44 g * 500 mm + 10 g * 250 mm) / 174 g is 140.8 mm.
-  expect point_of(two_tiers()) == Balance { mark: 141, low: 140, high: 141, is_near_end: false }
+  expect point_of(two_tiers())
+    == Balance { mark: 141, low: 140, high: 141, is_near_end: false, nearer_end: :left }
 }
 
 test "a bare rod balances in the middle, and half a millimetre rounds to the right" {
@@ -54,5 +55,6 @@ test "a short rod still needs 10 mm at each end" {
 
 test "the heaviest shapes on the longest rod" {
   expect seesaw(100_000, 1_000_000, 1_000_000).mark == 50_000
-  expect seesaw(100_000, 1_000_000, 1) == Balance { mark: 5, low: 5, high: 6, is_near_end: true }
+  expect seesaw(100_000, 1_000_000, 1)
+    == Balance { mark: 5, low: 5, high: 6, is_near_end: true, nearer_end: :left }
 }

@@ -1,5 +1,5 @@
 // What the sculptor should know before she bends any wire, in her words.
-import ./balance
+import ./balance { Side }
 import ./pieces { Hanger, Piece }
 import ./swing { Clash, Meeting }
 
@@ -8,7 +8,6 @@ pub const all_clear = "Every piece swings clear, and no rod balances too near an
 pub type Warning = near_end(NearEnd) | short_string(ShortString) | clash(Clash)
 
 pub data NearEnd { rod: Text, mark: Int, side: Side, needed: Int }
-pub type Side = left | right
 
 // This piece hangs so close below its rod that the two aren't clear.
 pub data ShortString { piece: Text, rod: Text, length: Int }
@@ -71,7 +70,7 @@ fn add_near_ends(edit found: List<Warning>, piece: Piece) {
     found.push(:near_end(NearEnd {
       rod: piece.name,
       mark: point.mark,
-      side: if 2 * point.mark <= rod.length { :left } else { :right },
+      side: point.nearer_end,
       needed: balance.end_room(rod),
     }))
   }
