@@ -65,8 +65,9 @@ the program works out, and stop where those are put into words or drawn.
   wire's to the nearest gram, and at least 1 g.
 - A rod's mark is within half a millimetre of where it balances, counting its own weight, and is on
   the rod.
-- A rod has a warning if, and only if, it balances too near an end. The mark of a rod that isn't
-  flagged is at least a tenth of its length, and at least 10 mm, from each end.
+- A rod has a warning if, and only if, it balances too near an end, and the end that's worked out
+  for it is one that it's too near. The mark of a rod that isn't flagged is at least a tenth of its
+  length, and at least 10 mm, from each end.
 
 **Swing**, to the millimetre
 - If two pieces in different branches, or their strings, share a height, and their circles overlap

@@ -121,7 +121,7 @@ pub fn point(rod: Rod) -> Balance {
     low,
     high,
     is_near_end: low < end_room(rod) or high > rod.length - end_room(rod),
-    nearer_end: if 2 * mark <= rod.length { :left } else { :right },
+    nearer_end: if 2 * moment < total * rod.length { :left } else { :right },
   }
 }
 

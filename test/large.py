@@ -108,7 +108,7 @@ def check_summary(sheet, pieces):
 
 def check_warnings(sheet, pieces, rods):
     near_ends = sorted(
-        (each.name, str(nearest(each.point)), str(end_room(each)), "left" if 2 * nearest(each.point) <= each.rod["length"] else "right")
+        (each.name, str(nearest(each.point)), str(end_room(each)), "left" if 2 * each.point < each.rod["length"] else "right")
         for each in rods
         if is_near_end(each)
     )
