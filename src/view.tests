@@ -83,6 +83,13 @@ test "the pile is listed below the mobile" {
   expect selected_line(screen_after(down.repeat(6))) == "Fin 50 7"
 }
 
+test "pieces that overlap on a rod in the pile aren't called clear" {
+  crowded = rod("Spare", 30, [(0, shape("A")), (30, shape("B"))])
+  text = screen_after("", studio_with(shape("Sun"), [crowded])).text()
+  expect not text.contains("clear")
+  expect text.contains("* A") and text.contains("* B")
+}
+
 test "an empty studio has nothing to call clear" {
   text = screen_after("", Studio.new()).text()
   expect text.contains("Nothing hangs") and not text.contains("clear")
