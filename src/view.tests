@@ -1,7 +1,8 @@
 // A Session runs the view with no terminal.
 import extra/tui { Frame }
-import ./samples { rod, shape, stocked, studio_with }
+import ./samples { Seed, random_mobile, rod, shape, stocked, studio_with }
 import ./studio { Studio }
+import ./warnings
 
 const up = "\x1b[A"
 const down = "\x1b[B"
@@ -88,6 +89,19 @@ test "pieces that overlap on a rod in the pile aren't called clear" {
   text = screen_after("", studio_with(shape("Sun"), [crowded])).text()
   expect not text.contains("clear")
   expect text.contains("* A") and text.contains("* B")
+}
+
+test "a piece has the same marks in the pile as on the ceiling, and then nothing is all clear" (
+  seed: Seed,
+) {
+  branch = random_mobile(seed)
+  (hung, piled) = (studio_with(branch), studio_with(shape("Sun"), [branch]))
+  for index, _ in hung.all() {
+    expect selected_line(screen_after(down.repeat(index + 2), piled))
+      == selected_line(screen_after(down.repeat(index), hung))
+  }
+
+  expect screen_after("", piled).text().contains("clear") == warnings.find(branch).is_empty()
 }
 
 test "an empty studio has nothing to call clear" {
