@@ -24,7 +24,7 @@
 - A piece takes its string, and all that hangs from it, when it's moved or swapped.
 - When a rod's length changes, the pieces on it keep their places in proportion, to the nearest millimetre.
 - A new string is 100 mm. A new rod has the wire of the rod that it hangs from, or else 25 g/m.
-- The sketch, the warnings and the sheet cover only what hangs from the ceiling, and not the pile.
+- The sketch, the list of warnings and the sheet cover only what hangs from the ceiling. Pieces in the pile get `*` and `!` as they would in the mobile, and while any has one, the screen doesn't say that all is clear.
 - The sketch shows every arm flat to the viewer. A shape's form only changes the sketch, since any shape is taken to sweep its full width.
 - "Across" is the width of the circle that the mobile can sweep around its hook, and "tall" is measured from the ceiling.
 - The cutting list has finished lengths, with nothing added for loops or knots.

@@ -14,24 +14,31 @@ pub const step = 10
 // than the arrangement changes.
 pub data Review {
   lines: List<Line>,
+  // These pieces aren't clear, in the mobile or on a rod in the pile.
+  striking: Set<Text>,
+  is_pile_sound: Bool,
   // The rest are about the mobile, and are empty if there's none.
   summary: Text = "",
   figures: List<sketch.Figure> = [],
   warnings: List<Warning> = [],
-  striking: Set<Text> = Set(),
 }
 
 fn Review.new(studio: Studio) -> Review {
-  lines = outline.lines(studio)
-  mobile = studio.mobile else return Review { lines }
-  found = warnings.find(mobile)
-  Review {
-    lines,
-    summary: sheet.summary(mobile),
-    figures: sketch.figures(mobile),
-    striking: warnings.striking(found),
-    warnings: found,
+  in_pile = studio.pile.flat_map(top => warnings.find(top))
+  var review = Review {
+    lines: outline.lines(studio),
+    striking: warnings.striking(in_pile),
+    is_pile_sound: in_pile.is_empty(),
   }
+
+  if studio.mobile is some(mobile) {
+    review.summary = sheet.summary(mobile)
+    review.figures = sketch.figures(mobile)
+    review.warnings = warnings.find(mobile)
+    review.striking.add_all(warnings.striking(review.warnings))
+  }
+
+  review
 }
 
 // `scratch` is for the example, which has no file.

@@ -128,7 +128,11 @@ fn warnings_panel(app: App) {
   (all, selected) = (app.review.warnings[..], app.selected_name())
   ui.panel(all.size.with_noun("warning", "warnings"), height: :fixed(warning_lines + 2), () => {
     if app.studio.mobile is not none and all.is_empty() {
-      ui.label(warnings.all_clear, style: good)
+      if app.review.is_pile_sound {
+        ui.label(warnings.all_clear, style: good)
+      } else {
+        ui.label("The mobile has no warnings, but there are pieces marked * or ! in the pile.")
+      }
     }
 
     var shown = 0
