@@ -79,6 +79,21 @@ test "z gives the sketch the whole width, and brings the outline back" {
   expect selected_line(screen_after("z{down}{down}{up}z")) == "├ Sun 0 50 120"
 }
 
+// Each arm has a leaf at one end, and the next arm at the other.
+fn cascade(tiers: Int) -> Piece {
+  var below = shape("Tip")
+  for tier in reverse 1..=tiers {
+    below = rod("Arm {tier}", 200, [(0, shape("Leaf {tier}")), (200, below)])
+  }
+
+  below
+}
+
+test "the lowest piece of a long cascade still has its name in the outline" {
+  expect selected_line(screen_after(down.repeat(28), studio_with(cascade(14))))
+    .ends_with("└ Tip 200 50 100")
+}
+
 test "the pile is listed below the mobile" {
   expect selected_line(screen_after(down.repeat(5))) == "PILE"
   expect selected_line(screen_after(down.repeat(6))) == "Fin 50 7"
