@@ -94,6 +94,16 @@ test "the lowest piece of a long cascade still has its name in the outline" {
     .ends_with("└ Tip 200 50 100")
 }
 
+test "however deep a piece is, its row has its name, its mark and its figures" {
+  var app = App.new(studio_with(cascade(30))), session = ui.Session.new((each(80, 100, 132), 24))
+  app.selected = each(1..=61)
+  line = selected_line(render(edit session, edit app))
+  :piece(row) = app.review.lines[app.selected] else panic("a piece is selected")
+  at = if row.at is some(position) { " {position}" } else { "" }
+  expect line.contains("{row.name}{at} {row.string} {row.load}")
+  expect line.contains("* ") == app.review.striking.has(row.name)
+}
+
 test "the pile is listed below the mobile" {
   expect selected_line(screen_after(down.repeat(5))) == "PILE"
   expect selected_line(screen_after(down.repeat(6))) == "Fin 50 7"
