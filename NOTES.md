@@ -26,6 +26,7 @@
 - A new string is 100 mm. A new rod has the wire of the rod that it hangs from, or else 25 g/m.
 - The sketch, the list of warnings and the sheet cover only what hangs from the ceiling. Pieces in the pile get `*` and `!` as they would in the mobile, and while any has one, the screen doesn't say that all is clear.
 - The sketch shows every arm flat to the viewer. A shape's form only changes the sketch, since any shape is taken to sweep its full width.
+- A row of the outline that's too deep to fit loses the start of its indentation before its name is cut.
 - "Across" is the width of the circle that the mobile can sweep around its hook, and "tall" is measured from the ceiling.
 - The cutting list has finished lengths, with nothing added for loops or knots.
 - Each pair of pieces gets one warning at most, which gives their greatest overlap. The screen shows three, with the selected piece's first, and the sheet has them all.

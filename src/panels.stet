@@ -1,4 +1,5 @@
 // The three panels of the main screen: the outline, the sketch and the warnings.
+import unicode
 import extra/term_ui as ui
 import extra/tui { Style }
 import ./app { App, Review }
@@ -47,6 +48,9 @@ fn outline_panel(edit app: App, screen_width: Size) {
 
   // Besides the text, there are the gaps between columns, a scroll bar and the border.
   width = min(widths.sum() + 2 * widths.size + 4, screen_width * 2 / 3)
+
+  // The first column gets what's left by the others, a gap before each, the scroll bar and border.
+  name_room = width - widths[1..].sum() - (widths.size - 1) - 3
   ui.panel("Outline (mm, g)", width: :fixed(width), height: :fill, () => {
     app.selected = ui.table_list(
       "outline",
@@ -54,7 +58,8 @@ fn outline_panel(edit app: App, screen_width: Size) {
       app.review.lines.size,
       app.selected,
       (row, index) => {
-        (text, style) = cell(app.review.lines[row], Column.all[index], app.review.striking)
+        (text, style) =
+          cell(app.review.lines[row], Column.all[index], app.review.striking, name_room)
         ui.label(text, style: style, align: Column.all[index].align)
       },
     )
@@ -70,9 +75,9 @@ fn column_width(review: Review, column: Column) -> Size {
   width
 }
 
-fn cell(line: Line, column: Column, striking: Set<Text>) -> (Text, Style) {
+fn cell(line: Line, column: Column, striking: Set<Text>, name_room: Int? = none) -> (Text, Style) {
   match line {
-    :piece(row) => piece_cell(row, column, striking.has(row.name))
+    :piece(row) => piece_cell(row, column, striking.has(row.name), name_room)
     _ if column is not :piece => ("", Style {})
     :ceiling => ("CEILING", Style { dim: true })
     :pile => ("PILE", Style { dim: true })
@@ -80,10 +85,10 @@ fn cell(line: Line, column: Column, striking: Set<Text>) -> (Text, Style) {
 }
 
 // A warning has a mark as well as a color, for a terminal that has no colors.
-fn piece_cell(row: Row, column: Column, is_striking: Bool) -> (Text, Style) {
+fn piece_cell(row: Row, column: Column, is_striking: Bool, name_room: Int?) -> (Text, Style) {
   match column {
-    :piece if is_striking => ("{row.branch}* {row.name}", danger)
-    :piece => ("{row.branch}{row.name}", Style {})
+    :piece if is_striking => (indented(row.branch, "* {row.name}", name_room), danger)
+    :piece => (indented(row.branch, row.name, name_room), Style {})
     :at => (if row.at is some(at) { "{at}" } else { "" }, Style {})
     :string => ("{row.string}", Style {})
     :load => ("{row.load}", Style {})
@@ -93,6 +98,12 @@ fn piece_cell(row: Row, column: Column, is_striking: Bool) -> (Text, Style) {
       none => ("", Style {})
     }
   }
+}
+
+// A deep row gives up the start of its branch, down to half of the room, before its name is cut.
+fn indented(branch: Str, name: Str, room: Int?) -> Text {
+  columns = room else return "{branch}{name}"
+  unicode.truncate_start(branch, max(columns - tui.display_width(name), columns / 2)) + name
 }
 
 fn sketch_panel(app: App) {
