@@ -244,3 +244,14 @@ test "it asks before throwing away changes to the example" {
     expect process.wait_for_exit(1s) == 0
   })
 }
+
+test "so does p, which prints the sheet only if the answer is yes" {
+  with_machine(() => {
+    process = open("")
+    press(process, "+cp", "Quit without saving?")
+    is_printed = each(true, false)
+    process.type_text(if is_printed { "y" } else { "nqy" })
+    expect process.wait_for_exit(1s) == 0
+    expect screen(process).contains("Hang Beam from the ceiling") == is_printed
+  })
+}
