@@ -301,6 +301,17 @@ test "whatever keys are pressed, undo leads back to the start" (choices: List<u8
   expect app.studio.value == stocked()
 }
 
+test "no key on any screen quits a changed example, unless it answers the question" {
+  var app = App.new(stocked()), session = ui.Session.new((80, 24))
+  app.saving = :scratch
+  session.send_keys("+{each("", " ", "s", "c", "?", "z")}")
+  _ = render(edit session, edit app)
+  events = session.active_events()
+  session.send_event(events[each(0..events.size)])
+  _ = render(edit session, edit app)
+  expect not session.has_quit()
+}
+
 test "a screen of any size can be drawn" (columns: u8, rows: u8) {
   var app = App.new(stocked()), session = ui.Session.new((Int(columns), Int(rows)))
   expect render(edit session, edit app).rows == rows
