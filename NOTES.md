@@ -30,6 +30,7 @@
 - "Across" is the width of the circle that the mobile can sweep around its hook, and "tall" is measured from the ceiling.
 - The cutting list has finished lengths, with nothing added for loops or knots.
 - Each pair of pieces gets one warning at most, which gives their greatest overlap. The screen shows three, with the selected piece's first, and the sheet has them all.
+- `q` and `p` ask before changes to the example are lost. Ctrl-C doesn't.
 - Undo goes back to when the program started.
 - A new file is made at the first change, and one that has been deleted is made again at the next. Changes are saved within about a quarter of a second, before Ctrl-Z suspends the program, and at exit.
 - A save is refused if another program has changed the file. A save that fails is shown and tried again, and if the last one fails, the file's contents are printed and the exit code is 1.

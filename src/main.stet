@@ -128,7 +128,7 @@ fn run(options: Options) -> u8 {
 
   var state = open_state(options.file)
   ending = run_on_screen(edit state)
-  if state.app.prints_at_exit { print_sheet(state.app.studio.value) }
+  if ending is :quit and state.app.prints_at_exit { print_sheet(state.app.studio.value) }
   match ending {
     :quit => 0
     :interrupted => 130  // as a shell reports Ctrl-C

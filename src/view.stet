@@ -61,9 +61,11 @@ fn browsing_keys(edit app: App) {
   if is_typed('z') { app.is_zoomed = not app.is_zoomed }
   if is_typed('c', "cutting list") { app.read_sheet() }
   if is_typed('?', "keys") { app.mode = :helping }
-  if is_typed('q', "quit") {
-    if app.would_lose_work() { app.mode = :confirming_quit } else { ui.quit() }
-  }
+  if is_typed('q', "quit") { quit_or_ask(edit app) }
+}
+
+fn quit_or_ask(edit app: App) {
+  if app.would_lose_work() { app.mode = :confirming_quit } else { ui.quit() }
 }
 
 fn carrying_keys(edit app: App, carried: Str) {
@@ -186,7 +188,7 @@ fn sheet_panel(edit app: App, lines: [Text]) {
   if ui.is_pressed(:escape, help: "back") or is_typed('c') or is_typed('q') { app.mode = :browsing }
   if is_typed('p', "print it and quit") {
     app.prints_at_exit = true
-    ui.quit()
+    quit_or_ask(edit app)
   }
 }
 
@@ -211,6 +213,9 @@ fn quit_dialog(edit app: App) {
   ui.dialog("quit", "Quit without saving?", () => {
     ui.text("Changes to the example aren't saved. To keep your work, start with a file's name.")
     if is_typed('y', "quit") { ui.quit() }
-    if ui.is_pressed(:escape, help: "stay") or is_typed('n') { app.mode = :browsing }
+    if ui.is_pressed(:escape, help: "stay") or is_typed('n') {
+      app.prints_at_exit = false
+      app.mode = :browsing
+    }
   })
 }
