@@ -92,6 +92,7 @@ the program works out, and stop where those are put into words or drawn.
 **Saving**
 - A file is only changed by a save, which uses the library's call that replaces it whole.
 - A save that fails is never counted as done.
+- When the screen closes, or fails, a last save is tried.
 
 ## What's only tested
 - That those answers reach the screen and the sheet unchanged, with the right totals. test/large.py
@@ -102,11 +103,11 @@ the program works out, and stop where those are put into words or drawn.
 - That a piece goes where it's sent, with what hangs from it, and that a fair move isn't refused.
 - That a card or a deletion changes just what it should.
 - That a file reads back as it was saved, and isn't written over if it can't be read or another
-  program has changed it. Also a failing disk, a power cut and two programs on one file.
+  program has changed it. Also a failing disk, a power cut, two programs on one file, a terminal
+  that goes away, and the save before Ctrl-Z.
 - The sketch and the keys.
 
-Each number's range, and that a piece is tied within its rod's length, are checked as it runs. The
-last save after an error in writing to the terminal is neither proved nor tested.
+Each number's range, and that a piece is tied within its rod's length, are checked as it runs.
 
 ## The code
 | In src/ | What it has |

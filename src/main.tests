@@ -162,6 +162,16 @@ test "a change is saved if the keyboard goes away" {
   })
 }
 
+test "a change is saved if the screen goes away" {
+  with_machine(() => {
+    process = open("m.json")
+    process.close_output()
+    process.type_text("+q")
+    expect process.wait_for_exit(1s) is not none
+    expect top_string(read_file_bytes("m.json")) == 60
+  })
+}
+
 test "a file that isn't a mobile is left alone" {
   with_machine(() => {
     write_file("list.txt", "shopping list")
