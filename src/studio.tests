@@ -90,7 +90,24 @@ test "no rearranging loses, doubles or alters a piece, and a refusal changes not
   }
 }
 
-test "a piece goes just where it's sent, and every other stays where it was" (steps: List<Step>) {
+fn is_at_or_below(model: Map<Text, Spot>, lower: Str, upper: Str) -> Bool {
+  lower == upper or (model[lower] is :rod(holder, _) and is_at_or_below(model, holder, upper))
+}
+
+fn can_be_built(model: Map<Text, Spot>, step: Step) -> Bool {
+  match step {
+    :hang(name, holder, at) => stocked().get(holder.text).piece.body is :rod(body)
+      and at <= body.length
+      and not is_at_or_below(model, holder.text, name.text)
+    :to_ceiling(name) => model.all((other, spot) => other == name.text or spot is not :ceiling)
+    :to_pile(_) => true
+    :swap(one, other) => one == other
+      or not (is_at_or_below(model, one.text, other.text)
+        or is_at_or_below(model, other.text, one.text))
+  }
+}
+
+test "a piece goes where it's sent if that can be built, and no other moves" (steps: List<Step>) {
   var studio = stocked(), model = Map.of(studio.all(), each => (each.piece.name, each.spot))
   for step in steps {
     (name, spot): (Text, Spot) = match step {
@@ -100,13 +117,15 @@ test "a piece goes just where it's sent, and every other stays where it was" (st
       :swap(one, other) => (one.text, model[other.text])
     }
 
-    if step is :swap(one, other) {
-      studio.swap(one.text, other.text) catch _ { continue }
-      model[other.text] = model[one.text]
-    } else {
-      studio.move(name, spot) catch _ { continue }
+    {
+      if step is :swap(_, other) { studio.swap(name, other.text) } else { studio.move(name, spot) }
+    } catch _ {
+      expect not can_be_built(model, step)
+      continue
     }
 
+    expect can_be_built(model, step)
+    if step is :swap(_, other) { model[other.text] = model[name] }
     model[name] = spot
     expect Map.of(studio.all(), each => (each.piece.name, each.spot)) == model
   }
