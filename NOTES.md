@@ -5,6 +5,9 @@
 - **Where is a circle of swing centred?** Two pieces are compared from the lowest rod that they both hang from, since that rod turns them together. Each circle is centred where its branch is tied to that rod, and covers every turn of every arm in the branch. Measured from the ceiling, even two small shapes at opposite ends of a long rod would never be clear.
 - **Is a near miss clear?** No. Wire has a thickness, so two pieces need 5 mm between their heights or between their circles. A piece's string counts too, since an arm can catch it. So a piece whose string is under 5 mm isn't clear of the rod that it hangs from.
 - **What does a rod weigh?** It hasn't been cut yet, so it can't be weighed. Its weight is its length times its wire's grams per metre, to the nearest whole gram, and at least 1 g. Strings weigh nothing.
+- **May the program write a rescue file?** If the last save fails, the work is printed. It's lost if the terminal has closed too, though the screen said NOT SAVED until then. A copy beside the file would keep it, but the program may only write the file that it's given.
+- **Should every key wait for the disk?** It doesn't, so that a held key stays quick on a slow disk. So the latest change is lost if the program is killed before its save, or gets a signal then while its terminal isn't taking output.
+- **Should `[` and `]` keep exact proportions?** Each press rounds every place to a millimetre, so many presses drift. A piece at 20 mm stays there while `]` takes its rod from 500 mm to 1,000, where typing 1000 on the card moves it to 40. The figures are right for where it is. Keeping the proportion would mean storing fractions of a millimetre.
 
 ## Rules that must always hold
 1. Each string carries exactly the sum of the weights below it, in whole grams, rods included.
@@ -17,10 +20,10 @@
 
 ## Other rules
 - A shape weighs 1 g to a tonne, a length is 1 mm to 100 m, and wire weighs 1 g to 100 kg a metre.
-- No two pieces have the same name. A name that's left blank becomes "Shape 1", "Rod 1" and so on.
-- A balance point that's exactly between two millimetres is marked at the right-hand one.
+- No two pieces have the same name. Names are compared character by character, so two can look alike. A new piece whose name is left blank becomes "Shape 1", "Rod 1" and so on, and an old one keeps its name.
+- A balance point that's exactly between two millimetres is marked at the right-hand one. It's the exact point that's flagged, so a flagged rod's mark can be just at the limit.
 - A rod can hold any number of pieces. A new one goes to its left end, then its right end, and then the middle of its widest gap.
-- A piece that's added or put down while a shape is selected goes beside that shape.
+- A piece that's added or put down while a shape is selected goes on the same rod as that shape, or in the pile with it. Whatever is put in the pile goes to its end, even by a swap.
 - A piece takes its string, and all that hangs from it, when it's moved or swapped.
 - When a rod's length changes, the pieces on it keep their places in proportion, to the nearest millimetre.
 - A new string is 100 mm. A new rod has the wire of the rod that it hangs from, or else 25 g/m.
@@ -33,4 +36,4 @@
 - `q` and `p` ask before changes to the example are lost. Ctrl-C doesn't.
 - Undo goes back to when the program started.
 - A new file is made at the first change, and one that has been deleted is made again at the next. Changes are saved within about a quarter of a second, before Ctrl-Z suspends the program, and at exit.
-- A save is refused if another program has changed the file. A save that fails is shown and tried again, and if the last one fails, the file's contents are printed and the exit code is 1.
+- A save is refused if another program has changed the file. A save that fails is shown and tried again, and if the last one fails, the file's contents are printed and the exit code is 1, unless a signal ended the program.

@@ -105,6 +105,7 @@ the program works out, and stop where those are put into words or drawn.
 - That a file reads back as it was saved, and isn't written over if it can't be read or another
   program has changed it. Also a failing disk, a power cut, two programs on one file, a terminal
   that goes away, and the save before Ctrl-Z.
+- That pieces in the pile get their `*` and `!`.
 - The sketch and the keys.
 
 Each number's range, and that a piece is tied within its rod's length, are checked as it runs.
