@@ -91,6 +91,8 @@ fn is_time_to_save() -> Bool {
 
 // If the last save fails too, the work is printed so that it isn't lost.
 fn final_save(edit state: State) {
+  claim if (old state).file is not none { Document.save(studio: state.app.studio.value) called }
+
   edit file = state.file else return
   file.save(state.app.studio.value) catch e {
     io.write_stdout(saved.encode(state.app.studio.value)) catch _ {
@@ -104,7 +106,8 @@ fn final_save(edit state: State) {
 // Takes over the terminal, runs the view until it ends, and then puts the terminal back.
 fn run_on_screen(edit state: State) -> ui.Ending {
   // Whether the screen ends well or fails, there's a last save.
-  claim final_save called
+  claim after terminal.full_screen returned _ { final_save called }
+  claim after terminal.full_screen failed _ { final_save called }
 
   options = ui.Options { uses_alt: false }
   (ending, received) = terminal.full_screen(time_to_stop, screen => with ScreenIo = screen.io() {

@@ -259,9 +259,9 @@ test "so does p, which prints the sheet only if the answer is yes" {
   with_machine(() => {
     process = open("")
     press(process, "+cp", "Quit without saving?")
-    is_printed = each(true, false)
-    process.type_text(if is_printed { "y" } else { "nqy" })
-    expect process.wait_for_exit(1s) == 0
-    expect screen(process).contains("Hang Beam from the ceiling") == is_printed
+    answer = each("y", "nqy", "\x03")
+    process.type_text(answer)
+    expect process.wait_for_exit(1s) == if answer == "\x03" { 130 } else { 0 }
+    expect screen(process).contains("Hang Beam from the ceiling") == (answer == "y")
   })
 }
