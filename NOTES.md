@@ -1,13 +1,7 @@
 # Notes
 
 ## Open questions about the spec
-- **How near an end is too near?** The spec gives no figure. A rod is flagged if its exact balance point is less than a tenth of its length (rounded up to a millimetre), or less than 10 mm, from an end.
-- **Where is a circle of swing centred?** Two pieces are compared from the lowest rod that they both hang from, since that rod turns them together. Each circle is centred where its branch is tied to that rod, and covers every turn of every arm in the branch. Measured from the ceiling, even two small shapes at opposite ends of a long rod would never be clear.
-- **Is a near miss clear?** No. Wire has a thickness, so two pieces need 5 mm between their heights or between their circles. A piece's string counts too, since an arm can catch it. So a piece whose string is under 5 mm isn't clear of the rod that it hangs from.
-- **What does a rod weigh?** It hasn't been cut yet, so it can't be weighed. Its weight is its length times its wire's grams per metre, to the nearest whole gram, and at least 1 g. Strings weigh nothing.
-- **May the program write a rescue file?** If the last save fails, the work is printed. It's lost if the terminal has closed too, though the screen said NOT SAVED until then. A copy beside the file would keep it, but the program may only write the file that it's given.
-- **Should every key wait for the disk?** It doesn't, so that a held key stays quick on a slow disk. So the latest change is lost if the program is killed before its save, or gets a signal then while its terminal isn't taking output.
-- **Should `[` and `]` keep exact proportions?** Each press rounds every place to a millimetre, so many presses drift. A piece at 20 mm stays there while `]` takes its rod from 500 mm to 1,000, where typing 1000 on the card moves it to 40. The figures are right for where it is. Keeping the proportion would mean storing fractions of a millimetre.
+- **Is a 99 mm shape narrower than a 100 mm one, for `k`?** No, they tie, and the leftmost goes first. `k` compares the circles that the warnings and "across" use, whose radii are rounded up to a millimetre.
 
 ## Rules that must always hold
 1. Each string carries exactly the sum of the weights below it, in whole grams, rods included.
@@ -17,15 +11,22 @@
 5. The cutting list has every rod and string once, and the assembly order never asks me to hang a rod that I haven't finished.
 6. Trying another arrangement never loses or doubles a piece, and I can undo it.
 7. What I've measured isn't lost: a saved file is never left half written, or written over when it can't be read.
+8. Unless `k` refuses, no two pieces among the chosen rod and all below it can strike each other afterwards, and a second `k` changes nothing.
+9. `k` never takes a piece below the drop, or lowers one that's already below it.
+10. `k` only lengthens strings and rods, with places kept in proportion. Every piece stays on its rod with its other measurements, and one `u` takes it all back.
 
 ## Other rules
 - A shape weighs 1 g to a tonne, a length is 1 mm to 100 m, and wire weighs 1 g to 100 kg a metre.
+- A rod weighs its length times its wire's grams per metre, to the nearest whole gram, and at least 1 g. Strings weigh nothing.
+- A rod is flagged if its exact balance point is less than a tenth of its length (rounded up to a millimetre), or less than 10 mm, from an end.
+- Two pieces are compared from the lowest rod that they both hang from, since that rod turns them together. Each circle is centred where its branch is tied to that rod, and covers every turn of every arm in the branch.
+- Two pieces need 5 mm between their heights or between their circles. A piece's string counts too, since an arm can catch it, and a piece whose string is under 5 mm isn't clear of the rod that it hangs from.
 - No two pieces have the same name. Names are compared character by character, so two can look alike. A new piece whose name is left blank becomes "Shape 1", "Rod 1" and so on, and an old one keeps its name.
 - A balance point that's exactly between two millimetres is marked at the right-hand one. It's the exact point that's flagged, so a flagged rod's mark can be just at the limit.
 - A rod can hold any number of pieces. A new one goes to its left end, then its right end, and then the middle of its widest gap.
 - A piece that's added or put down while a shape is selected goes on the same rod as that shape, or in the pile with it. Whatever is put in the pile goes to its end, even by a swap.
 - A piece takes its string, and all that hangs from it, when it's moved or swapped.
-- When a rod's length changes, the pieces on it keep their places in proportion, to the nearest millimetre.
+- When a rod's length changes, the pieces on it keep their places in proportion, to the nearest millimetre. Each `[` or `]` rounds again, so many presses drift.
 - A new string is 100 mm. A new rod has the wire of the rod that it hangs from, or else 25 g/m.
 - The sketch, the list of warnings and the sheet cover only what hangs from the ceiling. Pieces in the pile get `*` and `!` as they would in the mobile, and while any has one, the screen doesn't say that all is clear.
 - The sketch shows every arm flat to the viewer. A shape's form only changes the sketch, since any shape is taken to sweep its full width.
@@ -33,7 +34,18 @@
 - "Across" is the width of the circle that the mobile can sweep around its hook, and "tall" is measured from the ceiling.
 - The cutting list has finished lengths, with nothing added for loops or knots.
 - Each pair of pieces gets one warning at most, which gives their greatest overlap. The screen shows three, with the selected piece's first, and the sheet has them all.
+- The drop is how far below the ceiling the mobile may reach: 1 mm to 100 m, or none, as in a new file, an older file and the example. It's saved and can be undone, and the screen and the sheet show it. It doesn't apply to the pile, and never blocks a change by hand.
+- A mobile that's taller than the drop gets one warning, listed before the others, which names its lowest piece, or on a tie the first in the outline. That piece gets no mark in the outline.
+- `k` clears the selected rod and all below it, in the mobile or the pile. On a shape it takes that shape's rod, and on CEILING the top rod. If there's no such rod, as on PILE, it says so. The selection, the rod's own string and place, and all outside it stay as they are.
+  1. Every string below that rod that's under 5 mm becomes 5 mm.
+  2. Then each rod is settled, after all the rods below it.
+  3. A rod's pieces are taken narrowest first, by the widest circle that the piece, or anything below it, sweeps around the piece's string. On a tie, the leftmost goes first.
+  4. Each gets the shortest string, no shorter than it has, that leaves it and all below it clear of the pieces already taken and all below them.
+  5. No string may be lengthened past 100 m, or so that anything it carries ends below the drop. A string that keeps its length is always allowed.
+  6. If some piece has no such string, the rod grows by the least multiple of 10 mm at which steps 3 to 5 succeed. Each length is tried from the strings and places that the pieces had before the rod was settled, with the places scaled once.
+- If no length up to 100 m serves, or step 1 would break step 5, `k` changes nothing, names the rod or string, and says why. Of several, it names one, and a string before a rod.
+- Otherwise `k` says how many strings and rods grew, counting each once, or that there was nothing to clear, which leaves undo and redo as they were.
 - `q` and `p` ask before changes to the example are lost. Ctrl-C doesn't.
 - Undo goes back to when the program started.
-- A new file is made at the first change, and one that has been deleted is made again at the next. Changes are saved within about a quarter of a second, before Ctrl-Z suspends the program, and at exit.
-- A save is refused if another program has changed the file. A save that fails is shown and tried again, and if the last one fails, the file's contents are printed and the exit code is 1, unless a signal ended the program.
+- A new file is made at the first change, and one that has been deleted is made again at the next. Changes are saved within about a quarter of a second, before Ctrl-Z suspends the program, and at exit. Keys don't wait for the disk, so the latest change is lost if the program is killed before its save, or gets a signal then while its terminal isn't taking output.
+- A save is refused if another program has changed the file. A save that fails is shown and tried again, and if the last one fails, the file's contents are printed and the exit code is 1, unless a signal ended the program. There's no rescue file, so that work is lost if the terminal has closed too.
