@@ -4,7 +4,7 @@ import json { Json }
 import ./pieces { GramsPerMetre, Length, Piece, Position, Rod, Shape }
 import ./studio { Spot, Studio }
 
-data Contents { pieces: List<Entry> }
+data Contents { drop: Length? = none, pieces: List<Entry> }
 Contents is Json { is_saved = true }
 
 // A rod's entry comes before those of the pieces on it.
@@ -18,7 +18,8 @@ pub data Unreadable { reason: Text }
 
 pub fn encode(studio: Studio) -> List<u8> {
   lines = studio.all().map(placed => "\n  {json.encode(entry_for(placed.piece, placed.spot))}")
-  "\{\"pieces\":[{lines.join(",")}\n]}\n".into_bytes()
+  drop = if studio.drop is some(limit) { "\"drop\":{limit}," } else { "" }
+  "\{{drop}\"pieces\":[{lines.join(",")}\n]}\n".into_bytes()
 }
 
 fn entry_for(piece: Piece, spot: Spot) -> Entry {
@@ -40,6 +41,7 @@ fn entry_for(piece: Piece, spot: Spot) -> Entry {
 pub fn decode(bytes: [u8]) -> Studio {
   contents = json.decode_saved<Contents>(bytes) catch e { fail Unreadable { reason: "{e}" } }
   var built = Studio.new()
+  built.drop = contents.drop
   for index, entry in contents.pieces {
     add_entry(edit built, entry) catch refusal {
       fail Unreadable { reason: "piece {index + 1}: {refusal.message()}" }

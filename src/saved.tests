@@ -42,6 +42,19 @@ test "a file that can't be built says why" {
   expect reason_after(`"form"`, `"colour"`).contains("isn't known")
 }
 
+test "a file from before there was a drop has none" { expect decode(two_pieces).drop is none }
+
+test "the drop reads back, with or without a mobile" (drop: Length?) {
+  var studio = each(Studio.new(), stocked())
+  studio.drop = drop
+  expect decode(encode(studio)) == studio
+}
+
+test "a file whose drop isn't a length is refused" {
+  drop = each("0", "100001", "1.5", `"low"`)
+  expect reason_after(`"pieces"`, "\"drop\":{drop},\"pieces\"").contains("drop")
+}
+
 test "a damaged file is refused or read, and never panics" (position: u16, new_byte: u8?) {
   var bytes = encode(stocked())
   index = Int(position) % bytes.size

@@ -3,10 +3,15 @@
 part studio_spec
 
 import ./census { Wanted, contains, count }
-import ./pieces { Hanger, Piece, Position, Rod }
+import ./pieces { Hanger, Length, Piece, Position, Rod }
 
 // The pile holds what isn't hanging in the mobile, which may be a rod with pieces on it.
-pub type Studio { pub readonly mobile: Piece? = none, pub readonly pile: List<Piece> = [] }
+pub type Studio {
+  pub readonly mobile: Piece? = none,
+  pub readonly pile: List<Piece> = [],
+  // How far below the ceiling the mobile may reach, if there's a limit.
+  pub drop: Length? = none,
+}
   claim every name: Text { count_in(@mobile, @pile, :named(name)) <= 1 }
 
 pub type Spot = ceiling | pile | rod(name: Text, at: Position)
