@@ -24,7 +24,7 @@ pub data Review {
 }
 
 fn Review.new(studio: Studio) -> Review {
-  in_pile = studio.pile.flat_map(top => warnings.find(top))
+  in_pile = studio.pile.flat_map(top => warnings.find(top, none))
   var review = Review {
     lines: outline.lines(studio),
     striking: warnings.striking(in_pile),
@@ -34,7 +34,7 @@ fn Review.new(studio: Studio) -> Review {
   if studio.mobile is some(mobile) {
     review.summary = sheet.summary(mobile)
     review.figures = sketch.figures(mobile)
-    review.warnings = warnings.find(mobile)
+    review.warnings = warnings.find(mobile, studio.drop)
     review.striking.add_all(warnings.striking(review.warnings))
   }
 
@@ -72,7 +72,9 @@ pub type App {
 }
   // The loads, marks and warnings that are kept for the screen are never out of date.
   claim identical(@review.value, Review(@studio.value))
-  claim if @studio.mobile is some(mobile) { @review.warnings == warnings.find(mobile) }
+  claim if @studio.mobile is some(mobile) {
+    @review.warnings == warnings.find(mobile, @studio.drop)
+  }
   // Whatever changes the studio leaves the one before it for undo, and forgets no earlier one.
   claim every method except [undo, show] {
     (@studio == old @studio and @past == old @past) or is_next(@past, old @past, old @studio.value)
@@ -324,7 +326,8 @@ pub fn App.submit(edit self, filled: Card) -> Field? {
 pub fn App.read_sheet(edit self) {
   mobile = @studio.mobile
     else return @tell("There's nothing to cut until something hangs from the ceiling.")
-  @mode = :reading(Frozen.of(sheet.write(mobile, @review.warnings).lines().map(line => copy line)))
+  text = sheet.write(mobile, @studio.drop, @review.warnings)
+  @mode = :reading(Frozen.of(text.lines().map(line => copy line)))
 }
 
 pub fn App.would_lose_work(self) -> Bool { @saving is :scratch and not @past.is_empty() }

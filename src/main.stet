@@ -48,7 +48,7 @@ fn print_file(file: cli.File?) {
 
 fn print_sheet(studio: Studio) {
   mobile = studio.mobile else fail Failure { message: "nothing hangs from the ceiling yet" }
-  io.write_stdout(sheet.write(mobile, warnings.find(mobile))) catch e {
+  io.write_stdout(sheet.write(mobile, studio.drop, warnings.find(mobile, studio.drop))) catch e {
     fail Failure { message: "can't print the sheet: {e}" }
   }
 }

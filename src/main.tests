@@ -70,7 +70,8 @@ test "it says so if there's no terminal" {
 
 test "--print needs no terminal" {
   with_machine(() => {
-    expect run_command("m.json --print") == CommandResult { stdout: sheet.write(two_tiers(), []) }
+    expect run_command("m.json --print")
+      == CommandResult { stdout: sheet.write(two_tiers(), none, []) }
   })
 }
 

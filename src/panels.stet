@@ -137,7 +137,9 @@ table form_color(form: Form) -> tui.Color {
 // The warnings about the selected piece come first, since there may not be room for them all.
 fn warnings_panel(app: App) {
   (all, selected) = (app.review.warnings[..], app.selected_name())
-  ui.panel(all.size.with_noun("warning", "warnings"), height: :fixed(warning_lines + 2), () => {
+  var title = all.size.with_noun("warning", "warnings")
+  if app.studio.drop is some(drop) { title.add(", with a {drop} mm drop") }
+  ui.panel(title, height: :fixed(warning_lines + 2), () => {
     if app.studio.mobile is not none and all.is_empty() {
       if app.review.is_pile_sound {
         ui.label(warnings.all_clear, style: good)
@@ -152,7 +154,12 @@ fn warnings_panel(app: App) {
         if shown == warning_lines { return }
         is_selected = selected is some(name) and warning.is_about(name)
         if is_selected != wants_selected { continue }
-        (mark, style) = if warning is :near_end(_) { ("!", caution) } else { ("*", danger) }
+        (mark, style) = match warning {
+          :too_low(_) => ("↓", caution)
+          :near_end(_) => ("!", caution)
+          :short_string(_) | :clash(_) => ("*", danger)
+        }
+
         ui.label("{mark} {warning.message()}", style: Style { ..style, bold: is_selected })
         shown += 1
       }

@@ -51,6 +51,25 @@ pub fn Piece.height(self) -> Int {
   }
 }
 
+// A piece, and how far down it ends.
+pub data Lowest { name: Str, depth: Int }
+
+// The lowest of this piece and all below it, measured from the top of its string. On a tie, it's
+// the first in the outline.
+pub fn Piece.lowest(self) -> Lowest {
+  var lowest = Lowest { name: @name, depth: @height() }, at = 0
+  if @body is :rod(rod) {
+    for hanger in rod.hangers {
+      below = hanger.piece.lowest()
+      if below.depth > lowest.depth or (below.depth == lowest.depth and hanger.at < at) {
+        (lowest, at) = (below, hanger.at)
+      }
+    }
+  }
+
+  Lowest { ..lowest, depth: @string + lowest.depth }
+}
+
 // The weight of this piece, without what hangs from it.
 pub fn Piece.grams(self) -> Int {
   match @body {

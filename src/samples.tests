@@ -30,8 +30,9 @@ pub fn two_tiers() -> Piece {
   rod("Top", 500, [(0, shape("Sun", 120)), (500, arm)])
 }
 
-pub fn studio_with(mobile: Piece, pile: [Piece] = []) -> Studio {
+pub fn studio_with(mobile: Piece, pile: [Piece] = [], drop: Length? = none) -> Studio {
   var filled = Studio.new()
+  filled.drop = drop
   {
     filled.add(mobile, :ceiling)
     for piece in pile { filled.add(piece, :pile) }

@@ -2,7 +2,7 @@
 import unicode
 import ./balance
 import ./census { Wanted, count }
-import ./pieces { Piece, Rod }
+import ./pieces { Length, Piece, Rod }
 import ./swing
 import ./warnings { Warning }
 
@@ -73,12 +73,13 @@ fn bottom_up(mobile: Piece) -> List<Member> {
 }
 
 // `found` has the mobile's warnings, which come first so that they're read before anything is cut.
-pub fn write(mobile: Piece, found: [Warning]) -> Text {
-  proved require found == warnings.find(mobile)
+pub fn write(mobile: Piece, drop: Length?, found: [Warning]) -> Text {
+  proved require found == warnings.find(mobile, drop)
 
   members = bottom_up(mobile)
+  room = if drop is some(limit) { "The room allows a {limit} mm drop.\n" } else { "" }
   [
-    "HANGING MOBILE\n{summary(mobile)}\n",
+    "HANGING MOBILE\n{summary(mobile)}\n{room}",
     "WARNINGS\n{warning_list(found)}",
     "CUTTING LIST\nThese are finished lengths, so add what your loops and knots take.\n",
     rod_table(members),

@@ -1,7 +1,7 @@
 import ./outline
 import ./samples { Seed, random_mobile, rod, shape, two_tiers }
 
-fn sheet_of(mobile: Piece) -> Text { write(mobile, warnings.find(mobile)) }
+fn sheet_of(mobile: Piece) -> Text { write(mobile, none, warnings.find(mobile, none)) }
 
 test "the whole sheet for two tiers" {
   expect sheet_of(two_tiers()) == """
@@ -133,4 +133,9 @@ test "everything is cut once and hung once, and no rod is hung before it's finis
   for row in rows {
     expect text.count("\n{row.name} ") == if row.point is none { 1 } else { 2 }
   }
+}
+
+test "the sheet gives the drop under its summary, and is otherwise the same" {
+  expect write(two_tiers(), 190, warnings.find(two_tiers(), 190)) == sheet_of(two_tiers())
+    .replace("as it turns.\n", "as it turns.\nThe room allows a 190 mm drop.\n")
 }

@@ -126,7 +126,25 @@ test "a piece has the same marks in the pile as on the ceiling, and then nothing
       == selected_line(screen_after(down.repeat(index), hung))
   }
 
-  expect screen_after("", piled).text().contains("clear") == warnings.find(branch).is_empty()
+  expect screen_after("", piled).text().contains("clear") == warnings.find(branch, none).is_empty()
+}
+
+test "the screen shows the drop when there is one, even with nothing hanging" {
+  expect not screen_after("").text().contains("drop")
+  expect screen_after(each("", "z", "t"), studio_with(shape("Sun"), drop: 90))
+    .text()
+    .contains("0 warnings, with a 90 mm drop")
+}
+
+test "a mobile that's too tall is warned of, on the screen and on the sheet" {
+  text = screen_after(each("+", "+c"), studio_with(shape("Sun"), drop: 90)).text()
+  expect text.contains("Sun hangs 10 mm below the 90 mm drop.")
+  expect not text.contains("* Sun") and not text.contains("clear")
+}
+
+test "the drop doesn't apply to the pile" {
+  studio = studio_with(shape("Sun"), [shape("Long", string: 900)], drop: 90)
+  expect screen_after("", studio).text().contains(warnings.all_clear)
 }
 
 test "an empty studio has nothing to call clear" {

@@ -1,11 +1,14 @@
 // What the sculptor should know before she bends any wire, in her words.
 import ./balance { Side }
-import ./pieces { Hanger, Piece }
+import ./pieces { Hanger, Length, Piece }
 import ./swing { Clash, Meeting }
 
 pub const all_clear = "Every piece swings clear, and no rod balances too near an end."
 
-pub type Warning = near_end(NearEnd) | short_string(ShortString) | clash(Clash)
+pub type Warning = too_low(TooLow) | near_end(NearEnd) | short_string(ShortString) | clash(Clash)
+
+// The mobile's lowest piece ends `excess` below the drop.
+pub data TooLow { piece: Text, excess: Int, drop: Length }
 
 pub data NearEnd { rod: Text, mark: Int, side: Side, needed: Int }
 
@@ -42,7 +45,7 @@ spec fn names_both(found: [Warning], lower: Text, upper: Text) -> Bool {
   }
 }
 
-pub fn find(mobile: Piece) -> List<Warning> {
+pub fn find(mobile: Piece, drop: Length?) -> List<Warning> {
   claim every name: Text { flags(result, name) == needs_flag(mobile, name) }
   claim every meeting: Meeting {
     if swing.can_meet(mobile, meeting) { warns(result, meeting) }
@@ -53,10 +56,18 @@ pub fn find(mobile: Piece) -> List<Warning> {
   }
 
   var found = List<Warning>()
+  if too_low(mobile, drop) is some(low) { found.push(:too_low(low)) }
   add_near_ends(edit found, mobile)
   for short in take short_strings(mobile) { found.push(:short_string(short)) }
   for clash in take swing.clashes(mobile) { found.push(:clash(clash)) }
   found
+}
+
+fn too_low(mobile: Piece, drop: Length?) -> TooLow? {
+  limit = try drop
+  lowest = mobile.lowest()
+  if lowest.depth <= limit { return none }
+  TooLow { piece: lowest.name, excess: lowest.depth - limit, drop: limit }
 }
 
 fn add_near_ends(edit found: List<Warning>, piece: Piece) {
@@ -122,7 +133,7 @@ pub fn striking(warnings: [Warning]) -> Set<Text> {
   var names = Set<Text>()
   for warning in warnings {
     (one, other): (Str, Str) = match warning {
-      :near_end(_) => continue
+      :too_low(_) | :near_end(_) => continue
       :short_string(short) => (short.piece, short.rod)
       :clash(clash) => (clash.first, clash.second)
     }
@@ -136,6 +147,7 @@ pub fn striking(warnings: [Warning]) -> Set<Text> {
 
 pub fn Warning.is_about(self, name: Str) -> Bool {
   match self {
+    :too_low(low) => low.piece == name
     :near_end(near) => near.rod == name
     :short_string(short) => short.piece == name or short.rod == name
     :clash(clash) => clash.first == name or clash.second == name
@@ -144,6 +156,7 @@ pub fn Warning.is_about(self, name: Str) -> Bool {
 
 pub fn Warning.message(self) -> Text {
   match self {
+    :too_low(low) => "{low.piece} hangs {low.excess} mm below the {low.drop} mm drop."
     :near_end(near) => "{near.rod} balances at {near.mark} mm, less than {near.needed} mm from its {near.side.name} end."
     :short_string(short) =>
       "{short.piece} could strike {short.rod}: it hangs only {short.length} mm below it."

@@ -1,9 +1,11 @@
 import ./pieces { Position }
 import ./samples { rod, shape, two_tiers }
 
-fn messages(mobile: Piece) -> List<Text> { find(mobile).map(warning => warning.message()) }
+fn messages(mobile: Piece, drop: Length? = none) -> List<Text> {
+  find(mobile, drop).map(warning => warning.message())
+}
 
-test "a sound mobile has no warnings" { expect find(two_tiers()).is_empty() }
+test "a sound mobile has no warnings" { expect find(two_tiers(), none).is_empty() }
 
 test "a rod is flagged at any depth, with the end that it's near" {
   low = rod("Low", 200, [(0, shape("Feather", 1)), (200, shape("Anvil", 500))])
@@ -31,11 +33,12 @@ test "a piece needs 5 mm below the rod that it hangs from" {
   expect messages(rod("Top", 400, [(200, rod("Arm", 300, [], string: 5))])).is_empty()
   tight = rod("Top", 400, [(200, rod("Arm", 300, [], string: 4))])
   expect messages(tight) == ["Arm could strike Top: it hangs only 4 mm below it."]
-  expect striking(find(tight)) == Set.of(["Arm", "Top"])
+  expect striking(find(tight, none)) == Set.of(["Arm", "Top"])
 }
 
 test "only the pieces in a clash are striking" {
-  found = find(rod("Top", 500, [(0, shape("Sun")), (30, shape("Moon")), (500, shape("Star"))]))
+  found =
+    find(rod("Top", 500, [(0, shape("Sun")), (30, shape("Moon")), (500, shape("Star"))]), none)
   expect striking(found) == Set.of(["Sun", "Moon"])
   expect found[0].is_about("Moon") and not found[0].is_about("Star")
 }
@@ -45,13 +48,30 @@ test "a piece is named and marked when only its string could be struck" {
   expect messages(rod("Top", 21, [(0, long), (19, short)])).last()
     == "Long's string could strike Short: their circles overlap by 1 mm."
   (left, right) = each((long, short), (short, long))
-  expect striking(find(rod("Top", 21, [(0, left), (19, right)]))) == Set.of(["Long", "Short"])
+  expect striking(find(rod("Top", 21, [(0, left), (19, right)]), none)) == Set.of(["Long", "Short"])
 }
 
 test "a warning is about the pieces that it names, and no others" {
-  [near_end, clash] = find(rod("Top", 500, [(0, shape("Sun")), (30, shape("Moon"))]))[..]
+  [near_end, clash] = find(rod("Top", 500, [(0, shape("Sun")), (30, shape("Moon"))]), none)[..]
     else panic("there should be two warnings")
   names: List<Text> = ["Top", "Sun", "Moon"]
   expect names.filter(name => near_end.is_about(name)) == ["Top"]
   expect names.filter(name => clash.is_about(name)) == ["Sun", "Moon"]
+}
+
+test "a mobile may reach the drop, and past it has one warning, about its lowest piece" {
+  expect messages(two_tiers(), 190).is_empty()
+  expect messages(two_tiers(), 189) == ["Moon hangs 1 mm below the 189 mm drop."]
+  expect messages(two_tiers(), 1) == ["Moon hangs 189 mm below the 1 mm drop."]
+  expect messages(rod("Bare", 100, []), 20) == ["Bare hangs 30 mm below the 20 mm drop."]
+
+  found = find(two_tiers(), 1)
+  expect found[0].is_about("Moon") and not found[0].is_about("Star") and striking(found).is_empty()
+}
+
+test "of the lowest pieces, the first in the outline is named, whichever was hung first" {
+  arm = rod("Arm", 100, [(50, shape("Left"))])
+  hung: List<(Position, Piece)> = [(0, arm), (500, shape("Right", string: 100))]
+  expect messages(rod("Top", 500, each(hung, hung.reversed())), 100)
+    == ["Left hangs 90 mm below the 100 mm drop."]
 }
