@@ -99,8 +99,8 @@ pub fn App.selected_name(self) -> Text? {
 }
 
 // Every change goes through here, so that it's reviewed and can be undone. It leaves the piece
-// called `focus` selected, or the line above if that has gone.
-fn App.change<E>(edit self, focus: Str, apply: fn(edit Studio) fails E) {
+// called `focus` selected, or the line above if that has gone. With no focus, the selection stays.
+fn App.change<E>(edit self, focus: Text?, apply: fn(edit Studio) fails E) {
   var changed = copy @studio.value
   apply(edit changed)
   if changed == @studio.value { return }
@@ -108,8 +108,9 @@ fn App.change<E>(edit self, focus: Str, apply: fn(edit Studio) fails E) {
   @past.push(@version())
   @future.clear()
   @show(Version { studio: Frozen.of(changed), selected: @selected })
+  name = focus else return
   @selected =
-    @review.lines.find_where(line => line is :piece(row) and row.name == focus) else @selected - 1
+    @review.lines.find_where(line => line is :piece(row) and row.name == name) else @selected - 1
 }
 
 // A key's change has nowhere to show a refusal but the notice.
@@ -304,10 +305,13 @@ pub fn App.measure_again(edit self) {
   @mode = :measuring(card.for_piece(@studio.value, piece.name))
 }
 
+pub fn App.measure_drop(edit self) { @mode = :measuring(card.for_drop(@studio.value)) }
+
 // Accepts the card, or else leaves it open and returns the field to type in next. One that's only
 // empty isn't a mistake, so Enter leads through a new card.
 pub fn App.submit(edit self, filled: Card) -> Field? {
-  @change(filled.name(), changed => filled.apply(edit changed)) catch e {
+  focus: Text? = if filled.purpose is :set_drop { none } else { filled.name() }
+  @change(focus, changed => filled.apply(edit changed)) catch e {
     (field, problem): (Field, Text) = match e {
       card.Invalid(invalid) if filled.text(invalid.field).is_empty() => (invalid.field, "")
       card.Invalid(invalid) => (invalid.field, invalid.message)

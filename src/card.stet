@@ -1,6 +1,6 @@
-// The card on which a piece's measurements are typed.
+// The card on which a piece's measurements, or the drop, are typed.
 import unicode
-import ./pieces { Form, Hanger, Piece, Rod, Shape, max_grams, max_length, max_wire }
+import ./pieces { Form, Hanger, Length, Piece, Rod, Shape, max_grams, max_length, max_wire }
 import ./studio { Spot, Studio }
 
 const usual_string = 100
@@ -15,9 +15,10 @@ pub table Field | title: Str | unit: Str {
   wire          | "Wire"     | "g for each metre"
   string        | "String"   | "mm"
   at            | "Tied at"  | "mm from the rod's left end"
+  drop          | "Drop"     | "mm below the ceiling, or blank for no limit"
 }
 
-pub type Purpose = add(Spot) | add_above(Text) | change(Text)
+pub type Purpose = add(Spot) | add_above(Text) | change(Text) | set_drop
 
 pub data Card {
   purpose: Purpose,
@@ -25,7 +26,7 @@ pub data Card {
   // The name that's used if none is typed.
   spare_name: Text,
   typed: Map<Field, Text>,
-  // A rod has none.
+  // Only a shape has one.
   form: Form?,
   problem: Text = "",
 }
@@ -89,6 +90,17 @@ pub fn for_piece(studio: Studio, name: Str) -> Card {
   }
 }
 
+pub fn for_drop(studio: Studio) -> Card {
+  typed = if studio.drop is some(drop) { "{drop}" } else { "" }
+  Card {
+    purpose: :set_drop,
+    title: "How low may the mobile reach?",
+    spare_name: "",
+    typed: Map.of_pairs([(Field.drop, typed)]),
+    form: none,
+  }
+}
+
 fn with_place(fields: [(Field, Text)], string: Int, spot: Spot) -> Map<Field, Text> {
   var typed = Map.of_pairs(fields)
   typed[:string] = "{string}"
@@ -109,10 +121,10 @@ pub fn Card.name(self) -> Text {
 
 // Makes the change that the card describes. After a failure, the studio may be half changed.
 pub fn Card.apply(self, edit studio: Studio) {
-  var piece = @piece()
   match @purpose {
-    :add(spot) => studio.add(piece, @typed_spot(spot))
+    :add(spot) => studio.add(@piece(), @typed_spot(spot))
     :add_above(name) => {
+      var piece = @piece()
       if edit piece.body is :rod(rod) {
         rod.hangers.push(Hanger { at: 0, piece: studio.get(name).piece })
       }
@@ -120,13 +132,19 @@ pub fn Card.apply(self, edit studio: Studio) {
       @replace(edit studio, name, piece)
     }
     :change(name) => {
+      var piece = @piece()
       if piece.body is :rod(rod) {
         piece.body = :rod(Rod { ..studio.rod(name).with_length(rod.length), wire: rod.wire })
       }
 
       @replace(edit studio, name, piece)
     }
+    :set_drop => studio.drop = @drop()
   }
+}
+
+fn Card.drop(self) -> Length? {
+  if @text(:drop).is_blank() { none } else { @number(:drop, 1, max_length) }
 }
 
 fn Card.replace(self, edit studio: Studio, name: Str, piece: Piece) {

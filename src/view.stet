@@ -18,6 +18,7 @@ const key_guide: List<(Text, Text)> = [
   ("[  ]", "shorten or lengthen the rod by {step} mm"),
   ("f", "flip the rod end for end"),
   ("x", "delete it, with all that hangs from it"),
+  ("d", "set the drop: how far below the ceiling it all may reach"),
   ("u  U", "undo or redo"),
   ("z", "zoom the sketch in or out"),
   ("c", "read the warnings, cutting list and assembly order"),
@@ -57,6 +58,7 @@ fn browsing_keys(edit app: App) {
   if ui.is_pressed(:enter, help: "change") { app.measure_again() }
   if is_typed(' ', "pick up") { app.pick_up() }
   if is_typed('t') { app.take_down() }
+  if is_typed('d') { app.measure_drop() }
   adjusting_keys(edit app)
   if is_typed('z') { app.is_zoomed = not app.is_zoomed }
   if is_typed('c', "cutting list") { app.read_sheet() }

@@ -284,6 +284,37 @@ test "a name that's taken, or a place past the rod's end, changes nothing" {
   expect notice_after("{up}s").starts_with("Top already hangs from the ceiling.")
 }
 
+test "d sets the drop, which can be undone and redone, and a blank removes it" {
+  expect studio_after("d500\r").drop == 500
+  expect studio_after("d500\ru") == stocked()
+  expect studio_after("d500\ruU").drop == 500
+  expect studio_after("d500\ruUd{erase}{each("", "  ")}\r") == stocked()
+  expect studio_after("d1\r").drop == 1 and studio_after("d100000\r").drop == 100_000
+}
+
+test "the drop's card refuses what isn't a length, and stays open" {
+  (app, frame) = after("d{each("0", "100001", "low", "-5", "1.5")}\r")
+  expect frame.text().contains("Drop has to be a whole number from 1 to 100,000.")
+  expect app.studio.value == stocked()
+}
+
+test "a drop that's canceled or left as it was is nothing to undo" {
+  expect notice_after(each("d\ru", "d500\x1bu", "d500\rd\ruu")) == "There's nothing to undo."
+}
+
+test "setting the drop leaves the selection where it was, even on a heading" {
+  line = each(0..=8)
+  (app, _) = after("{up}{down.repeat(line)}d500\r")
+  expect app.selected == line and app.studio.drop == 500 and app.mode is :browsing
+}
+
+test "the drop blocks no change by hand, and outlasts each" {
+  keys = each("+", "]", "f", "t", "x", "a\r900\r", "s\r9\r20\r30\r", "{down} {down.repeat(5)}w")
+  var expected = studio_after(keys)
+  expected.drop = 1
+  expect studio_after("d1\r{keys}") == expected
+}
+
 test "c shows the sheet, which scrolls, and Escape goes back to the same piece" {
   expect screen_after("c").text().contains("Arm  200 mm  20 g/m")
   expect screen_after("c\x1b[F").text().contains("Hang Top from the ceiling")
