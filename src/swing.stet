@@ -2,10 +2,10 @@
 //
 // Two pieces are compared from the lowest rod that they both hang from. That rod turns them
 // together, so their two branches stay the same distance apart, and each branch turns freely.
-part swing_spec
+part swing_branch, swing_spec
 
 import ./balance
-import ./pieces { Hanger, Piece, Rod }
+import ./pieces { Hanger, Piece, Position, Rod }
 
 // Wire has a thickness and strings stretch, so a miss by less than this isn't called clear.
 pub const min_gap = 5
@@ -142,15 +142,18 @@ fn clash(first: Swing, second: Swing, distance: Int) -> Clash? {
 
   for (first_part, second_part) in part_pairs {
     (a, b) = (first.sweep(first_part), second.sweep(second_part))
-    gap = distance - a.radius - b.radius
-    height_gap = max(a.top - b.bottom, b.top - a.bottom)
-    if gap < min_gap and height_gap < min_gap {
+    gap = circle_gap(a, b, distance)
+    if gap < min_gap and height_gap(a, b) < min_gap {
       return Clash { first: first.name, first_part, second: second.name, second_part, gap }
     }
   }
 
   none
 }
+
+fn circle_gap(a: Sweep, b: Sweep, distance: Int) -> Int { distance - a.radius - b.radius }
+
+fn height_gap(a: Sweep, b: Sweep) -> Int { max(a.top - b.bottom, b.top - a.bottom) }
 
 fn Swing.sweep(self, part: Part) -> Sweep {
   match part {

@@ -1,6 +1,6 @@
 import math
 import random
-import ./pieces { Length, Position }
+import ./pieces { Length }
 import ./samples { Seed, random_mobile, rod, shape, two_tiers }
 
 fn pair(length: Length, left: Piece, right: Piece) -> Piece {
@@ -69,6 +69,36 @@ test "the room that's needed is set by the widest and the lowest pieces, whereve
   hung: List<(Position, Piece)> = [(0, wide), (100, low), (50, shape("Small"))]
   expect room_needed(rod("Top", 100, each(hung, hung.reversed()))) == (400, 500)
   expect room_needed(shape("Odd", width: 41)) == (42, 90)
+}
+
+// What has to be added to the right-hand piece's string to clear it of the left-hand one.
+fn extra_for(length: Length, left: Piece, right: Piece, most: Int = 1000) -> Size? {
+  branches = [Branch(Hanger { at: 0, piece: left })]
+  least_extra(Branch(Hanger { at: length, piece: right }), branches, [0], most)
+}
+
+test "a branch is lowered until it passes 5 mm below what it would strike, if it may go that far" {
+  (small, wide) = (shape("Small"), shape("Wide", width: 100))
+  expect extra_for(74, small, wide, most: 45) == 45
+  expect extra_for(74, small, wide, most: 44) is none
+  expect extra_for(75, small, wide, most: -10) == 0
+}
+
+test "no string is long enough if the string itself would be struck" {
+  expect extra_for(25, shape("A"), shape("B")) == 45
+  expect extra_for(24, shape("A"), shape("B")) is none
+}
+
+test "a branch is lowered by the first millimetre at which it has no clash" (seed: Seed, gap: u8) {
+  (left, right) = (random_mobile(seed), random_mobile(seed +% 1))
+  length = 1 + 4 * Int(gap)
+  var expected: Size? = none
+  for extra in reverse 0..=400 {
+    lowered = Hanger { at: length, piece: Piece { ..right, string: right.string + extra } }
+    if clashes_of_pair(Hanger { at: 0, piece: left }, lowered).is_empty() { expected = extra }
+  }
+
+  expect extra_for(length, left, right, most: 400) == expected
 }
 
 // A slow model, which turns every arm and looks for pieces that touch. A string or a shape is an
