@@ -83,11 +83,13 @@ pub fn Rod.with_length(self, length: Length) -> Rod {
   Rod {
     length,
     wire: @wire,
-    hangers: @hangers.map(hanger => Hanger {
-      ..hanger,
-      at: (2 * hanger.at * length + @length) / (2 * @length),
-    }),
+    hangers: @hangers.map(hanger => Hanger { ..hanger, at: @scale(hanger.at, length) }),
   }
+}
+
+// Where a place on this rod comes to at another length, to the nearest millimetre.
+pub fn Rod.scale(self, at: Position, length: Length) -> Int {
+  (2 * at * length + @length) / (2 * @length)
 }
 
 // The same rod, turned end for end.

@@ -30,6 +30,18 @@ pub fn two_tiers() -> Piece {
   rod("Top", 500, [(0, shape("Sun", 120)), (500, arm)])
 }
 
+// Sun and Moon overlap, unless the rod or Sun's string is longer.
+pub fn pair(length: Length = 150, sun_string: Length = 100) -> Piece {
+  (sun, moon) = (shape("Sun", 200, 200, 100, sun_string), shape("Moon", 100, 120, 80, 100))
+  rod("Bar", length, [(0, sun), (length, moon)], wire: 25, string: 100)
+}
+
+// Star hangs low, and `right` is at the right end.
+pub fn beam(right: Piece, length: Length = 200, star_at: Position = 0) -> Piece {
+  star = shape("Star", 150, 100, 100, 320)
+  rod("Beam", length, [(star_at, star), (length, right)], wire: 25, string: 100)
+}
+
 pub fn studio_with(mobile: Piece, pile: [Piece] = [], drop: Length? = none) -> Studio {
   var filled = Studio.new()
   filled.drop = drop

@@ -3,6 +3,7 @@
 part studio_spec
 
 import ./census { Wanted, contains, count }
+import ./clearing
 import ./pieces { Hanger, Length, Piece, Position, Rod }
 
 // The pile holds what isn't hanging in the mobile, which may be a rod with pieces on it.
@@ -195,6 +196,14 @@ pub fn Studio.replace(edit self, name: Str, take piece: Piece) {
   changed.add(piece, spot)
   if row is some(index) { changed.move_last_in_pile(index) }
   self = changed
+}
+
+// Lengthens strings and rods until all that hangs from this rod swings clear.
+pub fn Studio.clear(edit self, name: Str) {
+  var mobile = @mobile, pile = @pile
+  if edit mobile is some(top) { clearing.clear(edit top, name, @drop) }
+  for edit top in pile { clearing.clear(edit top, name, none) }
+  self = Studio { mobile, pile, drop: @drop }
 }
 
 fn Studio.move_last_in_pile(edit self, row: Size) {

@@ -1,0 +1,119 @@
+// Lengthens strings, and rods where no string will do, until nothing below a rod can strike
+// anything else there. NOTES.md has the steps.
+//
+// A piece's `room` is how far below the top of its string the drop is, or none if there's no limit.
+import ./pieces { Piece, Rod, max_length }
+import ./swing { Branch, min_gap }
+
+// A rod grows by a multiple of this many millimetres.
+const rod_step = 10
+
+pub type Obstacle =
+  | short_string(piece: Text)
+  | same_place(rod: Text, one: Text, other: Text)
+  | no_length(rod: Text, has_drop: Bool)
+
+pub fn Obstacle.message(self) -> Text {
+  match self {
+    :short_string(piece) =>
+      "Can't make {piece}'s string {min_gap} mm: what it carries would end below the drop."
+    :same_place(rod, one, other) =>
+      "Can't clear {rod}: {one} and {other} are tied at the same place."
+    :no_length(rod, has_drop) => {
+      within = if has_drop { " within the drop" } else { "" }
+      "Can't clear {rod}{within}: no length up to {max_length / 1000} m is enough."
+    }
+  }
+}
+
+// Clears the rod called `name`, if it's this piece or one below it. After a failure, the piece may
+// be half changed.
+pub fn clear(edit piece: Piece, name: Str, room: Int?) fails Obstacle {
+  if piece.name == name {
+    lengthen_short_strings(edit piece, room)
+    return settle(edit piece, room)
+  }
+
+  below = room_below(piece, room)
+  :rod(rod) = edit piece.body else return
+  for edit hanger in rod.hangers { clear(edit hanger.piece, name, below) }
+}
+
+// The room of the pieces that hang from this one.
+fn room_below(piece: Piece, room: Int?) -> Int? { (try room) - piece.string }
+
+// The most that may be added to a piece's string. It's negative if the piece is too low already.
+fn most_extra(piece: Piece, room: Int?) -> Int {
+  most = max_length - piece.string
+  if room is some(limit) { min(most, limit - piece.lowest().depth) } else { most }
+}
+
+fn lengthen_short_strings(edit piece: Piece, room: Int?) fails Obstacle {
+  below = room_below(piece, room)
+  :rod(rod) = edit piece.body else return
+  for edit hanger in rod.hangers {
+    lengthen_if_short(edit hanger.piece, below)
+    lengthen_short_strings(edit hanger.piece, below)
+  }
+}
+
+fn lengthen_if_short(edit piece: Piece, room: Int?) {
+  if piece.string >= min_gap { return }
+  if min_gap - piece.string > most_extra(piece, room) { fail Obstacle.short_string(piece.name) }
+  piece.string = min_gap
+}
+
+// Settles each rod after all the rods below it.
+fn settle(edit piece: Piece, room: Int?) fails Obstacle {
+  (name, below) = (copy piece.name, room_below(piece, room))
+  :rod(rod) = edit piece.body else return
+  for edit hanger in rod.hangers { settle(edit hanger.piece, below) }
+  refuse_if_tied_together(rod, name)
+  rod = settled(rod, below) else fail Obstacle.no_length(name, room is not none)
+}
+
+// Two strings that are tied at one place stay together at any length.
+fn refuse_if_tied_together(rod: Rod, name: Str) {
+  for index, hanger in rod.hangers {
+    if rod.hangers[..index].first_where(each => each.at == hanger.at) is some(earlier) {
+      fail Obstacle.same_place(name, earlier.piece.name, hanger.piece.name)
+    }
+  }
+}
+
+// Every length is tried in turn, since one can fail where a shorter one serves. `room` is that of
+// the pieces on the rod.
+fn settled(rod: Rod, room: Int?) -> Rod? {
+  var branches = rod.hangers.map(hanger => Branch(hanger))
+  limits = rod.hangers.map(hanger => most_extra(hanger.piece, room))
+  order = narrowest_first(branches)
+  for length in rod.length..=max_length by rod_step {
+    for index, edit branch in branches { branch.at = rod.scale(rod.hangers[index].at, length) }
+    if not lower_in_turn(edit branches, order, limits) { continue }
+
+    var grown = rod.with_length(length)
+    for index, edit hanger in grown.hangers { hanger.piece.string += branches[index].extra }
+    return grown
+  }
+
+  none
+}
+
+// Lists the branches' indexes. On a tie the leftmost is first, and is so at any greater length.
+fn narrowest_first(branches: [Branch]) -> List<Size> {
+  var order: List<Size> = List.filled_by(branches.size, index => index)
+  order.sort_by(index => (branches[index].radius(), branches[index].at))
+  order
+}
+
+// Lowers each branch clear of those before it in the order. Returns false if one can't be, within
+// its limit.
+fn lower_in_turn(edit branches: List<Branch>, order: [Size], limits: [Int]) -> Bool {
+  for turn, index in order {
+    extra =
+      swing.least_extra(branches[index], branches, order[..turn], limits[index]) else return false
+    branches[index].extra = extra
+  }
+
+  true
+}
