@@ -4,7 +4,7 @@ import ./outline { Line }
 import ./pieces { Length, Piece, Rod }
 import ./sheet
 import ./sketch
-import ./studio { Refusal, Spot, Studio }
+import ./studio { Placed, Refusal, Spot, Studio }
 import ./warnings { Warning }
 
 // How far one key moves or stretches something, in millimetres.
@@ -204,6 +204,49 @@ pub fn App.flip(edit self) {
 
   (piece, rod) = @require_rod() else return
   @update(Piece { ..piece, body: :rod(rod.flipped()) })
+}
+
+// The selected rod, the selected shape's rod, or on the ceiling's heading the top rod.
+fn App.require_rod_to_clear(edit self) -> Text? {
+  name: Text = match @review.lines[@selected] {
+    :piece(row) => row.name
+    :ceiling if @studio.mobile is some(top) => top.name
+    :ceiling | :pile => {
+      @tell("There's no rod here to clear.")
+      return none
+    }
+  }
+
+  placed = @studio.get(name)
+  if placed.piece.body is :rod(_) { return name }
+  if placed.spot is :rod(holder, _) { return holder }
+  @tell("There's no rod to clear: {name} isn't on one.")
+  none
+}
+
+pub fn App.clear(edit self) {
+  name = @require_rod_to_clear() else return
+  before = @studio
+  @change(none, changed => changed.clear(name)) catch obstacle { return @tell(obstacle.message()) }
+  @tell(describe_clearing(name, before.value, @studio.value))
+}
+
+// Clearing moves nothing, so the two studios list their pieces in the same order.
+fn describe_clearing(name: Str, before: Studio, after: Studio) -> Text {
+  earlier = before.all()
+  var strings = 0, rods = 0
+  for index, Placed { piece, .. } in after.all() {
+    was = earlier[index].piece
+    if piece.string > was.string { strings += 1 }
+    if piece.body is :rod(rod) and was.body is :rod(old_rod) and rod.length > old_rod.length {
+      rods += 1
+    }
+  }
+
+  if strings + rods == 0 { return "There's nothing to clear below {name}." }
+  (string_count, rod_count) =
+    (strings.with_noun("string", "strings"), rods.with_noun("rod", "rods"))
+  "Cleared {name}: {string_count} and {rod_count} grew. Press u to undo."
 }
 
 pub fn App.delete(edit self) {

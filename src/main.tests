@@ -4,7 +4,7 @@ import server/scenarios {
   CommandResult, HostProcess, becomes_true, run_command, start_command, write_file, read_file,
   read_file_bytes, set_disk_fault, wait, power_loss,
 }
-import ./samples { stocked, two_tiers }
+import ./samples { beam, pair, stocked, studio_with, two_tiers }
 
 with scenarios
 
@@ -82,6 +82,18 @@ test "--print says why there's nothing to print" {
       == CommandResult { exit_code: 1, stderr: "mobile: nothing hangs from the ceiling yet\n" }
     expect run_command("x.json --print")
       == CommandResult { exit_code: 1, stderr: "mobile: \"x.json\": no such file or folder\n" }
+  })
+}
+
+test "the drop and what k did are saved, and --print warns of the drop" {
+  with_machine(() => {
+    write_file("m.json", saved.encode(studio_with(beam(pair()))))
+    process = open("m.json")
+    process.type_text("d500\rkq")
+    expect process.wait_for_exit(1s) == 0
+    printed = run_command("m.json --print").stdout
+    expect printed.contains("WARNINGS\n- Star hangs 20 mm below the 500 mm drop.\n\n")
+    expect printed.contains("At 210 mm, hang Bar") and printed.contains("Sun by its 185 mm string")
   })
 }
 

@@ -19,6 +19,7 @@ const key_guide: List<(Text, Text)> = [
   ("f", "flip the rod end for end"),
   ("x", "delete it, with all that hangs from it"),
   ("d", "set the drop: how far below the ceiling it all may reach"),
+  ("k", "clear the clashes below the rod, within the drop"),
   ("u  U", "undo or redo"),
   ("z", "zoom the sketch in or out"),
   ("c", "read the warnings, cutting list and assembly order"),
@@ -122,6 +123,7 @@ fn adjusting_keys(edit app: App) {
   if is_typed('[') { app.lengthen_rod(-step) }
   if is_typed(']') { app.lengthen_rod(step) }
   if is_typed('f') { app.flip() }
+  if is_typed('k') { app.clear() }
   if is_typed('x') or ui.is_pressed(:delete) { app.delete() }
   if is_typed('u') { app.undo() }
   if is_typed('U') { app.redo() }
