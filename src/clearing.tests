@@ -1,5 +1,6 @@
-import ./pieces { Length, Position }
-import ./samples { beam, pair, rod, shape, studio_with }
+import random
+import ./pieces { Hanger, Length, Position }
+import ./samples { Seed, beam, random_mobile, pair, rod, shape, studio_with }
 import ./warnings
 
 fn cleared(mobile: Piece, name: Str, drop: Length? = none) -> Piece {
@@ -106,4 +107,116 @@ test "a string may grow to 100 m, and no further" {
 test "a rod may grow to 100 m, and no further" {
   expect cleared(twins(10, 99_994, 40), "Top", 140) == twins(100_000, 99_994, 40)
   expect cleared(twins(11, 99_994, 40), "Top", 140) fails :no_length("Top", true)
+}
+
+// A slow model of the steps, which tries every millimetre and asks the warnings what's clear. Each
+// piece's string begins `depth` below the ceiling, and each function returns none for a refusal.
+fn model_short_strings(piece: Piece, depth: Int, drop: Length?) -> Piece? {
+  var changed = piece
+  :rod(body) = edit changed.body else return piece
+  for edit hanger in body.hangers {
+    is_short = hanger.piece.string < 5
+    if is_short { hanger.piece.string = 5 }
+    hanger.piece = try model_short_strings(hanger.piece, depth + piece.string, drop)
+    if is_short and is_too_low(hanger.piece, depth + piece.string, drop) { return none }
+  }
+
+  changed
+}
+
+fn is_too_low(piece: Piece, depth: Int, drop: Length?) -> Bool {
+  drop is some(limit) and depth + swing.room_needed(piece).1 > limit
+}
+
+fn model_settle(piece: Piece, depth: Int, drop: Length?) -> Piece? {
+  :rod(start) = piece.body else return piece
+  var body = copy start
+  for edit hanger in body.hangers {
+    hanger.piece = try model_settle(hanger.piece, depth + piece.string, drop)
+  }
+
+  for length in body.length..=100_000 by 10 {
+    if model_strings(body.with_length(length), depth + piece.string, drop) is some(done) {
+      return Piece { ..piece, body: :rod(done) }
+    }
+  }
+
+  none
+}
+
+fn model_strings(take body: Rod, depth: Int, drop: Length?) -> Rod? {
+  var taken = List<(Position, Piece)>()
+  turns = body.hangers.sorted_by(each => (swing.room_needed(each.piece).0, each.at))
+  for hanger in turns {
+    hung = try model_string(hanger, taken, depth, drop)
+    taken.push((hanger.at, hung))
+    for edit each in body.hangers {
+      if each.piece.name == hung.name { each.piece = hung }
+    }
+  }
+
+  body
+}
+
+fn model_string(hanger: Hanger, taken: [(Position, Piece)], depth: Int, drop: Length?) -> Piece? {
+  var hung = hanger.piece
+  while not swing.clashes(rod("Trial", 100_000, taken + [(hanger.at, hung)])).is_empty() {
+    // Once it's below all the others, a longer string changes nothing.
+    if taken.all(((_, other)) => hung.string > swing.room_needed(other).1 + 5) { return none }
+    hung.string += 1
+    if is_too_low(hung, depth, drop) { return none }
+  }
+
+  hung
+}
+
+// A crowded mobile that's small enough for the model, with no two pieces tied at one place.
+fn miniature(edit rng: random.Rng, name: Str, tiers: Int) -> Piece {
+  string = 1 + rng.below(if rng.below(3) == 0 { 80 } else { 20 })
+  if tiers == 0 {
+    return shape(name, 1 + rng.below(30), 1 + rng.below(40), 1 + rng.below(15), string)
+  }
+
+  length = 12 + rng.below(40 * tiers)
+  var hung = List<(Position, Piece)>()
+  for slot in 0..4 {
+    if rng.below(3) == 0 { continue }
+    at = slot * (length - 2) / 3 + rng.below(3)
+    hung.push((at, miniature(edit rng, "{name}{slot}", rng.below(tiers))))
+  }
+
+  rng.shuffle(edit hung)
+  rod(name, length, hung, 1 + rng.below(100), string)
+}
+
+test "clearing gives the slow model's strings and rods, and refuses when that does" (seed: Seed) {
+  var rng = random.new(seed)
+  mobile = miniature(edit rng, "P", 1 + rng.below(3))
+  drop: Length? = each(none, Length.of(swing.room_needed(mobile).1 - 20 + rng.below(80)))
+  started = model_short_strings(mobile, 0, drop)
+  if started is some(top) and model_settle(top, 0, drop) is some(expected) {
+    expect cleared(mobile, "P", drop) == expected
+  } else {
+    expect cleared(mobile, "P", drop) fails :short_string(_)
+  }
+}
+
+test "after any rod is cleared, nothing below it can strike, and clearing again changes nothing" (
+  seed: Seed,
+) {
+  drop: Length? = each(none, 1 + Int(seed % 900))
+  start = studio_with(random_mobile(seed), drop: drop)
+  for placed in start.all() {
+    name = placed.piece.name
+    var studio = copy start
+    studio.clear(name) catch _ {
+      expect studio == start
+      continue
+    }
+
+    expect warnings.striking(warnings.find(studio.get(name).piece, none)).is_empty()
+    var again = copy studio
+    again.clear(name)
+    expect again == studio
+  }
 }

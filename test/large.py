@@ -3,14 +3,19 @@
 
 The model works in exact fractions, and compares each pair of pieces by walking up to the rod that
 they share. Every figure on the sheet is compared. Its warnings have to be exactly the program's, so
-a false alarm fails too.
+a false alarm fails too. Then k is pressed on mobiles of 100 and 1,000 pieces, and the model has to
+find them clear.
 """
+import contextlib
+import fcntl
 import json
 import math
 import os
 import random
 import re
+import struct
 import subprocess
+import termios
 from fractions import Fraction
 
 
@@ -106,7 +111,15 @@ def check_summary(sheet, pieces):
     assert sheet.splitlines()[1] == f"{pieces[0].load} g in all, {tall} mm tall, and {across} mm across as it turns."
 
 
-def check_warnings(sheet, pieces, rods):
+def outline(piece):
+    return [piece] + [each for below in sorted(piece.hung, key=lambda each: each.at) for each in outline(below)]
+
+
+def check_warnings(sheet, pieces, rods, drop):
+    lowest = max(outline(pieces[0]), key=lambda each: each.bottom)
+    too_low = [(lowest.name, str(lowest.bottom - drop), str(drop))] if drop and lowest.bottom > drop else []
+    assert found(r"^- (P\d+) hangs (\d+) mm below the (\d+) mm drop\.$", sheet) == too_low
+
     near_ends = sorted(
         (each.name, str(nearest(each.point)), str(end_room(each)), "left" if 2 * each.point < each.rod["length"] else "right")
         for each in rods
@@ -125,7 +138,7 @@ def check_warnings(sheet, pieces, rods):
 
     tight = sorted((each.name, each.holder.name, str(each.string)) for each in pieces[1:] if each.top - each.holder.top < 5)
     assert found(r"^- (P\d+) could strike (P\d+): it hangs only (\d+) mm below it\.$", sheet) == tight
-    assert ("swings clear" in sheet) == (not near_ends and not clashes and not tight)
+    assert ("swings clear" in sheet) == (not near_ends and not clashes and not tight and not too_low)
 
 
 def check_cutting_list(sheet, pieces, rods):
@@ -159,18 +172,80 @@ def check_assembly(sheet, pieces, rods):
     assert last == f"Hang {top.name} from the ceiling by its {top.string} mm string, which carries {top.load} g.\n"
 
 
-def check(pieces):
+def save(pieces, drop):
     with open("mobile.json", "w") as file:
-        json.dump({"pieces": [piece.entry() for piece in pieces]}, file)
+        json.dump({"pieces": [piece.entry() for piece in pieces], **({"drop": drop} if drop else {})}, file)
+
+
+def load():
+    with open("mobile.json") as file:
+        entries = json.load(file)["pieces"]
+    by_name = {}
+    for entry in entries:
+        tie = entry["on"]["rod"] if by_name else {"name": None, "at": 0}
+        by_name[entry["name"]] = Piece(entry["name"], entry["string"], by_name.get(tie["name"]), tie["at"], **entry["body"])
+    return list(by_name.values())
+
+
+def check(pieces, drop=None):
+    save(pieces, drop)
     sheet = subprocess.run([os.environ["PROGRAM"], "mobile.json", "--print"], capture_output=True, text=True, check=True).stdout
 
     weigh(pieces)
     measure(pieces)
     rods = [piece for piece in pieces if piece.rod]
     check_summary(sheet, pieces)
-    check_warnings(sheet, pieces, rods)
+    check_warnings(sheet, pieces, rods, drop)
     check_cutting_list(sheet, pieces, rods)
     check_assembly(sheet, pieces, rods)
+
+
+def ordinary_mobile(rng, count, per_rod):
+    """Fills each rod in turn, with its pieces evenly spaced and on strings of 100 mm."""
+    pieces = []
+    for index in range(count):
+        holder = pieces[(index - 1) // per_rod] if pieces else None
+        at = holder.rod["length"] * ((index - 1) % per_rod) // (per_rod - 1) if holder else 0
+        if index * per_rod + 1 < count:
+            body = {"rod": {"length": rng.randint(200, 600), "wire": 25}}
+        else:
+            body = {"shape": {"grams": rng.randint(20, 200), "width": rng.randint(50, 200), "height": rng.randint(50, 200)}}
+        pieces.append(Piece(f"P{index}", 100, holder, at, **body))
+    return pieces
+
+
+def press_k():
+    """Clears the top rod on a terminal, and quits. Returns the seconds of processor time that it all took."""
+    terminal, device = os.openpty()
+    fcntl.ioctl(terminal, termios.TIOCSWINSZ, struct.pack("4H", 24, 80, 0, 0))
+    child = subprocess.Popen([os.environ["PROGRAM"], "mobile.json"], stdin=device, stdout=device)
+    os.close(device)
+    shown = b""
+    while b"Outline" not in shown:
+        shown += os.read(terminal, 4096)
+    os.write(terminal, b"kq")
+    with contextlib.suppress(OSError):  # Linux ends a terminal's output with an error.
+        while os.read(terminal, 4096):
+            pass
+    _, status, usage = os.wait4(child.pid, 0)
+    os.close(terminal)
+    assert status == 0
+    return usage.ru_utime + usage.ru_stime
+
+
+def check_clearing(pieces, drop):
+    save(pieces, drop)
+    seconds = press_k()
+    assert len(pieces) > 100 or seconds < 1, seconds
+
+    cleared = load()
+    check(cleared, drop)
+    assert all(worst_gap(one, other) is None for index, one in enumerate(cleared) for other in cleared[:index])
+
+    weigh(pieces)
+    measure(pieces)
+    before, after = ({each.name: each.bottom for each in listed if drop and each.bottom > drop} for listed in (pieces, cleared))
+    assert len(cleared) == len(pieces) and after == before
 
 
 rng = random.Random(1)
@@ -178,3 +253,9 @@ for _ in range(200):
     check(random_mobile(rng, rng.randint(1, 25), longest=rng.choice([40, 400]), heaviest=300))
 check(random_mobile(rng, 1000, longest=100_000, heaviest=1_000_000))
 check(random_mobile(rng, 1000, longest=100_000, heaviest=1_000_000, is_cascade=True))
+for _ in range(100):
+    check(random_mobile(rng, rng.randint(1, 25), longest=8, heaviest=300), drop=rng.randint(1, 30))
+for per_rod in [2, 3, 10, 99]:
+    for drop in [None, 700, 2500]:
+        check_clearing(ordinary_mobile(rng, 100, per_rod), drop)
+check_clearing(ordinary_mobile(rng, 1000, per_rod=2), drop=None)
