@@ -51,15 +51,37 @@ pub fn Piece.height(self) -> Int {
   }
 }
 
+// Whether the named piece is this one or below it, and ends `depth` below the top of this one's
+// string.
+pub spec fn ends_at(piece: Piece, name: Text, depth: Int) -> Bool {
+  below = depth - piece.string
+  match piece.body {
+    :shape(shape) => piece.name == name and below == shape.height
+    :rod(rod) => (piece.name == name and below == 0)
+      or any hanger in rod.hangers { ends_at(hanger.piece, name, below) }
+  }
+}
+
 // A piece, and how far down it ends.
 pub data Lowest { name: Str, depth: Int }
 
 // The lowest of this piece and all below it, measured from the top of its string. On a tie, it's
 // the first in the outline.
 pub fn Piece.lowest(self) -> Lowest {
+  claim ends_at(self, result.name, result.depth)
+  claim every name: Text, depth: Int {
+    if ends_at(self, name, depth) { depth <= result.depth }
+  }
+
   var lowest = Lowest { name: @name, depth: @height() }, at = 0
   if @body is :rod(rod) {
-    for hanger in rod.hangers {
+    for index, hanger in rod.hangers {
+      invariant every done in rod.hangers[..index] {
+        every name: Text, depth: Int {
+          if ends_at(done.piece, name, depth - @string) { depth <= @string + lowest.depth }
+        }
+      }
+
       below = hanger.piece.lowest()
       if below.depth > lowest.depth or (below.depth == lowest.depth and hanger.at < at) {
         (lowest, at) = (below, hanger.at)

@@ -1,6 +1,6 @@
 // What the sculptor should know before she bends any wire, in her words.
 import ./balance { Side }
-import ./pieces { Hanger, Length, Piece }
+import ./pieces { Hanger, Length, Piece, ends_at }
 import ./swing { Clash, Meeting }
 
 pub const all_clear = "Every piece swings clear, and no rod balances too near an end."
@@ -45,6 +45,16 @@ spec fn names_both(found: [Warning], lower: Text, upper: Text) -> Bool {
   }
 }
 
+// Whether this is the mobile's lowest piece, and ends as far below the drop as it says.
+spec fn is_true_of(low: TooLow, mobile: Piece, drop: Length?) -> Bool {
+  drop == low.drop
+    and low.excess > 0
+    and ends_at(mobile, low.piece, low.drop + low.excess)
+    and every name: Text, depth: Int {
+      if ends_at(mobile, name, depth) { depth <= low.drop + low.excess }
+    }
+}
+
 pub fn find(mobile: Piece, drop: Length?) -> List<Warning> {
   claim every name: Text { flags(result, name) == needs_flag(mobile, name) }
   claim every meeting: Meeting {
@@ -53,6 +63,16 @@ pub fn find(mobile: Piece, drop: Length?) -> List<Warning> {
 
   claim every lower: Text, upper: Text {
     if hangs_tight(mobile, lower, upper) { names_both(result, lower, upper) }
+  }
+
+  claim every name: Text, depth: Int {
+    if ends_at(mobile, name, depth) and drop is some(limit) and depth > limit {
+      result.first() is some(:too_low(_))
+    }
+  }
+
+  claim every index, warning in result {
+    if warning is :too_low(low) { index == 0 and is_true_of(low, mobile, drop) }
   }
 
   var found = List<Warning>()
@@ -73,6 +93,11 @@ fn too_low(mobile: Piece, drop: Length?) -> TooLow? {
 fn add_near_ends(edit found: List<Warning>, piece: Piece) {
   claim every name: Text {
     flags(found, name) == (flags(old found, name) or needs_flag(piece, name))
+  }
+
+  claim found.size >= (old found).size
+  claim every index, warning in found {
+    if index < (old found).size { warning == (old found)[index] } else { warning is :near_end(_) }
   }
 
   :rod(rod) = piece.body else return
