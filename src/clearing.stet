@@ -2,7 +2,10 @@
 // anything else there. NOTES.md has the steps.
 //
 // A piece's `room` is how far below the top of its string the drop is, or none if there's no limit.
-import ./pieces { Piece, Rod, max_length }
+part clearing_spec
+
+import ./census { count }
+import ./pieces { Piece, Rod, ends_at, max_length }
 import ./swing { Branch, min_gap }
 
 // A rod grows by a multiple of this many millimetres.
@@ -29,9 +32,15 @@ pub fn Obstacle.message(self) -> Text {
 // Clears the rod called `name`, if it's this piece or one below it. After a failure, the piece may
 // be half changed.
 pub fn clear(edit piece: Piece, name: Str, room: Int?) fails Obstacle {
+  claim if succeeds { is_grown(old piece, piece) }
+  claim if succeeds { respects_drop(old piece, piece, room) }
+
   if piece.name == name {
     lengthen_short_strings(edit piece, room)
-    return settle(edit piece, room)
+    spec loosened = piece
+    settle(edit piece, room)
+    proof grows_twice(old piece, loosened, piece)
+    return
   }
 
   below = room_below(piece, room)
@@ -44,11 +53,17 @@ fn room_below(piece: Piece, room: Int?) -> Int? { (try room) - piece.string }
 
 // The most that may be added to a piece's string. It's negative if the piece is too low already.
 fn most_extra(piece: Piece, room: Int?) -> Int {
+  claim has_slack(piece, result, room)
+
   most = max_length - piece.string
   if room is some(limit) { min(most, limit - piece.lowest().depth) } else { most }
 }
 
 fn lengthen_short_strings(edit piece: Piece, room: Int?) fails Obstacle {
+  claim if succeeds { is_grown(old piece, piece) }
+  claim if succeeds { respects_drop(old piece, piece, room) }
+  claim if succeeds { has_same_rods(old piece, piece) }
+
   below = room_below(piece, room)
   :rod(rod) = edit piece.body else return
   for edit hanger in rod.hangers {
@@ -58,13 +73,19 @@ fn lengthen_short_strings(edit piece: Piece, room: Int?) fails Obstacle {
 }
 
 fn lengthen_if_short(edit piece: Piece, room: Int?) {
+  claim if succeeds { respects_drop(old piece, piece, room) }
+
   if piece.string >= min_gap { return }
   if min_gap - piece.string > most_extra(piece, room) { fail Obstacle.short_string(piece.name) }
   piece.string = min_gap
+  proof lowers_safely(old piece, piece, min_gap - (old piece).string, room)
 }
 
 // Settles each rod after all the rods below it.
 fn settle(edit piece: Piece, room: Int?) fails Obstacle {
+  claim if succeeds { is_grown(old piece, piece) }
+  claim if succeeds { respects_drop(old piece, piece, room) }
+
   (name, below) = (copy piece.name, room_below(piece, room))
   :rod(rod) = edit piece.body else return
   for edit hanger in rod.hangers { settle(edit hanger.piece, below) }
@@ -84,6 +105,13 @@ fn refuse_if_tied_together(rod: Rod, name: Str) {
 // Every length is tried in turn, since one can fail where a shorter one serves. `room` is that of
 // the pieces on the rod.
 fn settled(rod: Rod, room: Int?) -> Rod? {
+  claim if result is some(done) {
+    is_stretched(rod, done) and every index in 0..rod.hangers.size {
+      is_lowered(rod.hangers[index].piece, done.hangers[index].piece)
+        and respects_drop(rod.hangers[index].piece, done.hangers[index].piece, room)
+    }
+  }
+
   var branches = rod.hangers.map(hanger => Branch(hanger))
   limits = rod.hangers.map(hanger => most_extra(hanger.piece, room))
   order = narrowest_first(branches)
@@ -93,6 +121,12 @@ fn settled(rod: Rod, room: Int?) -> Rod? {
 
     var grown = rod.with_length(length)
     for index, edit hanger in grown.hangers { hanger.piece.string += branches[index].extra }
+    prove every index, hanger in rod.hangers {
+      respects_drop(hanger.piece, grown.hangers[index].piece, room)
+    } by {
+      lowers_safely(hanger.piece, grown.hangers[index].piece, limits[index], room)
+    }
+
     return grown
   }
 
@@ -101,6 +135,8 @@ fn settled(rod: Rod, room: Int?) -> Rod? {
 
 // Lists the branches' indexes. On a tie the leftmost is first, and is so at any greater length.
 fn narrowest_first(branches: [Branch]) -> List<Size> {
+  claim every index in 0..branches.size { result.has(index) }
+
   var order: List<Size> = List.filled_by(branches.size, index => index)
   order.sort_by(index => (branches[index].radius(), branches[index].at))
   order
@@ -109,6 +145,11 @@ fn narrowest_first(branches: [Branch]) -> List<Size> {
 // Lowers each branch clear of those before it in the order. Returns false if one can't be, within
 // its limit.
 fn lower_in_turn(edit branches: List<Branch>, order: [Size], limits: [Int]) -> Bool {
+  claim branches.size == (old branches).size
+  claim if result {
+    every index in order { branches[index].extra <= max(limits[index], 0) }
+  }
+
   for turn, index in order {
     extra =
       swing.least_extra(branches[index], branches, order[..turn], limits[index]) else return false

@@ -54,6 +54,8 @@ pub fn Piece.height(self) -> Int {
 // Whether the named piece is this one or below it, and ends `depth` below the top of this one's
 // string.
 pub spec fn ends_at(piece: Piece, name: Text, depth: Int) -> Bool {
+  claim if result { depth >= piece.string }
+
   below = depth - piece.string
   match piece.body {
     :shape(shape) => piece.name == name and below == shape.height

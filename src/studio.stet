@@ -200,6 +200,19 @@ pub fn Studio.replace(edit self, name: Str, take piece: Piece) {
 
 // Lengthens strings and rods until all that hangs from this rod swings clear.
 pub fn Studio.clear(edit self, name: Str) {
+  claim if fails { self == old self }
+  claim @drop == old @drop and @has_names_of(old self)
+  claim if succeeds and old @mobile is some(before) {
+    @mobile is some(after)
+      and clearing.is_grown(before, after)
+      and clearing.respects_drop(before, after, @drop)
+  }
+
+  claim if succeeds {
+    @pile.size == (old @pile).size
+      and every row, top in @pile { clearing.is_grown((old @pile)[row], top) }
+  }
+
   var mobile = @mobile, pile = @pile
   if edit mobile is some(top) { clearing.clear(edit top, name, @drop) }
   for edit top in pile { clearing.clear(edit top, name, none) }

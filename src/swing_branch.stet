@@ -22,6 +22,8 @@ pub fn Branch.radius(self) -> Int { @sweeps[0].radius }
 // The least that has to be added to a branch's string to clear it of the branches at the indexes in
 // `taken`. It's none if that takes more than `most`, or if no string would do.
 pub fn least_extra(branch: Branch, branches: [Branch], taken: [Size], most: Int) -> Size? {
+  claim if result is some(found) { found <= max(most, 0) }
+
   var extra: Size = 0
   loop {
     // Passing below one thing may bring the branch level with another that it had been above.
