@@ -6,7 +6,7 @@ part clearing_spec
 
 import ./census { count }
 import ./pieces { Piece, Rod, ends_at, max_length }
-import ./swing { Branch, min_gap }
+import ./swing { Branch, Meeting, is_lowered, min_gap }
 
 // A rod grows by a multiple of this many millimetres.
 const rod_step = 10
@@ -34,12 +34,14 @@ pub fn Obstacle.message(self) -> Text {
 pub fn clear(edit piece: Piece, name: Str, room: Int?) fails Obstacle {
   claim if succeeds { is_grown(old piece, piece) }
   claim if succeeds { respects_drop(old piece, piece, room) }
+  claim if succeeds { is_clear_from(piece, name) }
 
   if piece.name == name {
     lengthen_short_strings(edit piece, room)
     spec loosened = piece
     settle(edit piece, room)
     proof grows_twice(old piece, loosened, piece)
+    proof stays_loose(loosened, piece)
     return
   }
 
@@ -62,7 +64,7 @@ fn most_extra(piece: Piece, room: Int?) -> Int {
 fn lengthen_short_strings(edit piece: Piece, room: Int?) fails Obstacle {
   claim if succeeds { is_grown(old piece, piece) }
   claim if succeeds { respects_drop(old piece, piece, room) }
-  claim if succeeds { has_same_rods(old piece, piece) }
+  claim if succeeds { has_same_rods(old piece, piece) and hangs_loose(piece) }
 
   below = room_below(piece, room)
   :rod(rod) = edit piece.body else return
@@ -85,12 +87,18 @@ fn lengthen_if_short(edit piece: Piece, room: Int?) {
 fn settle(edit piece: Piece, room: Int?) fails Obstacle {
   claim if succeeds { is_grown(old piece, piece) }
   claim if succeeds { respects_drop(old piece, piece, room) }
+  claim if succeeds { never_meets(piece) }
 
   (name, below) = (copy piece.name, room_below(piece, room))
   :rod(rod) = edit piece.body else return
   for edit hanger in rod.hangers { settle(edit hanger.piece, below) }
+  prove every hanger in rod.hangers { never_meets(hanger.piece) }
+  spec unsettled = rod
   refuse_if_tied_together(rod, name)
   rod = settled(rod, below) else fail Obstacle.no_length(name, room is not none)
+  prove every index, hanger in rod.hangers {
+    is_lowered(unsettled.hangers[index].piece, hanger.piece) and never_meets(hanger.piece)
+  }
 }
 
 // Two strings that are tied at one place stay together at any length.
@@ -112,10 +120,17 @@ fn settled(rod: Rod, room: Int?) -> Rod? {
     }
   }
 
+  claim every meeting: Meeting {
+    if result is some(done) { not swing.branches_meet(done.hangers, meeting) }
+  }
+
   var branches = rod.hangers.map(hanger => Branch(hanger))
   limits = rod.hangers.map(hanger => most_extra(hanger.piece, room))
   order = narrowest_first(branches)
   for length in rod.length..=max_length by rod_step {
+    invariant branches.size == rod.hangers.size
+    invariant every index, branch in branches { branch.is_of(rod.hangers[index].piece) }
+
     for index, edit branch in branches { branch.at = rod.scale(rod.hangers[index].at, length) }
     if not lower_in_turn(edit branches, order, limits) { continue }
 
@@ -125,6 +140,10 @@ fn settled(rod: Rod, room: Int?) -> Rod? {
       respects_drop(hanger.piece, grown.hangers[index].piece, room)
     } by {
       lowers_safely(hanger.piece, grown.hangers[index].piece, limits[index], room)
+    }
+
+    prove every meeting: Meeting { not swing.branches_meet(grown.hangers, meeting) } by {
+      swing.branches_never_meet(branches, rod.hangers, grown.hangers, meeting)
     }
 
     return grown
@@ -146,11 +165,15 @@ fn narrowest_first(branches: [Branch]) -> List<Size> {
 // its limit.
 fn lower_in_turn(edit branches: List<Branch>, order: [Size], limits: [Int]) -> Bool {
   claim branches.size == (old branches).size
+  claim every index, branch in branches { branch.is_like((old branches)[index]) }
+  claim if result { are_all_parted(branches, order) }
   claim if result {
     every index in order { branches[index].extra <= max(limits[index], 0) }
   }
 
   for turn, index in order {
+    invariant are_all_parted(branches, order[..turn])
+
     extra =
       swing.least_extra(branches[index], branches, order[..turn], limits[index]) else return false
     branches[index].extra = extra

@@ -27,11 +27,6 @@ spec fn is_in_proportion(at: Int, length: Int, new_at: Int, new_length: Int) -> 
   -length < 2 * (new_at * length - at * new_length) <= length
 }
 
-// Whether the only change is a longer string, if there's any.
-spec fn is_lowered(before: Piece, after: Piece) -> Bool {
-  after.name == before.name and after.body == before.body and after.string >= before.string
-}
-
 // Whether every rod has the length and the places that it had.
 spec fn has_same_rods(before: Piece, after: Piece) -> Bool {
   :rod(was) = before.body else return true
@@ -50,6 +45,28 @@ pub spec fn respects_drop(before: Piece, after: Piece, room: Int?) -> Bool {
   every name: Text, depth: Int {
     if depth > limit and ends_at(after, name, depth) { ends_at(before, name, depth) }
   }
+}
+
+// Whether every string below this piece is at least 5 mm, so that nothing can strike its own rod.
+spec fn hangs_loose(piece: Piece) -> Bool {
+  :rod(rod) = piece.body else return true
+  every hanger in rod.hangers { hanger.piece.string >= 5 and hangs_loose(hanger.piece) }
+}
+
+spec fn never_meets(piece: Piece) -> Bool {
+  every meeting: Meeting { not swing.can_meet(piece, meeting) }
+}
+
+// Whether no two pieces can strike, among the one called `name` and all below it.
+pub spec fn is_clear_from(piece: Piece, name: Str) -> Bool {
+  if piece.name == name { return hangs_loose(piece) and never_meets(piece) }
+  :rod(rod) = piece.body else return true
+  every hanger in rod.hangers { is_clear_from(hanger.piece, name) }
+}
+
+proof fn stays_loose(before: Piece, after: Piece) {
+  require hangs_loose(before), is_grown(before, after)
+  claim hangs_loose(after)
 }
 
 // Places stay in proportion through two passes, so long as only one of them rounds.
@@ -91,4 +108,12 @@ proof fn lowers_safely(before: Piece, after: Piece, most: Int, room: Int?) {
 proof fn lowers_evenly(before: Piece, after: Piece, name: Text, depth: Int, old_depth: Int) {
   require is_lowered(before, after), depth - old_depth == after.string - before.string
   claim ends_at(after, name, depth) == ends_at(before, name, old_depth)
+}
+
+spec fn are_all_parted(branches: [Branch], indexes: [Size]) -> Bool {
+  every one in indexes {
+    every other in indexes {
+      if one < other < branches.size { swing.are_parted(branches[one], branches[other]) }
+    }
+  }
 }

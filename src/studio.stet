@@ -206,11 +206,13 @@ pub fn Studio.clear(edit self, name: Str) {
     @mobile is some(after)
       and clearing.is_grown(before, after)
       and clearing.respects_drop(before, after, @drop)
+      and clearing.is_clear_from(after, name)
   }
 
   claim if succeeds {
-    @pile.size == (old @pile).size
-      and every row, top in @pile { clearing.is_grown((old @pile)[row], top) }
+    @pile.size == (old @pile).size and every row, top in @pile {
+      clearing.is_grown((old @pile)[row], top) and clearing.is_clear_from(top, name)
+    }
   }
 
   var mobile = @mobile, pile = @pile

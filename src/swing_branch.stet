@@ -9,8 +9,13 @@ pub type Branch {
   // How much has been added to that string.
   pub extra: Size = 0,
 }
+  claim every later in 0..@sweeps.size {
+    every earlier in 0..later { @sweeps[earlier].radius >= @sweeps[later].radius }
+  }
 
 pub fn Branch.new(hanger: Hanger) -> Branch {
+  claim result.is_of(hanger.piece)
+
   var sweeps = swings(hanger.piece, 0, 0).flat_map(swing => [swing.body, swing.string])
   sweeps.sort_by(sweep => -sweep.radius)
   Branch { sweeps, at: hanger.at }
@@ -23,12 +28,20 @@ pub fn Branch.radius(self) -> Int { @sweeps[0].radius }
 // `taken`. It's none if that takes more than `most`, or if no string would do.
 pub fn least_extra(branch: Branch, branches: [Branch], taken: [Size], most: Int) -> Size? {
   claim if result is some(found) { found <= max(most, 0) }
+  claim if result is some(found) {
+    every index in taken { branch.misses(found, branches[index]) }
+  }
 
   var extra: Size = 0
   loop {
     // Passing below one thing may bring the branch level with another that it had been above.
     tried = extra
-    for index in taken {
+    for turn, index in taken {
+      invariant extra >= tried
+      invariant if extra == tried {
+        every done in taken[..turn] { branch.misses(tried, branches[done]) }
+      }
+
       extra = try pass_below(branch, extra, branches[index])
       if extra > tried and extra > most { return none }
     }
@@ -40,6 +53,10 @@ pub fn least_extra(branch: Branch, branches: [Branch], taken: [Size], most: Int)
 // Adds to `extra` just enough to pass below each part of `other` that the branch meets in turn. So
 // it skips no string that would be clear, and adds nothing if the two are clear already.
 fn pass_below(branch: Branch, extra: Size, other: Branch) -> Size? {
+  claim if result is some(found) {
+    found > extra or (found == extra and branch.misses(extra, other))
+  }
+
   distance = (branch.at - other.at).abs()
   var needed = extra
   for sweep in branch.sweeps {

@@ -5,6 +5,8 @@ part of swing
 // Whether some turn of the arms brings the named piece, or its string, as far as `out` from this
 // piece's string, at `down` below the top of that string.
 spec fn reaches(piece: Piece, name: Text, out: Int, down: Int) -> Bool {
+  claim if result { down >= 0 }
+
   reaches_itself(piece, name, out, down)
     or (piece.body is :rod(rod) and any hanger in rod.hangers {
       reaches(hanger.piece, name, out - arm(rod, hanger.at), down - piece.string)
@@ -46,7 +48,7 @@ spec fn is_checked(one: Hanger, other: Hanger, found: [Clash]) -> Bool {
   }
 }
 
-spec fn branches_meet(hangers: [Hanger], meeting: Meeting) -> Bool {
+pub spec fn branches_meet(hangers: [Hanger], meeting: Meeting) -> Bool {
   any later in 0..hangers.size {
     any earlier in 0..later { pair_meets(hangers[earlier], hangers[later], meeting) }
   }
@@ -112,4 +114,125 @@ proof fn warns_of_both(a: [Clash], b: [Clash], meeting: Meeting) {
 proof fn covers_both(a: [Swing], b: [Swing], name: Text, out: Int, down: Int) {
   about covers(a + b, name, out, down)
   claim covers(a + b, name, out, down) == (covers(a, name, out, down) or covers(b, name, out, down))
+}
+
+// Whether the only change is a longer string, if there's any.
+pub spec fn is_lowered(before: Piece, after: Piece) -> Bool {
+  after.name == before.name and after.body == before.body and after.string >= before.string
+}
+
+// What can meet below a rod doesn't depend on its own string.
+proof fn lowering_adds_no_meeting(before: Piece, after: Piece, meeting: Meeting) {
+  about is_lowered(before, after), can_meet(after, meeting)
+  claim if is_lowered(before, after) { can_meet(after, meeting) == can_meet(before, meeting) }
+}
+
+// Whether the branch's sweeps cover all that this piece, and those below it, can reach.
+pub spec fn Branch.is_of(self, piece: Piece) -> Bool {
+  every name: Text, out: Int, down: Int {
+    if reaches(piece, name, out, down) {
+      any sweep in @sweeps { holds(sweep, out, down) }
+    }
+  }
+}
+
+// Whether the two differ only in how far they're lowered.
+pub spec fn Branch.is_like(self, other: Branch) -> Bool {
+  @sweeps == other.sweeps and @at == other.at
+}
+
+// Whether the branch misses `other`, with `extra` added to its string.
+pub spec fn Branch.misses(self, extra: Int, other: Branch) -> Bool {
+  every sweep in @sweeps { misses_all(sweep, extra, other, (@at - other.at).abs()) }
+}
+
+spec fn misses_all(sweep: Sweep, extra: Int, other: Branch, distance: Int) -> Bool {
+  every obstacle in other.sweeps { miss_lowered(sweep, extra, obstacle, other.extra, distance) }
+}
+
+spec fn miss_lowered(a: Sweep, a_extra: Int, b: Sweep, b_extra: Int, distance: Int) -> Bool {
+  a.bottom + a_extra + 5 <= lowered_top(b, b_extra)
+    or b.bottom + b_extra + 5 <= lowered_top(a, a_extra)
+    or a.radius + b.radius + 5 <= distance
+}
+
+spec fn lowered_top(sweep: Sweep, extra: Int) -> Int {
+  if sweep.top <= 0 { sweep.top } else { sweep.top + extra }
+}
+
+// Whether `hanger` is the piece that the branch was made from, hung as the branch now says.
+pub spec fn Branch.gives(self, piece: Piece, hanger: Hanger) -> Bool {
+  @is_of(piece)
+    and is_lowered(piece, hanger.piece)
+    and hanger.piece.string == piece.string + @extra
+    and hanger.at == @at
+}
+
+proof fn lowered_sweeps_cover(
+  branch: Branch,
+  piece: Piece,
+  hanger: Hanger,
+  name: Text,
+  out: Int,
+  down: Int,
+) {
+  require branch.gives(piece, hanger)
+  claim if reaches(hanger.piece, name, out, down) {
+    any sweep in branch.sweeps {
+      out <= sweep.radius
+        and lowered_top(sweep, branch.extra) <= down <= sweep.bottom + branch.extra
+    }
+  }
+
+  // A point was either that much higher before, or is on the part of the string that was added.
+  prove if reaches(hanger.piece, name, out, down) {
+    reaches(piece, name, out, down - branch.extra)
+      or (reaches(piece, name, out, 0) and 0 <= down <= branch.extra)
+  }
+}
+
+proof fn pair_never_meets(
+  one: Branch,
+  other: Branch,
+  was: (Piece, Piece),
+  now: (Hanger, Hanger),
+  meeting: Meeting,
+) {
+  require one.gives(was.0, now.0), other.gives(was.1, now.1)
+  require are_parted(one, other)
+  claim not pair_meets(now.0, now.1, meeting)
+
+  lowered_sweeps_cover(one, was.0, now.0, meeting.first, meeting.first_out, meeting.down)
+  lowered_sweeps_cover(other, was.1, now.1, meeting.second, meeting.second_out, meeting.down)
+}
+
+pub spec fn are_parted(one: Branch, other: Branch) -> Bool {
+  one.misses(one.extra, other) or other.misses(other.extra, one)
+}
+
+pub proof fn branches_never_meet(
+  branches: [Branch],
+  was: [Hanger],
+  now: [Hanger],
+  meeting: Meeting,
+) {
+  require was.size == branches.size, now.size == branches.size
+  require every index, branch in branches { branch.gives(was[index].piece, now[index]) }
+  require every later in 0..branches.size {
+    every earlier in 0..later { are_parted(branches[earlier], branches[later]) }
+  }
+
+  claim not branches_meet(now, meeting)
+
+  prove every later in 0..now.size {
+    every earlier in 0..later { not pair_meets(now[earlier], now[later], meeting) }
+  } by {
+    pair_never_meets(
+      branches[earlier],
+      branches[later],
+      (was[earlier].piece, was[later].piece),
+      (now[earlier], now[later]),
+      meeting,
+    )
+  }
 }
