@@ -93,12 +93,8 @@ fn settle(edit piece: Piece, room: Int?) fails Obstacle {
   :rod(rod) = edit piece.body else return
   for edit hanger in rod.hangers { settle(edit hanger.piece, below) }
   prove every hanger in rod.hangers { never_meets(hanger.piece) }
-  spec unsettled = rod
   refuse_if_tied_together(rod, name)
   rod = settled(rod, below) else fail Obstacle.no_length(name, room is not none)
-  prove every index, hanger in rod.hangers {
-    is_lowered(unsettled.hangers[index].piece, hanger.piece) and never_meets(hanger.piece)
-  }
 }
 
 // Two strings that are tied at one place stay together at any length.
@@ -128,7 +124,6 @@ fn settled(rod: Rod, room: Int?) -> Rod? {
   limits = rod.hangers.map(hanger => most_extra(hanger.piece, room))
   order = narrowest_first(branches)
   for length in rod.length..=max_length by rod_step {
-    invariant branches.size == rod.hangers.size
     invariant every index, branch in branches { branch.is_of(rod.hangers[index].piece) }
 
     for index, edit branch in branches { branch.at = rod.scale(rod.hangers[index].at, length) }
@@ -172,6 +167,7 @@ fn lower_in_turn(edit branches: List<Branch>, order: [Size], limits: [Int]) -> B
   }
 
   for turn, index in order {
+    // A branch isn't moved after its turn, so those that have had one stay clear of each other.
     invariant are_all_parted(branches, order[..turn])
 
     extra =

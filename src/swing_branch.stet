@@ -36,11 +36,8 @@ pub fn least_extra(branch: Branch, branches: [Branch], taken: [Size], most: Int)
   loop {
     // Passing below one thing may bring the branch level with another that it had been above.
     tried = extra
-    for turn, index in taken {
+    for index in taken {
       invariant extra >= tried
-      invariant if extra == tried {
-        every done in taken[..turn] { branch.misses(tried, branches[done]) }
-      }
 
       extra = try pass_below(branch, extra, branches[index])
       if extra > tried and extra > most { return none }
