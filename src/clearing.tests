@@ -220,3 +220,18 @@ test "after any rod is cleared, nothing below it can strike, and clearing again 
     expect again == studio
   }
 }
+
+test "clearing any rod leaves its own string and place, and all outside it, as they were" (
+  seed: Seed,
+) {
+  (one, other) = (random_mobile(seed), beam(pair()))
+  start = each(studio_with(one, [other]), studio_with(other, [one]))
+  for placed in start.all() {
+    name = placed.piece.name
+    var before = copy start, after = copy start
+    after.clear(name) catch _ { continue }
+    expect after.get(name).spot == placed.spot
+    expect after.remove(name).string == before.remove(name).string
+    expect after == before
+  }
+}
