@@ -3,7 +3,8 @@
 A full-screen terminal program for planning a hanging mobile before you bend any wire. Type in your
 shapes, and hang them from rods and rods from other rods. It works out the load on each string and
 where each rod balances, sketches the mobile from the side, warns where turning arms could strike
-each other, and prints a cutting list and an assembly order.
+each other, and prints a cutting list and an assembly order. One key clears the clashes for you,
+within the drop that the room allows.
 
 ```
 368 g in all, 760 mm tall, and 1710 mm across as it turns.
@@ -45,6 +46,8 @@ Unicode, and should have at least 80 columns and 24 rows.
 | `[` `]` | Shorten or lengthen the rod |
 | `f` | Flip the rod end for end |
 | `x` | Delete it, with all that hangs from it |
+| `d` | Set the drop, which is how far below the ceiling the mobile may reach. Leave it blank for no limit |
+| `k` | Clear the clashes below the rod, by lengthening strings, or a rod where no string will do. On a shape it takes the shape's rod, and on CEILING the top rod |
 | `u` `U` | Undo or redo |
 | `z` | Zoom the sketch |
 | `c` | Read every warning, the cutting list and the assembly order. There, `p` prints them and quits |
@@ -54,7 +57,7 @@ Everything is in whole grams and millimetres. *At* and *Balance* are measured fr
 A shape is taken to hang by the middle of its top, so for a lopsided one, give twice its longest
 reach from the string as its width. Rods are taken to be straight and level. `!` marks a rod that
 balances too near an end, and `*` a piece that could strike another. NOTES.md says how near is too
-near.
+near, and how `k` chooses its lengths. The drop is shown above the warnings.
 
 ## What's proved
 These hold for every mobile, of each call that returns. They're about the figures and lists that
@@ -74,6 +77,19 @@ the program works out, and stop where those are put into words or drawn.
   or are under 5 mm apart, the pair has a warning that doesn't understate the overlap.
 - A piece that hangs less than 5 mm below its own rod has a warning that names both.
 - However the arms turn, the mobile stays inside its stated height and width.
+
+**The drop**
+- A mobile has a warning about the drop if, and only if, a piece ends below it. There's just one,
+  and it names a piece that no other is lower than, with how far below the drop that ends.
+
+**Clearing a rod**
+- Unless it's refused, then among that rod and all below it, no piece hangs less than 5 mm below its
+  rod, and any two in different branches that share a height, strings included, have at least 5 mm
+  between their circles.
+- A piece of the mobile that ends below the drop afterwards ended just there before.
+- Strings and rods only get longer, and places stay in proportion to the nearest millimetre. Every
+  piece stays on its rod, with its other measurements.
+- A refusal changes nothing.
 
 **The sheet and the screen**
 - The list that the cutting list and the assembly steps are written from has each piece once, and
@@ -100,6 +116,11 @@ the program works out, and stop where those are put into words or drawn.
   pieces.
 - That there are no false alarms of a clash, that no overlap, height or width is overstated, and
   that heights which miss by less than 5 mm are warned of.
+- That `k` takes the right rod, changes nothing outside it, chooses the lengths that its steps give,
+  leaves 5 mm between heights, refuses only when it has to, and changes nothing the second time.
+  It's compared with a model that tries every millimetre. test/large.py also presses it on mobiles
+  of 100 pieces, which have to take under a second, and on one of 1,000.
+- Which piece the drop's warning names on a tie.
 - That a piece goes where it's sent, with what hangs from it, and that a fair move isn't refused.
 - That a card or a deletion changes just what it should.
 - That a file reads back as it was saved, and isn't written over if it can't be read or another
@@ -117,7 +138,9 @@ Each number's range, and that a piece is tied within its rod's length, are check
 | census, studio_spec | What it means, in the proofs, that no piece is lost or doubled |
 | balance | Loads and balance points |
 | swing, swing_spec | Which pieces could strike, and what that means in the proof |
+| swing_branch | How far a branch has to be lowered to clear others |
+| clearing, clearing_spec | What `k` does, and what it may do in the proofs |
 | warnings, sheet, outline, sketch, dots | What's written and drawn from those |
-| app, card, view, panels | The interface's state, the card for measurements, the keys and the screen |
+| app, card, view, panels | The interface's state, the card for measurements and the drop, the keys and the screen |
 | saved, document | The file's format, and keeping the file up to date |
 | main, example | The command line, and the example mobile |
