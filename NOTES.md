@@ -1,7 +1,7 @@
 # Notes
 
 ## Open questions about the spec
-- **Is a 99 mm shape narrower than a 100 mm one, for `k`?** No, they tie, and the leftmost goes first. `k` compares the circles that the warnings and "across" use, whose radii are rounded up to a millimetre.
+- **Do a rod's loops count in its weight?** The ticket on loops doesn't say. They do, since that wire hangs from the string too, and rules 1 and 2 would be false without it. So a loop can change loads, marks and warnings: 20 mm loops add 1 g to a rod of 25 g/m wire.
 
 ## Rules that must always hold
 1. Each string carries exactly the sum of the weights below it, in whole grams, rods included.
@@ -14,10 +14,14 @@
 8. Unless `k` refuses, no two pieces among the chosen rod and all below it can strike each other afterwards, and a second `k` changes nothing.
 9. `k` never takes a piece below the drop, or lowers one that's already below it.
 10. `k` only lengthens strings and rods, with places kept in proportion. Every piece stays on its rod with its other measurements, and one `u` takes it all back.
+11. A rod that I cut as the sheet says, and bend as it says, comes out at its finished length.
+12. Only a rod's own card changes its loop. Lengthening, flipping, moving and clearing keep it.
 
 ## Other rules
 - A shape weighs 1 g to a tonne, a length is 1 mm to 100 m, and wire weighs 1 g to 100 kg a metre.
-- A rod weighs its length times its wire's grams per metre, to the nearest whole gram, and at least 1 g. Strings weigh nothing.
+- A rod's loop is the wire that the loop at each end takes, from 0 to 1,000 mm. It's saved and can be undone, and is 0 in an older file and the example.
+- A rod's length is its finished length, from end to end. Places, circles and the 100 m limit go by that. Its cut length is its length plus two loops, and so can be over 100 m.
+- A rod weighs its cut length times its wire's grams per metre, to the nearest whole gram, and at least 1 g. Its loops are alike, so that weight pulls at its middle. Strings weigh nothing.
 - A rod is flagged if its exact balance point is less than a tenth of its length (rounded up to a millimetre), or less than 10 mm, from an end.
 - Two pieces are compared from the lowest rod that they both hang from, since that rod turns them together. Each circle is centred where its branch is tied to that rod, and covers every turn of every arm in the branch.
 - Two pieces need 5 mm between their heights or between their circles. A piece's string counts too, since an arm can catch it, and a piece whose string is under 5 mm isn't clear of the rod that it hangs from.
@@ -27,19 +31,20 @@
 - A piece that's added or put down while a shape is selected goes on the same rod as that shape, or in the pile with it. Whatever is put in the pile goes to its end, even by a swap.
 - A piece takes its string, and all that hangs from it, when it's moved or swapped.
 - When a rod's length changes, the pieces on it keep their places in proportion, to the nearest millimetre. Each `[` or `]` rounds again, so many presses drift.
-- A new string is 100 mm. A new rod has the wire of the rod that it hangs from, or else 25 g/m.
+- A new string is 100 mm. A new rod has the wire and the loop of the rod that it hangs from, or else 25 g/m and 0.
 - The sketch, the list of warnings and the sheet cover only what hangs from the ceiling. Pieces in the pile get `*` and `!` as they would in the mobile, and while any has one, the screen doesn't say that all is clear.
-- The sketch shows every arm flat to the viewer. A shape's form only changes the sketch, since any shape is taken to sweep its full width.
+- The sketch shows every arm flat to the viewer, with no loops. A shape's form only changes the sketch, since any shape is taken to sweep its full width.
 - A row of the outline that's too deep to fit loses the start of its indentation before its name is cut.
 - "Across" is the width of the circle that the mobile can sweep around its hook, and "tall" is measured from the ceiling.
-- The cutting list has finished lengths, with nothing added for loops or knots.
+- If any rod in the mobile has a loop, the cutting list gives every rod's cut length in a column, Cut, and says to cut to that. The step of each rod with a loop says to bend it before anything is hung. Otherwise the sheet has neither, whatever is in the pile.
+- Each wire's total adds up cut lengths. Strings are finished lengths, with nothing added for knots.
 - Each pair of pieces gets one warning at most, which gives their greatest overlap. The screen shows three, with the selected piece's first, and the sheet has them all.
 - The drop is how far below the ceiling the mobile may reach: 1 mm to 100 m, or none, as in a new file, an older file and the example. It's saved and can be undone, and the screen and the sheet show it. It doesn't apply to the pile, and never blocks a change by hand.
 - A mobile that's taller than the drop gets one warning, listed before the others, which names its lowest piece, or on a tie the first in the outline. That piece gets no mark in the outline.
 - `k` clears the selected rod and all below it, in the mobile or the pile. On a shape it takes that shape's rod, and on CEILING the top rod. If there's no such rod, as on PILE, it says so. The selection, the rod's own string and place, and all outside it stay as they are.
   1. Every string below that rod that's under 5 mm becomes 5 mm.
   2. Then each rod is settled, after all the rods below it.
-  3. A rod's pieces are taken narrowest first, by the widest circle that the piece, or anything below it, sweeps around the piece's string. On a tie, the leftmost goes first.
+  3. A rod's pieces are taken narrowest first, by the widest circle that the piece, or anything below it, sweeps around the piece's string. Radii are rounded up to a millimetre, so shapes 99 and 100 mm wide tie. On a tie, the leftmost goes first.
   4. Each gets the shortest string, no shorter than it has, that leaves it and all below it clear of the pieces already taken and all below them.
   5. No string may be lengthened past 100 m, or so that anything it carries ends below the drop. A string that keeps its length is always allowed.
   6. If some piece has no such string, the rod grows by the least multiple of 10 mm at which steps 3 to 5 succeed. Each length is tried from the strings and places that the pieces had before the rod was settled, with the places scaled once.
