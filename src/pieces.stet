@@ -6,9 +6,14 @@ pub const max_grams = 1_000_000
 pub const max_length = 100_000
 pub const max_wire = 100_000
 
+pub const max_loop = 1000
+
 pub type Grams = Int where 1 <= it <= max_grams
 pub type Length = Int where 1 <= it <= max_length
 pub type GramsPerMetre = Int where 1 <= it <= max_wire
+
+// The wire that the loop at each end of a rod takes.
+pub type LoopLength = Int where 0 <= it <= max_loop
 
 // A distance from a rod's left end.
 pub type Position = Int where 0 <= it <= max_length
@@ -24,8 +29,13 @@ pub data Shape { grams: Grams, width: Length, height: Length, form: Form = :disc
 // This only changes the sketch. Any shape is taken to sweep its full width at every height.
 pub type Form = disc | leaf | triangle | block | crescent | star
 
-pub data Rod { length: Length, wire: GramsPerMetre, hangers: List<Hanger> = [] }
-  where every hanger in hangers { hanger.at <= length }
+// `length` is from end to end, once the loops are bent.
+pub data Rod {
+  length: Length,
+  wire: GramsPerMetre,
+  loop_length: LoopLength = 0,
+  hangers: List<Hanger> = [],
+} where every hanger in hangers { hanger.at <= length }
 
 // A piece, and where its string is tied to a rod.
 pub data Hanger { at: Position, piece: Piece }
@@ -107,6 +117,7 @@ pub fn Rod.with_length(self, length: Length) -> Rod {
   Rod {
     length,
     wire: @wire,
+    loop_length: @loop_length,
     hangers: @hangers.map(hanger => Hanger { ..hanger, at: @scale(hanger.at, length) }),
   }
 }

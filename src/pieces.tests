@@ -19,3 +19,8 @@ test "once the ends are taken, a piece goes to the middle of the widest gap" {
   expect tied_at(300, [0, 200, 300]).free_position() == 100
   expect tied_at(300, [0, 100, 300]).free_position() == 200
 }
+
+test "a rod keeps its loop at any length, and when it's flipped" (length: Length) {
+  looped = Rod { ..tied_at(300, [0, 100]), loop_length: 10 }
+  expect looped.with_length(length).loop_length == 10 and looped.flipped().loop_length == 10
+}

@@ -1,6 +1,6 @@
 // Short ways to write a mobile in a test.
 import random
-import ./pieces { Grams, GramsPerMetre, Hanger, Length, Piece, Position, Rod, Shape }
+import ./pieces { Grams, GramsPerMetre, Hanger, Length, LoopLength, Piece, Position, Rod, Shape }
 import ./studio { Studio }
 
 pub fn shape(
@@ -19,9 +19,10 @@ pub fn rod(
   hung: [(Position, Piece)],
   wire: GramsPerMetre = 20,
   string: Length = 50,
+  loop_length: LoopLength = 0,
 ) -> Piece {
   hangers = hung.map(((at, piece)) => Hanger { at, piece })
-  Piece { name, string, body: :rod(Rod { length, wire, hangers }) }
+  Piece { name, string, body: :rod(Rod { length, wire, loop_length, hangers }) }
 }
 
 // Two rods and three shapes.
@@ -81,5 +82,6 @@ fn random_piece(edit rng: random.Rng, name: Str, tiers: Int) -> Piece {
     hung.push((at, random_piece(edit rng, "{name}{index}", tiers - 1)))
   }
 
-  rod(name, length, hung, 1 + rng.below(100), string)
+  loop_length = if rng.below(2) == 0 { 0 } else { 1 + rng.below(100) }
+  rod(name, length, hung, 1 + rng.below(100), string, loop_length)
 }

@@ -1,7 +1,7 @@
 // The studio's file. It's a flat list in JSON, with a line for each piece, since JSON that nested
 // as the rods do could get too deep to read back.
 import json { Json }
-import ./pieces { GramsPerMetre, Length, Piece, Position, Rod, Shape }
+import ./pieces { GramsPerMetre, Length, LoopLength, Piece, Position, Rod, Shape }
 import ./studio { Spot, Studio }
 
 data Contents { drop: Length? = none, pieces: List<Entry> }
@@ -10,9 +10,11 @@ Contents is Json { is_saved = true }
 // A rod's entry comes before those of the pieces on it.
 data Entry is Json { name: Text, string: Length, body: EntryBody, on: Place }
 type EntryBody = shape(Shape) | rod(Wire)
-data Wire { length: Length, wire: GramsPerMetre }
 type Place = ceiling | pile | rod(Tie)
 data Tie { name: Text, at: Position }
+
+// A loop of 0 is left out, so a studio with no loops is written as it was before there were any.
+data Wire { length: Length, wire: GramsPerMetre, loop_length: LoopLength? = none }
 
 pub data Unreadable { reason: Text }
 
@@ -28,7 +30,11 @@ fn entry_for(piece: Piece, spot: Spot) -> Entry {
     string: piece.string,
     body: match piece.body {
       :shape(shape) => :shape(shape)
-      :rod(rod) => :rod(Wire { length: rod.length, wire: rod.wire })
+      :rod(rod) => :rod(Wire {
+        length: rod.length,
+        wire: rod.wire,
+        loop_length: if rod.loop_length > 0 { rod.loop_length } else { none },
+      })
     },
     on: match spot {
       :ceiling => :ceiling
@@ -54,7 +60,8 @@ pub fn decode(bytes: [u8]) -> Studio {
 fn add_entry(edit built: Studio, entry: Entry) {
   body: pieces.Body = match entry.body {
     :shape(shape) => :shape(shape)
-    :rod(rod) => :rod(Rod { length: rod.length, wire: rod.wire })
+    :rod(rod) =>
+      :rod(Rod { length: rod.length, wire: rod.wire, loop_length: rod.loop_length else 0 })
   }
 
   spot: Spot = match entry.on {

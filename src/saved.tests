@@ -55,6 +55,24 @@ test "a file whose drop isn't a length is refused" {
   expect reason_after(`"pieces"`, "\"drop\":{drop},\"pieces\"").contains("drop")
 }
 
+test "a file from before there were loops has none, with or without a drop" {
+  studio = decode(two_pieces.replace(`"pieces"`, each(`"pieces"`, `"drop":500,"pieces"`)))
+  expect studio.mobile == rod("Top", 300, [(300, shape("Sun"))], loop_length: 0)
+}
+
+test "a loop reads back, in the mobile and in the pile" (loop_length: LoopLength) {
+  studio = studio_with(rod("Top", 300, [], loop_length: loop_length), [
+    rod("Spare", 100, [], loop_length: 1000 - loop_length),
+  ])
+
+  expect decode(encode(studio)) == studio
+}
+
+test "a file whose loop is out of range is refused" {
+  written = each("-1", "1001", "1.5", `"big"`)
+  expect reason_after(`"wire":20`, "\"wire\":20,\"loop_length\":{written}").contains("loop_length")
+}
+
 test "a damaged file is refused or read, and never panics" (position: u16, new_byte: u8?) {
   var bytes = encode(stocked())
   index = Int(position) % bytes.size
