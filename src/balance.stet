@@ -43,7 +43,8 @@ pub data Balance {
 pub fn Balance.arm(self, at: Position) -> Int { max(at - @low, @high - at) }
 
 // How hard a rod tips to the right if it's hung this many half millimetres from its left end. It's
-// negative if the rod tips to the left. The wire's own weight pulls at its middle.
+// negative if the rod tips to the left. The wire's own weight pulls at its middle, since its two
+// loops are alike.
 spec fn tilt(rod: Rod, halves: Int) -> Int {
   rod.grams() * (rod.length - halves) + pull(rod.hangers, halves)
 }

@@ -13,6 +13,13 @@ test "a rod weighs the nearest whole gram, and never nothing" {
   expect load(rod("Rod", 1, [], wire: 1)) == 1
 }
 
+test "a rod's loops weigh too, and the whole wire is rounded once" {
+  expect load(rod("Rod", 500, [], loop_length: 50)) == 12
+  expect load(rod("Rod", 104, [], loop_length: 10)) == 2
+  expect load(rod("Rod", 105, [], loop_length: 10)) == 3
+  expect load(rod("Rod", 100_000, [], wire: 100_000, loop_length: 1000)) == 10_200_000
+}
+
 fn point_of(piece: Piece) -> Balance {
   :rod(body) = piece.body else panic("it isn't a rod")
   point(body)
@@ -30,6 +37,16 @@ test "the rod's own weight moves its balance point" {
   // (100 g * 300 mm + 300 g * 150 mm) / 600 g
   expect point_of(rod("Thick", 300, hung, wire: 1000))
     == Balance { mark: 125, low: 125, high: 125, is_near_end: false, nearer_end: :left }
+}
+
+test "so does the weight of its loops, and of those on a rod below it" {
+  // (100 g * 300 mm + 50 g * 300 mm + 300 g * 150 mm) / 700 g is 128.6 mm.
+  hung: List<(Position, Piece)> = [(0, shape("Heavy", 200)), (300, shape("Light", 100))]
+  expect point_of(rod("Thick", 300, hung, wire: 1000, loop_length: 50)).mark == 129
+
+  // (200 g * 300 mm + 6 g * 150 mm) / 406 g
+  low = rod("Low", 100, [], wire: 1000, loop_length: 50)
+  expect point_of(rod("Top", 300, [(0, shape("Heavy", 200)), (300, low)])).mark == 150
 }
 
 test "a rod carries the whole load of a rod below it" {

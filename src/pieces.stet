@@ -40,17 +40,17 @@ pub data Rod {
 // A piece, and where its string is tied to a rod.
 pub data Hanger { at: Position, piece: Piece }
 
-// The weight of the wire alone, to the nearest gram. Even the lightest rod weighs something, so
-// every rod has a balance point.
-pub fn Rod.grams(self) -> Int {
-  claim result >= 1
-  claim if @length * @wire >= 500 {
-    -500 < result * 1000 - @length * @wire <= 500
-  } else {
-    result == 1
-  }
+// How much wire the rod takes. This can be more than `max_length`.
+pub fn Rod.cut_length(self) -> Int { @length + 2 * @loop_length }
 
-  max((@length * @wire + 500) / 1000, 1)
+// The weight of the wire alone, loops included, to the nearest gram. Even the lightest rod weighs
+// something, so every rod has a balance point.
+pub fn Rod.grams(self) -> Int {
+  spec milligrams = (@loop_length + @length + @loop_length) * @wire
+  claim result >= 1
+  claim if milligrams >= 500 { -500 < result * 1000 - milligrams <= 500 } else { result == 1 }
+
+  max((@cut_length() * @wire + 500) / 1000, 1)
 }
 
 // How far the piece reaches below the end of its string.

@@ -109,7 +109,8 @@ fn model_grams(piece: Piece) -> F64 {
   match piece.body {
     :shape(body) => F64(body.grams)
     :rod(body) => {
-      var grams = max((F64(body.length * body.wire) / 1000.0).round(), 1.0)
+      cut = body.length + 2 * body.loop_length
+      var grams = max((F64(cut * body.wire) / 1000.0).round(), 1.0)
       for hanger in body.hangers { grams += model_grams(hanger.piece) }
       grams
     }
