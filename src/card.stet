@@ -1,6 +1,8 @@
 // The card on which a piece's measurements, or the drop, are typed.
 import unicode
-import ./pieces { Form, Hanger, Length, Piece, Rod, Shape, max_grams, max_length, max_wire }
+import ./pieces {
+  Form, Hanger, Length, Piece, Rod, Shape, max_grams, max_length, max_loop, max_wire,
+}
 import ./studio { Spot, Studio }
 
 const usual_string = 100
@@ -13,6 +15,7 @@ pub table Field | title: Str | unit: Str {
   height        | "Height"   | "mm"
   length        | "Length"   | "mm"
   wire          | "Wire"     | "g for each metre"
+  loop_length   | "Loop"     | "mm of wire at each end"
   string        | "String"   | "mm"
   at            | "Tied at"  | "mm from the rod's left end"
   drop          | "Drop"     | "mm below the ceiling, or blank for no limit"
@@ -50,12 +53,22 @@ pub fn for_new_shape(studio: Studio, spot: Spot) -> Card {
 }
 
 pub fn for_new_rod(studio: Studio, spot: Spot) -> Card {
-  wire = if spot is :rod(holder, _) { studio.rod(holder).wire } else { usual_wire }
+  (wire, loop_length): (Int, Int) = if spot is :rod(holder, _) {
+    above = studio.rod(holder)
+    (above.wire, above.loop_length)
+  } else {
+    (usual_wire, 0)
+  }
+
   Card {
     purpose: :add(spot),
     title: "New rod",
     spare_name: unused_name(studio, "Rod"),
-    typed: with_place([(:piece_name, ""), (:length, ""), (:wire, "{wire}")], usual_string, spot),
+    typed: with_place(
+      [(:piece_name, ""), (:length, ""), (:wire, "{wire}"), (:loop_length, "{loop_length}")],
+      usual_string,
+      spot,
+    ),
     form: none,
   }
 }
@@ -78,7 +91,12 @@ pub fn for_piece(studio: Studio, name: Str) -> Card {
       (:width, "{shape.width}"),
       (:height, "{shape.height}"),
     ]
-    :rod(rod) => [(:piece_name, name), (:length, "{rod.length}"), (:wire, "{rod.wire}")]
+    :rod(rod) => [
+      (:piece_name, name),
+      (:length, "{rod.length}"),
+      (:wire, "{rod.wire}"),
+      (:loop_length, "{rod.loop_length}"),
+    ]
   }
 
   Card {
@@ -134,7 +152,7 @@ pub fn Card.apply(self, edit studio: Studio) {
     :change(name) => {
       var piece = @piece()
       if piece.body is :rod(rod) {
-        piece.body = :rod(Rod { ..studio.rod(name).with_length(rod.length), wire: rod.wire })
+        piece.body = :rod(Rod { ..rod, hangers: studio.rod(name).with_length(rod.length).hangers })
       }
 
       @replace(edit studio, name, piece)
@@ -164,7 +182,11 @@ fn Card.piece(self) -> Piece {
       form,
     })
   } else {
-    :rod(Rod { length: @number(:length, 1, max_length), wire: @number(:wire, 1, max_wire) })
+    :rod(Rod {
+      length: @number(:length, 1, max_length),
+      wire: @number(:wire, 1, max_wire),
+      loop_length: @number(:loop_length, 0, max_loop),
+    })
   }
 
   Piece { name: @name(), string: @number(:string, 1, max_length), body }

@@ -37,6 +37,12 @@ pub fn pair(length: Length = 150, sun_string: Length = 100) -> Piece {
   rod("Bar", length, [(0, sun), (length, moon)], wire: 25, string: 100)
 }
 
+// The pair on 6 g/m wire, which is so light that a small loop leaves its weight at 1 g.
+pub fn light_pair(loop_length: LoopLength) -> Piece {
+  (sun, moon) = (shape("Sun", 200, 200, 100, 100), shape("Moon", 100, 120, 80, 100))
+  rod("Bar", 150, [(0, sun), (150, moon)], wire: 6, string: 100, loop_length: loop_length)
+}
+
 // Star hangs low, and `right` is at the right end.
 pub fn beam(right: Piece, length: Length = 200, star_at: Position = 0) -> Piece {
   star = shape("Star", 150, 100, 100, 320)

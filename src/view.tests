@@ -1,6 +1,6 @@
 // A Session runs the view with no terminal.
 import extra/tui { Frame }
-import ./samples { Seed, beam, pair, random_mobile, rod, shape, stocked, studio_with }
+import ./samples { Seed, beam, light_pair, pair, random_mobile, rod, shape, stocked, studio_with }
 import ./studio { Studio }
 import ./warnings
 
@@ -261,7 +261,7 @@ test "a rod is added above a piece, with the wire of the rod that it hangs from"
 }
 
 test "a rod's card changes its name, length and place, and keeps what hangs from it" {
-  changed = studio_after("{down}{down}\r{erase}Wing\t{erase}400\t\t\t{erase}450\r")
+  changed = studio_after("{down}{down}\r{erase}Wing\t{erase}400\t\t\t\t{erase}450\r")
   expect changed.get("Wing").spot == :rod("Top", 450)
     and changed.get("Star").spot == :rod("Wing", 400)
 }
@@ -282,6 +282,72 @@ test "a name that's taken, or a place past the rod's end, changes nothing" {
   expect screen_after(past_end).text().contains("Top is only 500 mm long.")
   expect studio_after(past_end) == stocked()
   expect notice_after("{up}s").starts_with("Top already hangs from the ceiling.")
+}
+
+// Opens the selected rod's card, and types over its loop.
+fn enter_loop(typed: Str) -> Text { "\r\t\t\t{erase}{typed}\r" }
+
+test "a rod's card has its loop after its wire, and a shape's has none" {
+  words = screen_after("\r", studio_with(light_pair(10))).text().replace("│", " ").words().list()
+  expect words.join(" ").contains("Loop 10 mm of wire at each end")
+  expect words.filter(word => word is "Wire" | "Loop" | "Name") == ["Name", "Wire", "Loop"]
+  expect not screen_after("{down}\r").text().contains("Loop")
+}
+
+test "a loop that's entered can be undone and redone" {
+  (start, loop_length) = (studio_with(light_pair(0)), each(1, 10, 1000))
+  keys = enter_loop("{loop_length}")
+  expect after(keys + each("", "uU"), start).0.studio.mobile == light_pair(loop_length)
+  expect after(keys + each("u", enter_loop("0")), start).0.studio.value == start
+}
+
+test "a rod's card refuses a loop that's out of range, and stays open" {
+  (app, frame) = after(enter_loop(each("-1", "1001", "big", "1.5")), studio_with(light_pair(10)))
+  expect frame.text().contains("Loop has to be a whole number from 0 to 1,000.")
+  expect app.studio.mobile == light_pair(10)
+}
+
+test "a new rod starts with the loop of the rod that it hangs from, or else 0" {
+  (keys, expected): (Text, Int) = each(
+    ("r", 10),
+    ("{down}r", 10),
+    ("{down}a", 10),
+    ("a", 0),
+    ("{down.repeat(3)}r", 0),
+    ("t{up.repeat(2)}r", 0),
+  )
+
+  start = studio_with(light_pair(10))
+  expect after(keys, start).0.mode is :measuring(open) and open.text(:loop_length) == "{expected}"
+
+  made = after("{keys}\r90\r", start).0.studio
+  expect made.rod("Rod 1").loop_length == expected and made.rod("Bar").loop_length == 10
+}
+
+test "a loop outlasts every change that isn't to its own field" {
+  keys = each(
+    "]",
+    "[",
+    "f",
+    "+",
+    "t",
+    "k",
+    "d384\rk",
+    " {down.repeat(4)} ",
+    " {down.repeat(4)}w",
+    "{down}x",
+    "{down}\r\t0\r",
+    "\r\t0\t0\r",
+  )
+
+  start = studio_with(light_pair(10), [rod("Spare", 100, [], loop_length: 20)])
+  changed = after(keys, start).0.studio
+  expect changed.value != start
+  expect changed.rod("Bar").loop_length == 10 and changed.rod("Spare").loop_length == 20
+}
+
+test "the outline's load and balance point count a loop that's entered" {
+  expect selected_line(screen_after(enter_loop("500"))) == "Top 50 194 152"
 }
 
 test "d sets the drop, which can be undone and redone, and a blank removes it" {
