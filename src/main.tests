@@ -4,7 +4,7 @@ import server/scenarios {
   CommandResult, HostProcess, becomes_true, run_command, start_command, write_file, read_file,
   read_file_bytes, set_disk_fault, wait, power_loss,
 }
-import ./samples { beam, pair, stocked, studio_with, two_tiers }
+import ./samples { beam, light_pair, pair, stocked, studio_with, two_tiers }
 
 with scenarios
 
@@ -94,6 +94,25 @@ test "the drop and what k did are saved, and --print warns of the drop" {
     printed = run_command("m.json --print").stdout
     expect printed.contains("WARNINGS\n- Star hangs 20 mm below the 500 mm drop.\n\n")
     expect printed.contains("At 210 mm, hang Bar") and printed.contains("Sun by its 185 mm string")
+  })
+}
+
+test "a loop that's entered is on the sheet, and --print gives the same sheet afterwards" {
+  with_machine(() => {
+    write_file("m.json", saved.encode(studio_with(light_pair(0))))
+    process = open("m.json")
+    process.type_text("\r\t\t\t\x1510\rcp")
+    expect process.wait_for_exit(1s) == 0
+    printed = run_command("m.json --print").stdout
+    expect process.terminal_output().replace("\r\n", "\n").ends_with(printed)
+    expect printed.contains("Bar  150 mm  170 mm")
+    expect printed.contains("In all, 170 mm of 6 g/m wire.")
+    expect printed.contains("""
+      1. Take Bar, the 150 mm rod.
+         Bend 10 mm at each end into a loop.
+         At 0 mm, hang Sun by its 100 mm string.
+         At 150 mm, hang Moon by its 100 mm string.
+      """)
   })
 }
 

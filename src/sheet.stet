@@ -77,12 +77,13 @@ pub fn write(mobile: Piece, drop: Length?, found: [Warning]) -> Text {
   proved require found == warnings.find(mobile, drop)
 
   members = bottom_up(mobile)
+  has_loops = members.any(member => member.piece.body is :rod(rod) and rod.loop_length > 0)
   room = if drop is some(limit) { "The room allows a {limit} mm drop.\n" } else { "" }
   [
     "HANGING MOBILE\n{summary(mobile)}\n{room}",
     "WARNINGS\n{warning_list(found)}",
-    "CUTTING LIST\nThese are finished lengths, so add what your loops and knots take.\n",
-    rod_table(members),
+    "CUTTING LIST\n{how_to_cut(has_loops)}\n",
+    rod_table(members, has_loops),
     string_table(members),
     "ASSEMBLY, FROM THE BOTTOM UP\nMeasure from each rod's left end.\n",
     steps(members),
@@ -102,23 +103,34 @@ fn warning_list(found: [Warning]) -> Text {
   found.map(warning => "- {warning.message()}\n").join("")
 }
 
-fn rod_table(members: [Member]) -> Text {
+table how_to_cut(has_loops: Bool) -> Str {
+  true  => "Cut each rod to its Cut length. Strings are finished lengths, so add what your knots take."
+  false => "These are finished lengths, so add what your loops and knots take."
+}
+
+fn rod_table(members: [Member], has_loops: Bool) -> Text {
   var rows = List<List<Text>>(), length_by_wire = Map<Int, Int>()
   for member in members {
     :rod(rod) = member.piece.body else continue
     rows.push([
       member.piece.name,
       "{rod.length} mm",
+      "{rod.cut_length()} mm",
       "{rod.wire} g/m",
       "{rod.grams()} g",
       "{balance.point(rod).mark} mm",
     ])
-    length_by_wire.get_or_insert(rod.wire, 0) += rod.length
+    length_by_wire.get_or_insert(rod.wire, 0) += rod.cut_length()
   }
 
   if rows.is_empty() { return "" }
-  rows.insert(0, ["Rod", "Length", "Wire", "Weight", "Balance"])
-  var text = unicode.format_table(rows, [:left, :right, :right, :right, :right])
+  rows.insert(0, ["Rod", "Length", "Cut", "Wire", "Weight", "Balance"])
+  if not has_loops {
+    cut_column = 2
+    for edit row in rows { _ = row.remove(cut_column) }
+  }
+
+  var text = unicode.format_table(rows, [:left, :right, :right, :right, :right, :right])
   for wire, length in length_by_wire { text.add("In all, {length} mm of {wire} g/m wire.\n") }
   text
 }
@@ -144,6 +156,10 @@ fn steps(members: [Member]) -> Text {
 
 fn step(number: Int, piece: Piece, rod: Rod) -> Text {
   var text = "{number}. Take {piece.name}, the {rod.length} mm rod.\n"
+  if rod.loop_length > 0 {
+    text.add("   Bend {rod.loop_length} mm at each end into a loop.\n")
+  }
+
   for hanger in rod.hangers.sorted_by(each => each.at) {
     text.add(
       "   At {hanger.at} mm, hang {hanger.piece.name} by its {hanger.piece.string} mm string.\n"

@@ -1,5 +1,5 @@
 import ./outline
-import ./samples { Seed, random_mobile, rod, shape, two_tiers }
+import ./samples { Seed, light_pair, random_mobile, rod, shape, two_tiers }
 
 fn sheet_of(mobile: Piece) -> Text { write(mobile, none, warnings.find(mobile, none)) }
 
@@ -139,3 +139,76 @@ test "the sheet gives the drop under its summary, and is otherwise the same" {
   expect write(two_tiers(), 190, warnings.find(two_tiers(), 190)) == sheet_of(two_tiers())
     .replace("as it turns.\n", "as it turns.\nThe room allows a 190 mm drop.\n")
 }
+
+fn beam_over_pair(wire: pieces.GramsPerMetre, loop_length: pieces.LoopLength) -> Piece {
+  star = shape("Star", 150, 100, 100, 100)
+  rod("Beam", 180, [(0, star), (180, light_pair(10))], wire, 100, loop_length)
+}
+
+test "one loop gives every rod a cut length, and only its own rod is bent" {
+  expect sheet_of(beam_over_pair(6, 0)).cut_text("CUTTING LIST\n").1 == """
+    Cut each rod to its Cut length. Strings are finished lengths, so add what your knots take.
+
+    Rod   Length     Cut   Wire  Weight  Balance
+    Bar   150 mm  170 mm  6 g/m     1 g    50 mm
+    Beam  180 mm  180 mm  6 g/m     1 g   120 mm
+    In all, 350 mm of 6 g/m wire.
+
+    String for  Length  Carries
+    Sun         100 mm    200 g
+    Moon        100 mm    100 g
+    Star        100 mm    150 g
+    Bar         100 mm    301 g
+    Beam        100 mm    452 g
+    In all, 500 mm of string.
+
+    ASSEMBLY, FROM THE BOTTOM UP
+    Measure from each rod's left end.
+
+    1. Take Bar, the 150 mm rod.
+       Bend 10 mm at each end into a loop.
+       At 0 mm, hang Sun by its 100 mm string.
+       At 150 mm, hang Moon by its 100 mm string.
+       It balances at 50 mm. Tie its 100 mm string there.
+
+    2. Take Beam, the 180 mm rod.
+       At 0 mm, hang Star by its 100 mm string.
+       At 180 mm, hang Bar by its 100 mm string.
+       It balances at 120 mm. Tie its 100 mm string there.
+
+    Hang Beam from the ceiling by its 100 mm string, which carries 452 g.
+
+    """
+}
+
+test "each wire's total adds up its cut lengths" {
+  text = sheet_of(beam_over_pair(14, 15))
+  expect text.contains("Beam  180 mm  210 mm  14 g/m")
+  expect text.contains("In all, 170 mm of 6 g/m wire.\nIn all, 210 mm of 14 g/m wire.\n")
+}
+
+test "a rod may be cut longer than 100 m" {
+  expect sheet_of(rod("Top", 100_000, [], loop_length: 1000)).contains("Top  100000 mm  102000 mm")
+}
+
+test "a rod that's cut and bent as the sheet says comes out at its finished length" (seed: Seed) {
+  mobile = random_mobile(seed)
+  text = sheet_of(mobile)
+  has_cut_column = text.contains("Cut each rod to its Cut length.")
+  var lengths = Map<Text, Int>(), in_hand = ""
+  for line in text.lines() {
+    match line.words().list()[..] {
+      [name, _, "mm", cut, "mm", _, "g/m", ..] if has_cut_column => lengths[name] = number_in(cut)
+      [name, cut, "mm", _, "g/m", ..] if not has_cut_column => lengths[name] = number_in(cut)
+      [_, "Take", name, ..] => in_hand = name.trim_suffix(",")
+      ["Bend", bent, "mm", "at", "each", "end", ..] => lengths[in_hand] -= 2 * number_in(bent)
+      else => {}
+    }
+  }
+
+  for placed in samples.studio_with(mobile).all() {
+    if placed.piece.body is :rod(body) { expect lengths[placed.piece.name] == body.length }
+  }
+}
+
+fn number_in(word: Str) -> Int { word.to_int() else panic("{word} isn't a number") }

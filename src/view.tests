@@ -468,6 +468,40 @@ test "the sheet that c shows has the warnings of the arrangement as it is now" {
     .contains("Every piece swings clear")
 }
 
+fn sheet_after(keys: Str, start: Studio) -> Text {
+  :reading(lines) = copy after("{keys}c", start).0.mode else panic("the sheet is open")
+  lines.value.join("\n")
+}
+
+test "the sheet's cut length follows the rod's length" {
+  (keys, row): (Str, Str) = each(
+    ("", "Bar  150 mm  170 mm"),
+    ("]", "Bar  160 mm  180 mm"),
+    ("]f", "Bar  160 mm  180 mm"),
+    ("d384\rk", "Bar  170 mm  190 mm"),
+  )
+
+  expect sheet_after(enter_loop("10") + keys, studio_with(light_pair(0))).contains(row)
+}
+
+test "undoing the only loop takes the Cut column away, and redoing brings it back" {
+  (start, keys) = (studio_with(light_pair(0)), enter_loop("10"))
+  expect sheet_after("{keys}u", start).contains("Rod  Length   Wire")
+  expect sheet_after("{keys}uU", start).contains("Rod  Length     Cut   Wire")
+}
+
+test "a loop in the pile leaves the sheet as it was" {
+  spare = rod("Spare", 100, [], wire: 6, loop_length: 20)
+  expect sheet_after("", studio_with(light_pair(0), [spare]))
+    == sheet_after("", studio_with(light_pair(0)))
+}
+
+test "the line about cut lengths wraps at 80 columns, and none of it is lost" {
+  text = screen_after("c", studio_with(light_pair(10))).text()
+  expect text.contains("Cut each rod to its Cut length. Strings are finished lengths, so add what")
+  expect text.contains("your knots take.")
+}
+
 test "the keys fit on the bottom line, and ? explains the rest" {
   expect screen_after("").text().contains("q quit")
   expect screen_after("?").text().contains("flip the rod")
