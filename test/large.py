@@ -32,6 +32,22 @@ class Piece:
         return {"name": self.name, "string": self.string, "body": body, "on": on}
 
 
+def loop(rod):
+    return rod.rod.get("loop_length", 0)
+
+
+def cut_length(rod):
+    return rod.rod["length"] + 2 * loop(rod)
+
+
+def with_loops(rng, pieces, longest):
+    """Gives about half of the rods a loop."""
+    for piece in pieces:
+        if piece.rod and rng.random() < 0.5:
+            piece.rod["loop_length"] = rng.choice([longest, rng.randint(0, longest)])
+    return pieces
+
+
 def random_mobile(rng, count, longest, heaviest, is_cascade=False):
     pieces, rods = [], []
     for index in range(count):
@@ -57,7 +73,7 @@ def weigh(pieces):
             piece.load = piece.shape["grams"]
             continue
         length = piece.rod["length"]
-        piece.grams = max(nearest(Fraction(length * piece.rod["wire"], 1000)), 1)
+        piece.grams = max(nearest(Fraction(cut_length(piece) * piece.rod["wire"], 1000)), 1)
         piece.load = piece.grams + sum(below.load for below in piece.hung)
         piece.point = (Fraction(piece.grams * length, 2) + sum(below.load * below.at for below in piece.hung)) / piece.load
 
@@ -143,12 +159,20 @@ def check_warnings(sheet, pieces, rods, drop):
 
 def check_cutting_list(sheet, pieces, rods):
     assert found(r"^(P\d+) +(\d+) mm +(\d+) g$", sheet) == sorted((each.name, str(each.string), str(each.load)) for each in pieces)
-    assert found(r"^(P\d+) +(\d+) mm +(\d+) g/m +(\d+) g +(\d+) mm$", sheet) == sorted(
-        (each.name, str(each.rod["length"]), str(each.rod["wire"]), str(each.grams), str(nearest(each.point))) for each in rods
+    has_loops = any(loop(each) for each in rods)
+    assert found(r"^CUTTING LIST\n(.*)$", sheet) == [
+        "Cut each rod to its Cut length. Strings are finished lengths, so add what your knots take."
+        if has_loops
+        else "These are finished lengths, so add what your loops and knots take."
+    ]
+    assert found(r"^Rod +Length +(Cut|) *Wire +Weight +Balance$", sheet) == ["Cut" if has_loops else ""]
+    assert found(r"^(P\d+) +(\d+) mm +(?:(\d+) mm +)?(\d+) g/m +(\d+) g +(\d+) mm$", sheet) == sorted(
+        (each.name, str(each.rod["length"]), str(cut_length(each)) if has_loops else "", str(each.rod["wire"]), str(each.grams), str(nearest(each.point)))
+        for each in rods
     )
     assert found(r"^In all, (\d+) mm of string\.$", sheet) == [str(sum(each.string for each in pieces))]
     assert found(r"^In all, (\d+) mm of (\d+) g/m wire\.$", sheet) == sorted(
-        (str(sum(each.rod["length"] for each in rods if each.rod["wire"] == wire)), str(wire))
+        (str(sum(cut_length(each) for each in rods if each.rod["wire"] == wire)), str(wire))
         for wire in {each.rod["wire"] for each in rods}
     )
 
@@ -163,6 +187,7 @@ def check_assembly(sheet, pieces, rods):
         caution = ", which is TOO NEAR THE END" if is_near_end(rod) else ""
         assert step.splitlines() == [
             f"{number}. Take {rod.name}, the {rod.rod['length']} mm rod.",
+            *([f"   Bend {loop(rod)} mm at each end into a loop."] if loop(rod) else []),
             *(f"   At {each.at} mm, hang {each.name} by its {each.string} mm string." for each in sorted(rod.hung, key=lambda each: each.at)),
             f"   It balances at {nearest(rod.point)} mm{caution}. Tie its {rod.string} mm string there.",
         ]
@@ -240,6 +265,7 @@ def check_clearing(pieces, drop):
 
     cleared = load()
     check(cleared, drop)
+    assert {each.name: loop(each) for each in cleared if each.rod} == {each.name: loop(each) for each in pieces if each.rod}
     assert all(worst_gap(one, other) is None for index, one in enumerate(cleared) for other in cleared[:index])
 
     weigh(pieces)
@@ -259,3 +285,9 @@ for per_rod in [2, 3, 10, 99]:
     for drop in [None, 700, 2500]:
         check_clearing(ordinary_mobile(rng, 100, per_rod), drop)
 check_clearing(ordinary_mobile(rng, 1000, per_rod=2), drop=None)
+for _ in range(200):
+    check(with_loops(rng, random_mobile(rng, rng.randint(1, 25), longest=rng.choice([40, 400]), heaviest=3000), longest=40))
+for is_cascade in [False, True]:
+    check(with_loops(rng, random_mobile(rng, 1000, longest=100_000, heaviest=1_000_000, is_cascade=is_cascade), longest=1000))
+for per_rod in [2, 3, 10, 99]:
+    check_clearing(with_loops(rng, ordinary_mobile(rng, 100, per_rod), longest=1000), drop=700)
