@@ -42,6 +42,13 @@ test "a short string becomes 5 mm, and equals are taken from the left, whichever
   expect cleared(rod("Row", 160, before.reversed()), "Row") == rod("Row", 160, after.reversed())
 }
 
+test "shapes 99 and 100 mm wide tie, so the leftmost keeps its string" {
+  (left, right): (Length, Length) = each((99, 100), (100, 99))
+  first = shape("A", width: left)
+  expect cleared(rod("Top", 80, [(0, first), (80, shape("B", width: right))]), "Top")
+    == rod("Top", 80, [(0, first), (80, shape("B", width: right, string: 95))])
+}
+
 test "a rod in the pile is cleared without regard to the drop, and keeps its row" {
   before = rod("Row", 160, row_of_three([3, 100, 100]))
   var studio = studio_with(pair(), [before, shape("Fin")], drop: 50)
