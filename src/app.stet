@@ -1,5 +1,6 @@
 // The state of the interface. This module knows nothing about the screen.
 import ./card { Card, Field }
+import ./census
 import ./outline { Line }
 import ./pieces { Length, Piece, Rod }
 import ./sheet
@@ -183,6 +184,7 @@ pub fn App.slide(edit self, distance: Int) {
 
 pub fn App.lengthen_string(edit self, extra: Int) {
   claim @studio.value.has_names_of(old @studio.value)
+  claim @studio.value.has_loops_of(old @studio.value)
 
   piece = @require_piece() else return
   length = piece.string + extra
@@ -192,10 +194,12 @@ pub fn App.lengthen_string(edit self, extra: Int) {
 
 pub fn App.lengthen_rod(edit self, extra: Int) {
   claim @studio.value.has_names_of(old @studio.value)
+  claim @studio.value.has_loops_of(old @studio.value)
 
   (piece, rod) = @require_rod() else return
   wanted = rod.length + extra
   length = Length.of(wanted) else return @tell("A rod can't be {wanted} mm long.")
+  proof census.length_keeps_names_and_loops(piece, rod, length)
   @update(Piece { ..piece, body: :rod(rod.with_length(length)) })
 }
 

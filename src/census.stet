@@ -1,21 +1,26 @@
 // Counts pieces, for the claims that none is lost or doubled. Only claims use this.
-import ./pieces { Piece }
+import ./pieces { Length, Piece, Rod }
 
 // A piece is `like` another if it has the same name, string and measurements, wherever it hangs and
-// whatever hangs from it.
-pub type Wanted = named(Text) | like(Piece)
+// whatever hangs from it. `looped` wants a rod with this name and loop, at any length.
+pub type Wanted = named(Text) | like(Piece) | looped(name: Text, loop_length: Int)
 
 pub spec fn matches(piece: Piece, wanted: Wanted) -> Bool {
   match wanted {
     :named(name) => piece.name == name
     :like(other) =>
       piece.name == other.name and piece.string == other.string and is_same_size(piece, other)
+    :looped(name, loop_length) =>
+      piece.name == name and piece.body is :rod(rod) and rod.loop_length == loop_length
   }
 }
 
 spec fn is_same_size(piece: Piece, other: Piece) -> Bool {
   :rod(rod) = piece.body else return piece.body == other.body
-  other.body is :rod(that) and rod.length == that.length and rod.wire == that.wire
+  other.body is :rod(that)
+    and rod.length == that.length
+    and rod.wire == that.wire
+    and rod.loop_length == that.loop_length
 }
 
 // How many are wanted, of this piece and all those below it.
@@ -62,5 +67,14 @@ pub proof fn name_settles_part(piece: Piece, one: Piece, other: Piece) {
     if rod.hangers.first_where(hanger => contains(hanger.piece, one)) is some(hanger) {
       name_settles_part(hanger.piece, one, other)
     }
+  }
+}
+
+pub proof fn length_keeps_names_and_loops(piece: Piece, rod: Rod, length: Length) {
+  require piece.body == :rod(rod)
+
+  spec resized = Piece { ..piece, body: :rod(rod.with_length(length)) }
+  claim every wanted: Wanted {
+    if wanted is not :like(_) { count(resized, wanted) == count(piece, wanted) }
   }
 }

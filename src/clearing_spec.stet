@@ -17,6 +17,7 @@ pub spec fn is_grown(before: Piece, after: Piece) -> Bool {
 spec fn is_stretched(was: Rod, now: Rod) -> Bool {
   now.length >= was.length
     and now.wire == was.wire
+    and now.loop_length == was.loop_length
     and now.hangers.size == was.hangers.size
     and every index in 0..was.hangers.size {
       is_in_proportion(was.hangers[index].at, was.length, now.hangers[index].at, now.length)

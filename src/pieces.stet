@@ -41,7 +41,12 @@ pub data Rod {
 pub data Hanger { at: Position, piece: Piece }
 
 // How much wire the rod takes. This can be more than `max_length`.
-pub fn Rod.cut_length(self) -> Int { @length + 2 * @loop_length }
+pub fn Rod.cut_length(self) -> Int {
+  // Bending a loop at each end leaves the finished length.
+  claim result - @loop_length - @loop_length == @length
+
+  @length + 2 * @loop_length
+}
 
 // The weight of the wire alone, loops included, to the nearest gram. Even the lightest rod weighs
 // something, so every rod has a balance point.

@@ -19,6 +19,13 @@ pub spec fn Studio.has_names_of(self, other: Studio) -> Bool {
   every name: Text { @count(:named(name)) == other.count(:named(name)) }
 }
 
+// Whether the two have just the same rods, each with the same loop.
+pub spec fn Studio.has_loops_of(self, other: Studio) -> Bool {
+  every name: Text, loop_length: Int {
+    @count(:looped(name, loop_length)) == other.count(:looped(name, loop_length))
+  }
+}
+
 pub spec fn Studio.contains(self, part: Piece) -> Bool {
   (@mobile is some(top) and contains(top, part)) or any top in @pile { contains(top, part) }
 }
