@@ -38,7 +38,7 @@ Unicode, and should have at least 80 columns and 24 rows.
 | ↑ ↓ | Select a piece |
 | `s` `r` | Add a shape or a rod, on the selected rod or in the pile |
 | `a` | Add a rod above the piece |
-| Enter | Change its name and measurements |
+| Enter | Change its name and measurements, such as a rod's loop |
 | Space | Pick it up. Select a place, and press Space to hang it there, or `w` to swap |
 | `t` | Take it down to the pile |
 | ← → | Slide it along its rod |
@@ -59,13 +59,18 @@ reach from the string as its width. Rods are taken to be straight and level. `!`
 balances too near an end, and `*` a piece that could strike another. NOTES.md says how near is too
 near, and how `k` chooses its lengths. The drop is shown above the warnings.
 
+A rod's *Length* is its finished length, from end to end, and its *Loop* is the wire that the loop at
+each end takes. Once a rod in the mobile has a loop, the sheet gives each rod's *Cut* length, which
+is its length plus two loops, adds those up for each wire, and says what to bend. A rod weighs all
+the wire that's cut for it, so loops count in the loads and balance points.
+
 ## What's proved
 These hold for every mobile, of each call that returns. They're about the figures and lists that
 the program works out, and stop where those are put into words or drawn.
 
 **Balance**
 - A string's load is exactly the sum of the shapes and rods below it, and a rod's weight is its
-  wire's to the nearest gram, and at least 1 g.
+  wire's, loops included, to the nearest gram, and at least 1 g.
 - A rod's mark is within half a millimetre of where it balances, counting its own weight, and is on
   the rod.
 - A rod has a warning if, and only if, it balances too near an end, and the end that's worked out
@@ -81,6 +86,11 @@ the program works out, and stop where those are put into words or drawn.
 **The drop**
 - A mobile has a warning about the drop if, and only if, a piece ends below it. There's just one,
   and it names a piece that no other is lower than, with how far below the drop that ends.
+
+**Loops**
+- A rod's cut length, less a loop at each end, is its finished length.
+- Lengthening or shortening a rod or a string, flipping, moving, sliding, swapping, taking down and
+  clearing leave every rod with the loop that it had.
 
 **Clearing a rod**
 - Unless it's refused, then among that rod and all below it, no piece hangs less than 5 mm below its
@@ -114,6 +124,8 @@ the program works out, and stop where those are put into words or drawn.
 - That those answers reach the screen and the sheet unchanged, with the right totals. test/large.py
   compares every figure and step of the printed sheet with a plain model, on mobiles of up to 1,000
   pieces.
+- That the sheet has its Cut column and its lines about bending just when it should, so that a rod
+  that's cut and bent as it says comes out at its finished length.
 - That there are no false alarms of a clash, that no overlap, height or width is overstated, and
   that heights which miss by less than 5 mm are warned of.
 - That `k` takes the right rod, changes nothing outside it, chooses the lengths that its steps give,
@@ -122,7 +134,8 @@ the program works out, and stop where those are put into words or drawn.
   of 100 pieces, which have to take under a second, and on one of 1,000.
 - Which piece the drop's warning names on a tie.
 - That a piece goes where it's sent, with what hangs from it, and that a fair move isn't refused.
-- That a card or a deletion changes just what it should.
+- That a card or a deletion changes just what it should, and so no other rod's loop. Also which loop
+  a new rod starts with.
 - That a file reads back as it was saved, and isn't written over if it can't be read or another
   program has changed it. Also a failing disk, a power cut, two programs on one file, a terminal
   that goes away, and the save before Ctrl-Z.
