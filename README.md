@@ -65,17 +65,20 @@ is its length plus two loops, adds those up for each wire, and says what to bend
 the wire that's cut for it, so loops count in the loads and balance points.
 
 ## What's proved
-These hold for every mobile, of each call that returns. They're about the figures and lists that
-the program works out, and stop where those are put into words or drawn.
+These hold for every mobile. They cover what the program works out, but not how that's worded or
+drawn, or which key does what. It isn't proved that the program never crashes or hangs.
 
 **Balance**
-- A string's load is exactly the sum of the shapes and rods below it, and a rod's weight is its
-  wire's, loops included, to the nearest gram, and at least 1 g.
-- A rod's mark is within half a millimetre of where it balances, counting its own weight, and is on
-  the rod.
-- A rod has a warning if, and only if, it balances too near an end, and the end that's worked out
-  for it is one that it's too near. The mark of a rod that isn't flagged is at least a tenth of its
-  length, and at least 10 mm, from each end.
+- A rod's weight is its wire's, loops included, to the nearest gram, and at least 1 g.
+- A string's load is exactly the sum of the shapes and rods below it.
+- A rod's mark is on the rod, and within half a millimetre of where it balances, counting its own
+  weight.
+- A rod is flagged if, and only if, it balances too near an end: less than 10 mm from it, or less
+  than a tenth of its length, rounded up to a millimetre. The end that's worked out for its warning
+  is one that it's too near.
+
+All of these use each rod's weight in whole grams. So with shapes of only a few grams, the real
+balance point can be several millimetres from the mark, and too near an end with no warning.
 
 **Swing**, to the millimetre
 - If two pieces in different branches, or their strings, share a height, and their circles overlap
@@ -83,42 +86,49 @@ the program works out, and stop where those are put into words or drawn.
 - A piece that hangs less than 5 mm below its own rod has a warning that names both.
 - However the arms turn, the mobile stays inside its stated height and width.
 
+Here, and for the drop and clearing, a rod is a straight line and its loops take no room. Leave
+extra space for large loops.
+
 **The drop**
-- A mobile has a warning about the drop if, and only if, a piece ends below it. There's just one,
-  and it names a piece that no other is lower than, with how far below the drop that ends.
+- A mobile has a warning about the drop if, and only if, a piece ends below it. There's just one
+  such warning. It names the lowest piece, and says how far below the drop that ends.
 
 **Loops**
 - A rod's cut length, less a loop at each end, is its finished length.
-- Lengthening or shortening a rod or a string, flipping, moving, sliding, swapping, taking down and
-  clearing leave every rod with the loop that it had.
+- Flipping, moving, sliding, swapping, taking down, clearing, and changing a length with `-` `+` `[`
+  or `]` leave every rod with the loop that it had. Changing a length on a card is only tested.
 
 **Clearing a rod**
-- Unless it's refused, then among that rod and all below it, no piece hangs less than 5 mm below its
-  rod, and any two in different branches that share a height, strings included, have at least 5 mm
-  between their circles.
-- A piece of the mobile that ends below the drop afterwards ended just there before.
+- Unless it's refused, every string below that rod ends up at least 5 mm long. Any two pieces below
+  it that are in different branches and share a height, strings included, have at least 5 mm between
+  their circles.
+- It never takes a piece of the mobile below the drop, or lowers one that's already below it.
 - Strings and rods only get longer, and places stay in proportion to the nearest millimetre. Every
   piece stays on its rod, with its other measurements.
 - A refusal changes nothing.
 
 **The sheet and the screen**
-- The list that the cutting list and the assembly steps are written from has each piece once, and
-  has each rod after all that hangs from it.
+- The cutting list and the assembly steps are written from one list of pieces. That has each piece
+  once, and each rod after all that hangs from it.
 - A sheet is always written from the warnings of its own mobile.
-- What the screen draws from was worked out from the arrangement as it is now.
+- The figures behind the outline, the sketch and the warnings are never out of date. For the sheet
+  that `c` shows, that's only tested.
 
 **Rearranging**
 - No two pieces have the same name.
 - Moving, sliding, swapping, taking down and flipping never lose or double a piece, or change its
   measurements or its string. A move or a swap that's refused changes nothing.
 - The keys that change a string's or a rod's length never lose or double a piece.
-- Each change keeps the arrangement before it, and all the earlier ones. Undo brings back the
-  latest of those, and redo the latest that was undone.
+- Every change can be undone, one at a time, back to when the program started. Straight after an
+  undo, redo reverses it. What other keys do to redo is only tested: a new change empties it.
 
 **Saving**
 - A file is only changed by a save, which uses the library's call that replaces it whole.
 - A save that fails is never counted as done.
 - When the screen closes, or fails, a last save is tried.
+
+That each change does reach the file is only tested, and so is that a failed save is shown and tried
+again.
 
 ## What's only tested
 - That those answers reach the screen and the sheet unchanged, with the right totals. test/large.py
