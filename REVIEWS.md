@@ -40,3 +40,50 @@ Each of these follows NOTES.md, so none is counted as a bug, but each could hurt
 6. **`k` with a drop is slow on a very large mobile, and can't be stopped.** On 1,000 pieces, two to
    a rod, it takes 3 s with no drop, 20 s with a drop of 3000, and 39 s to refuse with one of 1000.
    Meanwhile the screen is frozen, and Ctrl-C waits. Only 100 pieces were asked to be quick.
+
+## 2027-01-08, a second review, at 7981937
+**One bug found, in the keys.** No wrong figure was seen. This review looked where the first didn't,
+in the built program:
+- 400 random sessions of 250 keys, clicks, wheel turns, pastes and resizes, down to a screen of no
+  size. None panicked, and undo took each file back to how it began.
+- Editing keys on cards, numbers such as `+5`, `010`, `1,000` and `12.0`, long names at 80 columns,
+  reopening the sheet after a change, and the sketch of a flipped rod, by eye.
+- 300 kills at about the time of a save, and a write that the system cut short. The file stayed
+  whole, and the work that's printed after a failed save opened again. Also odd file names,
+  hand-edited files, redirected input and output, and SIGTERM while a save was failing.
+- `k` on one long cascade and on one crowded rod, of up to 300 pieces (0.3 s at worst), and 5,000
+  changes to a mobile of 100 pieces (6 s and 63 MB in all).
+
+A file without write permission still hasn't been tried, since this review also ran as root.
+
+### Bug
+**On a card, Alt with a letter or Backspace throws the card away, and the letter then acts on the
+mobile.** Alt-F, Alt-B and Alt-Backspace are a shell's usual keys for moving and deleting by words.
+Each case starts from a file with the pair, with Bar selected, and was seen in tmux.
+
+| Input | What the program did |
+|-|-|
+| Press Enter, change Length to 180, and press Alt-F. | The card closed and the 180 was lost. Bar was flipped and saved, with no message. The sheet then has Moon at 0, Sun at 150, and the balance at 100 mm in place of 50. |
+| Press `s`, type "tail", press Alt-B to go to its start, and type "Fox". | The card closed, and the `x` deleted Bar with all that hung from it. The screen said so, and the file was saved with no pieces. |
+| Press `s`, fill in a name, a weight, a width and a height, and press Alt-Backspace to retype the last. | The card closed, and all four were lost. |
+
+**The right answer:** the card stays open with what was typed, and the mobile doesn't change, whether
+the key edits the field or does nothing. The screen offers only Escape to cancel a card, and neither
+README.md nor NOTES.md gives Alt a meaning. Until she quits, `u` takes back a change to the mobile, if
+she notices it. Nothing brings back what was typed.
+
+### For the owner to decide
+None of these breaks a rule in NOTES.md about what is worked out or saved. They follow the six
+above.
+
+7. **Changing a rod's length can move or merge places without saying so.** On a 600 mm rod, tie
+   shapes at 170 and 240. Enter a length of 6 by mistake, and correct it to 600 on the card: both are
+   now at 200. Or tie one at 20, and hold `]` until the rod is 1200 mm: it's still at 20, where 40
+   is in proportion. (You've already decided on whole millimetres.) Should it say when places merge?
+8. **An idle window prints an old sheet.** Open the pair with a loop of 10, and have another program
+   change the file's loop to 40. Press `c` and `p`. It prints a Cut of 170 mm, for the file's 230,
+   with no warning, since a changed file is only noticed at a save. Should it check before printing?
+9. **Long names push the point of a message off the screen.** At 80 columns, call the pair's shapes
+   "Large hammered copper leaf, left" and "Large hammered copper leaf, right". The outline shows the
+   same name for both, and their warning is cut before the overlap. If they're tied at one place,
+   `k`'s refusal is cut before its reason, which is shown nowhere else. Should messages wrap?
