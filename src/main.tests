@@ -174,6 +174,40 @@ test "no key gives the terminal back while a change is unsaved" {
   })
 }
 
+// A terminal sends Alt as an Escape before the key.
+const alt = "\x1b"
+
+// Each card here has a name typed, and the cursor in an empty field, where there's nothing to edit.
+test "Alt with a letter or Backspace does nothing, on any screen" {
+  with_machine(() => {
+    keys = each("", "z", " ", "sFin\r", "rArm\r", "\r\t\x15", "d", "c", "?", "q")
+
+    // Only the example asks before it quits.
+    process = open(if keys == "q" { "" } else { "m.json" })
+    process.type_text("+{keys}")
+    wait(1s)
+    (shown, file) = (screen(process), read_file("m.json"))
+    letters = "abcdefghijklmnopqrstuvwxyzé"
+    for key in "{letters}{letters.upper_ascii()}\x7f\x08".chars {
+      process.type_text("{alt}{key}")
+      wait(1s)
+      expect screen(process) == shown and read_file("m.json") == file
+    }
+  })
+}
+
+test "only Escape by itself, or Ctrl-C, discards what's typed on a card" {
+  with_machine(() => {
+    process = open("m.json")
+    press(process, "sKept\r", "Kept")
+    key = "{each("", alt)}{Char(u8(each(0..128)))}"
+    process.type_text(key)
+    wait(2s)
+    is_discarded = key is "\x1b" | "\x1b\x1b" | "\x03"
+    expect screen(process).contains("Name     Kept") == not is_discarded
+  })
+}
+
 test "a change is saved while a card or the sheet is open" {
   with_machine(() => {
     process = open("m.json")
