@@ -109,9 +109,8 @@ fn run_on_screen(edit state: State) -> ui.Ending {
   claim after terminal.full_screen returned _ { final_save called }
   claim after terminal.full_screen failed _ { final_save called }
 
-  options = ui.Options { uses_alt: false }
   (ending, received) = terminal.full_screen(time_to_stop, screen => with ScreenIo = screen.io() {
-    ui.run(edit state, options, (edit draft, edit provider) => with ui.View = edit provider {
+    ui.run(edit state, (edit draft, edit provider) => with ui.View = edit provider {
       view.show(edit draft.app)
       autosave(edit draft)
     })

@@ -14,7 +14,8 @@ fn render(edit session: ui.Session, edit app: App) -> Frame {
 }
 
 // Returns the state and the screen after these keys are typed. Top is selected at first, and below
-// it come Sun, Arm, Moon, Star, the pile's heading, Fin and Spare.
+// it come Sun, Arm, Moon, Star, the pile's heading, Fin and Spare. An Escape here is always pressed
+// by itself, and main.tests has the Alt keys.
 fn after(keys: Str, start: Studio = stocked()) -> (App, Frame) {
   var app = App.new(start), session = ui.Session.new((80, 24))
   session.send_keys(keys, uses_alt: false)
