@@ -1,7 +1,7 @@
 # Notes
 
 ## Open questions about the spec
-- **Do a rod's loops count in its weight?** The ticket on loops doesn't say. They do, since that wire hangs from the string too, and rules 1 and 2 would be false without it. So a loop can change loads, marks and warnings: 20 mm loops add 1 g to a rod of 25 g/m wire.
+None.
 
 ## Rules that must always hold
 1. Each string carries exactly the sum of the weights below it, in whole grams, rods included.
