@@ -445,6 +445,56 @@ test "a refusal says why, and leaves undo and redo as they were" {
   expect after("+ukU", start).0.studio.value == after("+", start).0.studio.value
 }
 
+fn warnings_in(studio: Studio) -> List<Text> {
+  App.new(studio).review.warnings.map(warning => warning.message())
+}
+
+// Arm passes under Star, whose bottom is 200 mm below Beam.
+fn arm_under_star(loop_length: pieces.LoopLength, string: pieces.Length = 205) -> Studio {
+  (ann, bob) = (shape("Ann", 50, string: 100), shape("Bob", 50, string: 100))
+  arm = rod("Arm", 200, [(0, ann), (200, bob)], 6, string, loop_length)
+  studio_with(rod("Beam", 180, [(0, shape("Star", 150, 200, 100, 100)), (180, arm)], 6, 100))
+}
+
+test "a rod that passes 5 mm under a shape is clear only if it has no loops" {
+  expect screen_after("", arm_under_star(0)).text().contains(warnings.all_clear)
+
+  start = arm_under_star(each(1, 20))
+  expect warnings_in(start) == ["Star could strike Arm: their circles overlap by 20 mm."]
+  text = screen_after("", start).text()
+  expect text.contains("├ * Star") and text.contains("└ * Arm")
+  expect text.contains("445 mm tall, and 456 mm across")
+}
+
+test "k lowers a rod until its rings pass 5 mm under a shape" {
+  (loop_length, string): (pieces.LoopLength, pieces.Length) = each((20, 212), (1, 206), (3, 206))
+  (app, frame) = after("k", arm_under_star(loop_length))
+  expect app.studio.value == arm_under_star(loop_length, string)
+  expect frame.text().contains(warnings.all_clear)
+  expect sheet_after("k", arm_under_star(1)).contains("Arm   200 mm  202 mm")
+}
+
+// Top and Low both have rings of 20 mm.
+fn low_under_top(string: pieces.Length, drop: pieces.Length? = none) -> Studio {
+  (low, dot) = (rod("Low", 200, [], 25, string, 60), shape("Dot", 10, 20, 20, 100))
+  studio_with(rod("Top", 300, [(0, low), (300, dot)], 25, 100, 60), drop: drop)
+}
+
+test "a rod needs 5 mm between its rings and those of the rod that it hangs from" {
+  string = each(5, 44)
+  expect warnings_in(low_under_top(string))
+    == ["Low could strike Top: it hangs only {string} mm below it."]
+  expect warnings_in(low_under_top(45)).is_empty()
+  expect after("k", low_under_top(string)).0.studio.value == low_under_top(45)
+}
+
+test "k names the length that the rings need, if the drop doesn't allow it" {
+  (app, frame) = after("k", low_under_top(5, 140))
+  expect app.studio.value == low_under_top(5, 140)
+  expect frame.text()
+    .contains("Can't make Low's string 45 mm: what it carries would end below the drop.")
+}
+
 test "k says so if there's no rod" {
   expect notice_after("{down.repeat(5)}k") == "There's no rod here to clear."
   expect after("k", Studio.new()).0.notice == "There's no rod here to clear."
