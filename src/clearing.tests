@@ -122,13 +122,20 @@ fn model_short_strings(piece: Piece, depth: Int, drop: Length?) -> Piece? {
   var changed = piece
   :rod(body) = edit changed.body else return piece
   for edit hanger in body.hangers {
-    is_short = hanger.piece.string < 5
-    if is_short { hanger.piece.string = 5 }
+    needed = 5 + model_ring(piece) + model_ring(hanger.piece)
+    is_short = hanger.piece.string < needed
+    if is_short { hanger.piece.string = needed }
     hanger.piece = try model_short_strings(hanger.piece, depth + piece.string, drop)
     if is_short and is_too_low(hanger.piece, depth + piece.string, drop) { return none }
   }
 
   changed
+}
+
+fn model_ring(piece: Piece) -> Int {
+  var ring = 0
+  while piece.body is :rod(body) and 3 * ring < body.loop_length { ring += 1 }
+  ring
 }
 
 fn is_too_low(piece: Piece, depth: Int, drop: Length?) -> Bool {
@@ -168,14 +175,20 @@ fn model_strings(take body: Rod, depth: Int, drop: Length?) -> Rod? {
 fn model_string(hanger: Hanger, taken: [(Position, Piece)], depth: Int, drop: Length?) -> Piece? {
   var hung = hanger.piece
   while not swing.clashes(rod("Trial", 100_000, taken + [(hanger.at, hung)])).is_empty() {
-    // Once it's below all the others, a longer string changes nothing.
-    if taken.all(((_, other)) => hung.string > swing.room_needed(other).1 + 5) { return none }
+    // Once it's below all the others, a longer string changes nothing. No ring is over a loop.
+    clearance = 5 + 2 * longest_loop
+    if taken.all(((_, other)) => hung.string > swing.room_needed(other).1 + clearance) {
+      return none
+    }
+
     hung.string += 1
     if is_too_low(hung, depth, drop) { return none }
   }
 
   hung
 }
+
+const longest_loop = 20
 
 // A crowded mobile that's small enough for the model, with no two pieces tied at one place.
 fn miniature(edit rng: random.Rng, name: Str, tiers: Int) -> Piece {
@@ -193,7 +206,8 @@ fn miniature(edit rng: random.Rng, name: Str, tiers: Int) -> Piece {
   }
 
   rng.shuffle(edit hung)
-  rod(name, length, hung, 1 + rng.below(100), string)
+  loop_length = if rng.below(2) == 0 { 0 } else { 1 + rng.below(longest_loop) }
+  rod(name, length, hung, 1 + rng.below(100), string, loop_length)
 }
 
 test "clearing gives the slow model's strings and rods, and refuses when that does" (seed: Seed) {

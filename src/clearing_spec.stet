@@ -48,10 +48,14 @@ pub spec fn respects_drop(before: Piece, after: Piece, room: Int?) -> Bool {
   }
 }
 
-// Whether every string below this piece is at least 5 mm, so that nothing can strike its own rod.
+// Whether every string below this piece leaves 5 mm between the rings at its two ends, so that
+// nothing can strike a rod above it.
 spec fn hangs_loose(piece: Piece) -> Bool {
   :rod(rod) = piece.body else return true
-  every hanger in rod.hangers { hanger.piece.string >= 5 and hangs_loose(hanger.piece) }
+  every hanger in rod.hangers {
+    hanger.piece.string >= swing.ring(piece) + 5 + swing.ring(hanger.piece)
+      and hangs_loose(hanger.piece)
+  }
 }
 
 spec fn never_meets(piece: Piece) -> Bool {

@@ -5,7 +5,7 @@
 part swing_branch, swing_spec
 
 import ./balance
-import ./pieces { Hanger, Piece, Position, Rod }
+import ./pieces { Hanger, Piece, Position, Rod, ends_at }
 
 // Wire has a thickness and strings stretch, so a miss by less than this isn't called clear.
 pub const min_gap = 5
@@ -54,9 +54,13 @@ pub fn clashes(piece: Piece) -> List<Clash> {
 
 // The width and the height, in millimetres, of the space that the whole mobile turns in.
 pub fn room_needed(mobile: Piece) -> (Int, Int) {
-  // However the arms turn, nothing leaves that space.
+  // However the arms turn, nothing but a ring leaves that space.
   claim every name: Text, out: Int, down: Int {
-    if reaches(mobile, name, out, down) { 2 * out <= result.0 and down <= result.1 }
+    if reaches(mobile, name, out, down) { 2 * out <= result.0 }
+  }
+
+  claim every name: Text, down: Int {
+    if ends_at(mobile, name, down) { down <= result.1 }
   }
 
   listed = swings(mobile, 0, 0)

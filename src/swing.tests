@@ -102,7 +102,8 @@ test "a branch is lowered by the first millimetre at which it has no clash" (see
 }
 
 // A slow model, which turns every arm and looks for pieces that touch. A string or a shape is an
-// upright cylinder, and a rod is a row of beads.
+// upright cylinder, and a rod is a row of beads. With `has_rings`, its end beads are its loops,
+// bent into true circles, up or down.
 data Solid { name: Text, above: List<Text>, x: F64, z: F64, radius: F64, top: Int, bottom: Int }
 
 fn model_grams(piece: Piece) -> F64 {
@@ -117,7 +118,13 @@ fn model_grams(piece: Piece) -> F64 {
   }
 }
 
-fn pose(piece: Piece, knot: Solid, edit rng: random.Rng, edit solids: List<Solid>) {
+fn pose(
+  piece: Piece,
+  knot: Solid,
+  has_rings: Bool,
+  edit rng: random.Rng,
+  edit solids: List<Solid>,
+) {
   top = knot.bottom + piece.string
   end = Solid { ..knot, name: piece.name, top, bottom: top }
   solids.push(Solid { ..end, top: knot.bottom })
@@ -134,7 +141,13 @@ fn pose(piece: Piece, knot: Solid, edit rng: random.Rng, edit solids: List<Solid
       // Arms that line up reach the farthest, so those turns are tried often.
       angle = if rng.below(2) == 0 { math.pi * F64(rng.below(2)) } else { math.tau * rng.float() }
       for bead in 0..=4 {
-        solids.push(moved(end, F64(body.length * bead) / 4.0 - pivot, angle))
+        var solid = moved(end, F64(body.length * bead) / 4.0 - pivot, angle)
+        if has_rings and bead is 0 | 4 {
+          across = (F64(body.loop_length) / math.pi).ceil().to_int() else panic("it's a length")
+          if rng.below(2) == 0 { solid.top -= across } else { solid.bottom += across }
+        }
+
+        solids.push(solid)
       }
 
       for hanger in body.hangers {
@@ -143,7 +156,7 @@ fn pose(piece: Piece, knot: Solid, edit rng: random.Rng, edit solids: List<Solid
           above: end.above + [piece.name],
         }
 
-        pose(hanger.piece, tied, edit rng, edit solids)
+        pose(hanger.piece, tied, has_rings, edit rng, edit solids)
       }
     }
   }
@@ -164,7 +177,9 @@ test "however the arms turn, the mobile stays in the room that it's said to need
   mobile = random_mobile(seed)
   (across, drop) = room_needed(mobile)
   var rng = random.new(seed), solids = List<Solid>()
-  for _ in 0..10 { pose(mobile, ceiling, edit rng, edit solids) }
+  for _ in 0..10 {
+    pose(mobile, ceiling, has_rings: false, edit rng, edit solids)
+  }
 
   // The micrometre is for the model's floats.
   expect solids.all(solid => 2.0 * (solid.x.hypot(solid.z) + solid.radius) <= F64(across) + 0.001)
@@ -178,7 +193,7 @@ test "however the arms turn, pieces that touch have been warned of" (seed: Seed)
   var rng = random.new(seed)
   for _ in 0..10 {
     var solids = List<Solid>()
-    pose(mobile, ceiling, edit rng, edit solids)
+    pose(mobile, ceiling, has_rings: true, edit rng, edit solids)
     for index, a in solids {
       for b in solids[..index] {
         if touch(a, b) { expect warned.has((a.name, b.name)) }

@@ -5,8 +5,6 @@ part of swing
 // Whether some turn of the arms brings the named piece, or its string, as far as `out` from this
 // piece's string, at `down` below the top of that string.
 spec fn reaches(piece: Piece, name: Text, out: Int, down: Int) -> Bool {
-  claim if result { down >= 0 }
-
   reaches_itself(piece, name, out, down)
     or (piece.body is :rod(rod) and any hanger in rod.hangers {
       reaches(hanger.piece, name, out - arm(rod, hanger.at), down - piece.string)
@@ -18,10 +16,16 @@ spec fn reaches_itself(piece: Piece, name: Text, out: Int, down: Int) -> Bool {
   by_string = out <= 0 and 0 <= down <= piece.string
   by_body = match piece.body {
     :shape(shape) => 2 * out <= shape.width and 0 <= below <= shape.height
-    :rod(rod) => below == 0 and (out <= arm(rod, 0) or out <= arm(rod, rod.length))
+    :rod(rod) =>
+      -ring(piece) <= below <= ring(piece) and (out <= arm(rod, 0) or out <= arm(rod, rod.length))
   }
 
   piece.name == name and (by_string or by_body)
+}
+
+// A rod's loops may be bent up or down, so all of it is taken to reach this far from its line.
+pub spec fn ring(piece: Piece) -> Int {
+  if piece.body is :rod(rod) { (rod.loop_length + 2) / 3 } else { 0 }
 }
 
 spec fn arm(rod: Rod, at: Int) -> Int {

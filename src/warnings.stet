@@ -30,13 +30,24 @@ spec fn warns(found: [Warning], meeting: Meeting) -> Bool {
   any warning in found { warning is :clash(clash) and swing.reports(clash, meeting) }
 }
 
-// Whether this rod, or one below it, is called `upper` and has `lower` less than 5 mm below it.
+// Whether this rod, or one below it, is called `upper` and has `lower` less than 5 mm below it,
+// counting from their rings.
 spec fn hangs_tight(piece: Piece, lower: Text, upper: Text) -> Bool {
   :rod(rod) = piece.body else return false
   any hanger in rod.hangers {
-    (piece.name == upper and hanger.piece.name == lower and hanger.piece.string < 5)
+    (piece.name == upper and comes_near(hanger.piece, lower, swing.ring(piece), 0))
       or hangs_tight(hanger.piece, lower, upper)
   }
+}
+
+// Whether the named piece is this one or below it, and comes within 5 mm of a rod with this ring.
+// That rod's line is `depth` above the top of this piece's string. Only a ring can bring a piece up
+// to a rod that's higher than its own.
+spec fn comes_near(piece: Piece, name: Text, upper_ring: Int, depth: Int) -> Bool {
+  (line, rings) = (depth + piece.string, upper_ring + swing.ring(piece))
+  (piece.name == name and line - rings < 5 and (depth == 0 or rings > 0))
+    or (piece.body is :rod(rod)
+      and any hanger in rod.hangers { comes_near(hanger.piece, name, upper_ring, line) })
 }
 
 spec fn names_both(found: [Warning], lower: Text, upper: Text) -> Bool {

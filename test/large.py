@@ -36,6 +36,10 @@ def loop(rod):
     return rod.rod.get("loop_length", 0)
 
 
+def ring(piece):
+    return math.ceil(Fraction(loop(piece), 3)) if piece.rod else 0
+
+
 def cut_length(rod):
     return rod.rod["length"] + 2 * loop(rod)
 
@@ -85,6 +89,7 @@ def measure(pieces):
         piece.knot = holder.top if holder else 0
         piece.top = piece.knot + piece.string
         piece.bottom = piece.top + (piece.shape["height"] if piece.shape else 0)
+        piece.highest, piece.lowest = piece.top - ring(piece), piece.bottom + ring(piece)
         widest = Fraction(piece.shape["width"], 2) if piece.shape else max(piece.point, piece.rod["length"] - piece.point)
         piece.radius = math.ceil(widest)
         arm = math.ceil(abs(piece.at - holder.point)) if holder else 0
@@ -94,19 +99,25 @@ def measure(pieces):
 
 def worst_gap(one, other):
     """The least room between the circles of two parts at one height, or None if the pair is clear."""
-    if one.knot - other.bottom >= 5 or other.knot - one.bottom >= 5:
+    if min(one.knot, one.highest) - other.lowest >= 5 or min(other.knot, other.highest) - one.lowest >= 5:
         return None
     for (branch, reach), (other_branch, other_reach) in zip(one.path, other.path):
         if branch is not other_branch:
             room = abs(branch.at - other_branch.at) - reach - other_reach
             gaps = [
                 room - radius - other_radius
-                for radius, top, bottom in [(one.radius, one.top, one.bottom), (0, one.knot, one.top)]
-                for other_radius, other_top, other_bottom in [(other.radius, other.top, other.bottom), (0, other.knot, other.top)]
+                for radius, top, bottom in [(one.radius, one.highest, one.lowest), (0, one.knot, one.top)]
+                for other_radius, other_top, other_bottom in [(other.radius, other.highest, other.lowest), (0, other.knot, other.top)]
                 if top - other_bottom < 5 and other_top - bottom < 5
             ]
             return min((gap for gap in gaps if gap < 5), default=None)
     return None  # One hangs from the other.
+
+
+def too_close_above(piece):
+    """The rods above this piece that it could strike. A higher one than its own needs a ring for that."""
+    rods = [branch for branch, _ in piece.path[:-1]]
+    return [rod for rod in rods if piece.highest - rod.lowest < 5 and (rod is piece.holder or ring(rod) or ring(piece))]
 
 
 def end_room(rod):
@@ -152,7 +163,7 @@ def check_warnings(sheet, pieces, rods, drop):
     printed = found(r"^- (P\d+).* could strike (P\d+).*: their circles (.*)$", sheet)
     assert sorted((sorted([one, other]), circles) for one, other, circles in printed) == clashes
 
-    tight = sorted((each.name, each.holder.name, str(each.string)) for each in pieces[1:] if each.top - each.holder.top < 5)
+    tight = sorted((each.name, rod.name, str(each.top - rod.top)) for each in pieces for rod in too_close_above(each))
     assert found(r"^- (P\d+) could strike (P\d+): it hangs only (\d+) mm below it\.$", sheet) == tight
     assert ("swings clear" in sheet) == (not near_ends and not clashes and not tight and not too_low)
 
@@ -267,6 +278,7 @@ def check_clearing(pieces, drop):
     check(cleared, drop)
     assert {each.name: loop(each) for each in cleared if each.rod} == {each.name: loop(each) for each in pieces if each.rod}
     assert all(worst_gap(one, other) is None for index, one in enumerate(cleared) for other in cleared[:index])
+    assert not any(too_close_above(each) for each in cleared)
 
     weigh(pieces)
     measure(pieces)
