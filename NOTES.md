@@ -1,13 +1,13 @@
 # Notes
 
 ## Open questions about the spec
-None.
+- **Should a piece be warned of against a rod that's higher than its own?** The rule for rings only names its own rod. But where a string is too short, a ring can reach further, and rule 4 would be false without a warning. So that pair gets one too.
 
 ## Rules that must always hold
 1. Each string carries exactly the sum of the weights below it, in whole grams, rods included.
 2. A rod hung from its mark balances: the mark is the millimetre nearest to the true balance point, counting the rod's own weight.
 3. A rod whose balance point falls too near an end is flagged.
-4. Two pieces are called clear only if their heights or their full circles of swing never overlap.
+4. Two pieces are called clear only if their heights or their full circles of swing never overlap, rings included.
 5. The cutting list has every rod and string once, and the assembly order never asks me to hang a rod that I haven't finished.
 6. Trying another arrangement never loses or doubles a piece, and I can undo it.
 7. What I've measured isn't lost: a saved file is never left half written, or written over when it can't be read.
@@ -25,7 +25,9 @@ None.
 - A rod weighs its cut length times its wire's grams per metre, to the nearest whole gram, and at least 1 g. Its loops are alike, so that weight pulls at its middle. Strings weigh nothing.
 - A rod is flagged if its exact balance point is less than a tenth of its length (rounded up to a millimetre), or less than 10 mm, from an end.
 - Two pieces are compared from the lowest rod that they both hang from, since that rod turns them together. Each circle is centred where its branch is tied to that rod, and covers every turn of every arm in the branch.
-- Two pieces need 5 mm between their heights or between their circles. A piece's string counts too, since an arm can catch it, and a piece whose string is under 5 mm isn't clear of the rod that it hangs from.
+- A rod's ring is a third of its loop, rounded up to a millimetre. For clashes, the whole rod reaches that far above and below its line. Circles, string lengths, "tall", "across", the drop and the sketch go by its line.
+- Two pieces need 5 mm between their heights or between their circles. A piece's string counts too, since an arm can catch it.
+- A piece is clear of its own rod only if its string is at least 5 mm, plus that rod's ring, plus its own. It has to hang as far below any higher rod, if either has a ring, and that warning gives the distance from that rod's line. A string isn't compared with the rods above it.
 - No two pieces have the same name. Names are compared character by character, so two can look alike. A new piece whose name is left blank becomes "Shape 1", "Rod 1" and so on, and an old one keeps its name.
 - A balance point that's exactly between two millimetres is marked at the right-hand one. It's the exact point that's flagged, so a flagged rod's mark can be just at the limit.
 - A rod can hold any number of pieces. A new one goes to its left end, then its right end, and then the middle of its widest gap.
@@ -43,13 +45,13 @@ None.
 - The drop is how far below the ceiling the mobile may reach: 1 mm to 100 m, or none, as in a new file, an older file and the example. It's saved and can be undone, and the screen and the sheet show it. It doesn't apply to the pile, and never blocks a change by hand.
 - A mobile that's taller than the drop gets one warning, listed before the others, which names its lowest piece, or on a tie the first in the outline. That piece gets no mark in the outline.
 - `k` clears the selected rod and all below it, in the mobile or the pile. On a shape it takes that shape's rod, and on CEILING the top rod. If there's no such rod, as on PILE, it says so. The selection, the rod's own string and place, and all outside it stay as they are.
-  1. Every string below that rod that's under 5 mm becomes 5 mm.
+  1. Every string below that rod that's too short to clear its own rod becomes just long enough: 5 mm, plus the rings at its two ends.
   2. Then each rod is settled, after all the rods below it.
   3. A rod's pieces are taken narrowest first, by the widest circle that the piece, or anything below it, sweeps around the piece's string. Radii are rounded up to a millimetre, so shapes 99 and 100 mm wide tie. On a tie, the leftmost goes first.
   4. Each gets the shortest string, no shorter than it has, that leaves it and all below it clear of the pieces already taken and all below them.
   5. No string may be lengthened past 100 m, or so that anything it carries ends below the drop. A string that keeps its length is always allowed.
   6. If some piece has no such string, the rod grows by the least multiple of 10 mm at which steps 3 to 5 succeed. Each length is tried from the strings and places that the pieces had before the rod was settled, with the places scaled once.
-- If no length up to 100 m serves, or step 1 would break step 5, `k` changes nothing, names the rod or string, and says why. Of several, it names one, and a string before a rod.
+- If no length up to 100 m serves, or step 1 would break step 5, `k` changes nothing, names the rod, or the string and the length that it needs, and says why. Of several, it names one, and a string before a rod.
 - Otherwise `k` says how many strings and rods grew, counting each once, or that there was nothing to clear, which leaves undo and redo as they were.
 - Alt with a letter or Backspace does nothing, except that on a card Alt-B and Alt-F move by a word, and Alt-D and Alt-Backspace cut one. A terminal sends Alt as Escape, so a key within 50 ms of an Escape counts as Alt with that key.
 - `q` and `p` ask before changes to the example are lost. Ctrl-C doesn't.

@@ -64,6 +64,12 @@ each end takes. Once a rod in the mobile has a loop, the sheet gives each rod's 
 is its length plus two loops, adds those up for each wire, and says what to bend. A rod weighs all
 the wire that's cut for it, so loops count in the loads and balance points.
 
+A loop may be bent up or down, so for clashes the whole rod is taken to reach a *ring* above and
+below its line. That's a third of its loop, rounded up to a millimetre, and the 5 mm between heights
+is counted from there. The rule has limits. It covers a loop that's bent round, but a long, narrow
+one can reach up to half of its wire, so leave extra room for that. Rings add nothing to a rod's
+circle, or to how tall or wide the mobile is said to be, and a ring may hang below the drop.
+
 ## What's proved
 These hold for every mobile. They cover what the program works out, but not how that's worded or
 drawn, or which key does what. It isn't proved that the program never crashes or hangs.
@@ -81,15 +87,14 @@ All of these use each rod's weight in whole grams. So with shapes of only a few 
 balance point can be several millimetres from the mark, and too near an end with no warning.
 
 **Swing**, to the millimetre
-- If two pieces in different branches, or their strings, share a height, and their circles overlap
-  or are under 5 mm apart, the pair has a warning that doesn't understate the overlap.
-- A piece that hangs less than 5 mm below its own rod has a warning that names both.
-- However the arms turn, the mobile stays inside its stated height and width.
+- If two pieces in different branches share a height, rings and strings included, and their circles
+  overlap or are under 5 mm apart, the pair has a warning that doesn't understate the overlap.
+- A piece that hangs less than 5 mm below its own rod, counting from their rings, has a warning that
+  names both. So does one that's as near to a higher rod, if either has a ring.
+- A ring is at least as tall as its loop, bent into a circle. The wire's thickness isn't counted.
+- However the arms turn, the mobile stays inside its stated height and width, apart from its rings.
 
-Here, and for the drop and clearing, a rod is a straight line and its loops take no room. Leave
-extra space for large loops.
-
-**The drop**
+**The drop**, with each rod ending at its line
 - A mobile has a warning about the drop if, and only if, a piece ends below it. There's just one
   such warning. It names the lowest piece, and says how far below the drop that ends.
 
@@ -99,9 +104,9 @@ extra space for large loops.
   or `]` leave every rod with the loop that it had. Changing a length on a card is only tested.
 
 **Clearing a rod**
-- Unless it's refused, every string below that rod ends up at least 5 mm long. Any two pieces below
-  it that are in different branches and share a height, strings included, have at least 5 mm between
-  their circles.
+- Unless it's refused, every string below that rod ends up at least 5 mm long, plus the rings at its
+  two ends. Any two pieces below it that are in different branches and share a height, rings and
+  strings included, have at least 5 mm between their circles.
 - It never takes a piece of the mobile below the drop, or lowers one that's already below it.
 - Strings and rods only get longer, and places stay in proportion to the nearest millimetre. Every
   piece stays on its rod, with its other measurements.

@@ -6,20 +6,20 @@ part clearing_spec
 
 import ./census { count }
 import ./pieces { Piece, Rod, ends_at, max_length }
-import ./swing { Branch, Meeting, is_lowered, min_gap }
+import ./swing { Branch, Meeting, is_lowered }
 
 // A rod grows by a multiple of this many millimetres.
 const rod_step = 10
 
 pub type Obstacle =
-  | short_string(piece: Text)
+  | short_string(piece: Text, needed: Int)
   | same_place(rod: Text, one: Text, other: Text)
   | no_length(rod: Text, has_drop: Bool)
 
 pub fn Obstacle.message(self) -> Text {
   match self {
-    :short_string(piece) =>
-      "Can't make {piece}'s string {min_gap} mm: what it carries would end below the drop."
+    :short_string(piece, needed) =>
+      "Can't make {piece}'s string {needed} mm: what it carries would end below the drop."
     :same_place(rod, one, other) =>
       "Can't clear {rod}: {one} and {other} are tied at the same place."
     :no_length(rod, has_drop) => {
@@ -66,21 +66,24 @@ fn lengthen_short_strings(edit piece: Piece, room: Int?) fails Obstacle {
   claim if succeeds { respects_drop(old piece, piece, room) }
   claim if succeeds { has_same_rods(old piece, piece) and hangs_loose(piece) }
 
-  below = room_below(piece, room)
+  (ring, below) = (piece.ring(), room_below(piece, room))
   :rod(rod) = edit piece.body else return
   for edit hanger in rod.hangers {
-    lengthen_if_short(edit hanger.piece, below)
+    lengthen_if_short(edit hanger.piece, swing.clearance(ring, hanger.piece), below)
     lengthen_short_strings(edit hanger.piece, below)
   }
 }
 
-fn lengthen_if_short(edit piece: Piece, room: Int?) {
+fn lengthen_if_short(edit piece: Piece, needed: Int, room: Int?) {
   claim if succeeds { respects_drop(old piece, piece, room) }
 
-  if piece.string >= min_gap { return }
-  if min_gap - piece.string > most_extra(piece, room) { fail Obstacle.short_string(piece.name) }
-  piece.string = min_gap
-  proof lowers_safely(old piece, piece, min_gap - (old piece).string, room)
+  if piece.string >= needed { return }
+  if needed - piece.string > most_extra(piece, room) {
+    fail Obstacle.short_string(piece.name, needed)
+  }
+
+  piece.string = needed
+  proof lowers_safely(old piece, piece, needed - (old piece).string, room)
 }
 
 // Settles each rod after all the rods below it.

@@ -95,8 +95,8 @@ test "short strings are refused if together they take a piece below the drop" {
   arm = rod("Arm", 100, [(50, shape("Sun", string: 3))], string: 3)
   top = rod("Top", 100, [(50, arm)])
   expect swing.room_needed(cleared(top, "Top", 100)).1 == 100
-  expect cleared(top, "Top", 99) fails :short_string("Sun")
-  expect cleared(top, "Top", each(97, 1)) fails :short_string("Arm")
+  expect cleared(top, "Top", 99) fails :short_string("Sun", 5)
+  expect cleared(top, "Top", each(97, 1)) fails :short_string("Arm", 5)
 }
 
 fn twins(length: Length, width: Length, height: Length, string: Length = 50) -> Piece {
@@ -218,7 +218,7 @@ test "clearing gives the slow model's strings and rods, and refuses when that do
   if started is some(top) and model_settle(top, 0, drop) is some(expected) {
     expect cleared(mobile, "P", drop) == expected
   } else {
-    expect cleared(mobile, "P", drop) fails :short_string(_)
+    expect cleared(mobile, "P", drop) fails :short_string(_, _)
   }
 }
 

@@ -66,6 +66,14 @@ pub fn Piece.height(self) -> Int {
   }
 }
 
+// How far a rod's loops may reach above and below its line. A shape has no ring.
+pub fn Piece.ring(self) -> Int {
+  // A loop that's bent into a circle is no wider than this, since pi is over 3.14.
+  claim if @body is :rod(rod) { 314 * result >= 100 * rod.loop_length }
+
+  if @body is :rod(rod) { rod.loop_length.ceil_div(3) } else { 0 }
+}
+
 // Whether the named piece is this one or below it, and ends `depth` below the top of this one's
 // string.
 pub spec fn ends_at(piece: Piece, name: Text, depth: Int) -> Bool {

@@ -10,6 +10,9 @@ import ./pieces { Hanger, Piece, Position, Rod, ends_at }
 // Wire has a thickness and strings stretch, so a miss by less than this isn't called clear.
 pub const min_gap = 5
 
+// How far a piece has to hang below a rod that has this ring, to be clear of it.
+pub fn clearance(upper_ring: Int, hung: Piece) -> Int { upper_ring + min_gap + hung.ring() }
+
 // What would do the striking.
 pub type Part = body | string
 
@@ -24,11 +27,17 @@ pub data Clash {
 
 // All that a part can pass through: a full circle around its branch's string, between two heights
 // that are measured down from the top of that string.
-data Sweep { radius: Int, top: Int, bottom: Int }
+data Sweep {
+  radius: Int,
+  top: Int,
+  bottom: Int,
+  // Whether it's the branch's own string, which stretches as the rest goes down.
+  is_tied_to_rod: Bool = false,
+}
 
 type Swing { name: Text, body: Sweep, string: Sweep }
-  // A piece begins where its string ends, and swings at least as wide.
-  claim @string.top <= @string.bottom and @string.bottom == @body.top <= @body.bottom
+  // A string ends at its piece, which swings at least as wide.
+  claim @string.top <= @string.bottom and @body.top <= @string.bottom <= @body.bottom
   claim @string.radius <= @body.radius
 
 // Lists each pair of pieces in different branches that isn't clear.
@@ -64,17 +73,14 @@ pub fn room_needed(mobile: Piece) -> (Int, Int) {
   }
 
   listed = swings(mobile, 0, 0)
-  var reach = 0, drop = 0
+  var reach = 0
   for index, swing in listed {
-    invariant every done in listed[..index] {
-      done.body.radius <= reach and done.body.bottom <= drop
-    }
+    invariant every done in listed[..index] { done.body.radius <= reach }
 
     reach = max(reach, swing.body.radius)
-    drop = max(drop, swing.body.bottom)
   }
 
-  (2 * reach, drop)
+  (2 * reach, mobile.lowest().depth)
 }
 
 // Compares each of a rod's branches with each of the others.
@@ -173,12 +179,18 @@ fn swings(piece: Piece, reach: Int, depth: Int) -> List<Swing> {
     if reaches(piece, name, out - reach, down - depth) { covers(result, name, out, down) }
   }
 
+  claim if (reach, depth) == (0, 0) { result.size > 0 and is_own_string(result[0].string) }
+
   top = depth + piece.string
   var listed: List<Swing> = [
     Swing {
       name: piece.name,
-      body: Sweep { radius: reach + radius(piece), top, bottom: top + piece.height() },
-      string: Sweep { radius: reach, top: depth, bottom: top },
+      body: Sweep {
+        radius: reach + radius(piece),
+        top: top - piece.ring(),
+        bottom: top + piece.height() + piece.ring(),
+      },
+      string: Sweep { radius: reach, top: depth, bottom: top, is_tied_to_rod: depth == 0 },
     },
   ]
 

@@ -9,6 +9,7 @@ pub type Branch {
   // How much has been added to that string.
   pub extra: Size = 0,
 }
+  claim any sweep in @sweeps { is_own_string(sweep) }
   claim every later in 0..@sweeps.size {
     every earlier in 0..later { @sweeps[earlier].radius >= @sweeps[later].radius }
   }
@@ -62,7 +63,7 @@ fn pass_below(branch: Branch, extra: Size, other: Branch) -> Size? {
       if circle_gap(sweep, obstacle, distance) >= min_gap { break }
       (moving, fixed) = (sweep.lowered(needed), obstacle.lowered(other.extra))
       if height_gap(moving, fixed) >= min_gap { continue }
-      if sweep.is_tied_to_rod() { return none }
+      if sweep.is_tied_to_rod { return none }
       needed += fixed.bottom + min_gap - moving.top
     }
   }
@@ -70,13 +71,6 @@ fn pass_below(branch: Branch, extra: Size, other: Branch) -> Size? {
   needed
 }
 
-// Only a branch's own string begins at the rod, so only that stretches as the rest goes down.
-fn Sweep.is_tied_to_rod(self) -> Bool { @top <= 0 }
-
 fn Sweep.lowered(self, extra: Size) -> Sweep {
-  Sweep {
-    ..self,
-    top: if @is_tied_to_rod() { @top } else { @top + extra },
-    bottom: @bottom + extra,
-  }
+  Sweep { ..self, top: if @is_tied_to_rod { @top } else { @top + extra }, bottom: @bottom + extra }
 }

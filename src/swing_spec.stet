@@ -5,6 +5,8 @@ part of swing
 // Whether some turn of the arms brings the named piece, or its string, as far as `out` from this
 // piece's string, at `down` below the top of that string.
 spec fn reaches(piece: Piece, name: Text, out: Int, down: Int) -> Bool {
+  claim if result { down >= -pieces.max_loop }
+
   reaches_itself(piece, name, out, down)
     or (piece.body is :rod(rod) and any hanger in rod.hangers {
       reaches(hanger.piece, name, out - arm(rod, hanger.at), down - piece.string)
@@ -131,6 +133,9 @@ proof fn lowering_adds_no_meeting(before: Piece, after: Piece, meeting: Meeting)
   claim if is_lowered(before, after) { can_meet(after, meeting) == can_meet(before, meeting) }
 }
 
+// Whether this is a branch's own string, from its knot on the rod.
+spec fn is_own_string(sweep: Sweep) -> Bool { sweep.is_tied_to_rod and holds(sweep, 0, 0) }
+
 // Whether the branch's sweeps cover all that this piece, and those below it, can reach.
 pub spec fn Branch.is_of(self, piece: Piece) -> Bool {
   every name: Text, out: Int, down: Int {
@@ -161,7 +166,7 @@ spec fn miss_lowered(a: Sweep, a_extra: Int, b: Sweep, b_extra: Int, distance: I
 }
 
 spec fn lowered_top(sweep: Sweep, extra: Int) -> Int {
-  if sweep.top <= 0 { sweep.top } else { sweep.top + extra }
+  if sweep.is_tied_to_rod { sweep.top } else { sweep.top + extra }
 }
 
 // Whether `hanger` is the piece that the branch was made from, hung as the branch now says.
@@ -190,8 +195,7 @@ proof fn lowered_sweeps_cover(
 
   // A point was either that much higher before, or is on the part of the string that was added.
   prove if reaches(hanger.piece, name, out, down) {
-    reaches(piece, name, out, down - branch.extra)
-      or (reaches(piece, name, out, 0) and 0 <= down <= branch.extra)
+    reaches(piece, name, out, down - branch.extra) or (out <= 0 and 0 <= down <= branch.extra)
   }
 }
 

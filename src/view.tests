@@ -348,7 +348,7 @@ test "a loop outlasts every change that isn't to its own field" {
 }
 
 test "the outline's load and balance point count a loop that's entered" {
-  expect selected_line(screen_after(enter_loop("500"))) == "Top 50 194 152"
+  expect selected_line(screen_after(enter_loop("500"))) == "* Top 50 194 152"
 }
 
 test "d sets the drop, which can be undone and redone, and a blank removes it" {

@@ -12,8 +12,8 @@ pub data TooLow { piece: Text, excess: Int, drop: Length }
 
 pub data NearEnd { rod: Text, mark: Int, side: Side, needed: Int }
 
-// This piece hangs so close below its rod that the two aren't clear.
-pub data ShortString { piece: Text, rod: Text, length: Int }
+// This piece hangs so close below its own rod, or one above that, that the two aren't clear.
+pub data ShortString { piece: Text, rod: Text, distance: Int }
 
 // Whether this piece, or one below it, is a rod of that name which balances too near an end.
 spec fn needs_flag(piece: Piece, name: Text) -> Bool {
@@ -134,7 +134,9 @@ fn short_strings(piece: Piece) -> List<ShortString> {
   var found = List<ShortString>()
   for index, Hanger { piece: hung, .. } in rod.hangers {
     invariant every done in rod.hangers[..index] {
-      if done.piece.string < 5 { lists(found, done.piece.name, piece.name) }
+      every lower: Text {
+        if comes_near(done.piece, lower, swing.ring(piece), 0) { lists(found, lower, piece.name) }
+      }
     }
 
     invariant every done in rod.hangers[..index] {
@@ -143,11 +145,29 @@ fn short_strings(piece: Piece) -> List<ShortString> {
       }
     }
 
-    if hung.string < swing.min_gap {
-      found.push(ShortString { piece: hung.name, rod: piece.name, length: hung.string })
-    }
-
+    found.append(too_close(piece, hung, 0))
     found.append(short_strings(hung))
+  }
+
+  found
+}
+
+// Compares a rod with this piece and all below it. The piece's string begins `depth` below that
+// rod.
+fn too_close(upper: Piece, piece: Piece, depth: Int) -> List<ShortString> {
+  claim every lower: Text {
+    if comes_near(piece, lower, swing.ring(upper), depth) { lists(result, lower, upper.name) }
+  }
+
+  (distance, needed) = (depth + piece.string, swing.clearance(upper.ring(), piece))
+  (is_own_rod, has_ring) = (depth == 0, needed > swing.min_gap)
+  var found = List<ShortString>()
+  if distance < needed and (is_own_rod or has_ring) {
+    found.push(ShortString { piece: piece.name, rod: upper.name, distance })
+  }
+
+  if piece.body is :rod(rod) {
+    for hanger in rod.hangers { found.append(too_close(upper, hanger.piece, distance)) }
   }
 
   found
@@ -195,7 +215,7 @@ pub fn Warning.message(self) -> Text {
     :too_low(low) => "{low.piece} hangs {low.excess} mm below the {low.drop} mm drop."
     :near_end(near) => "{near.rod} balances at {near.mark} mm, less than {near.needed} mm from its {near.side.name} end."
     :short_string(short) =>
-      "{short.piece} could strike {short.rod}: it hangs only {short.length} mm below it."
+      "{short.piece} could strike {short.rod}: it hangs only {short.distance} mm below it."
     :clash(clash) => {
       (first, second) =
         (describe(clash.first, clash.first_part), describe(clash.second, clash.second_part))

@@ -36,6 +36,24 @@ test "a piece needs 5 mm below the rod that it hangs from" {
   expect striking(find(tight, none)) == Set.of(["Arm", "Top"])
 }
 
+fn stack(top_loop: pieces.LoopLength, low_loop: pieces.LoopLength, string: Length) -> Piece {
+  low = rod("Low", 100, [], string: string, loop_length: low_loop)
+  rod("Top", 400, [(200, rod("Mid", 300, [(150, low)], string: 2))], loop_length: top_loop)
+}
+
+test "a ring can bring a piece up to a rod that's higher than its own" {
+  mid = "Mid could strike Top: it hangs only 2 mm below it."
+  expect messages(stack(60, 0, 22)) == [mid, "Low could strike Top: it hangs only 24 mm below it."]
+  expect striking(find(stack(60, 0, 22), none)) == Set.of(["Top", "Mid", "Low"])
+  expect messages(stack(60, 0, 23)) == [mid]
+  expect messages(stack(0, 60, 22)).has("Low could strike Top: it hangs only 24 mm below it.")
+  expect messages(stack(0, 0, 1)) == [mid, "Low could strike Mid: it hangs only 1 mm below it."]
+}
+
+test "a ring doesn't count toward the drop" {
+  expect messages(rod("Bare", 100, [], loop_length: 60), 50).is_empty()
+}
+
 test "only the pieces in a clash are striking" {
   found =
     find(rod("Top", 500, [(0, shape("Sun")), (30, shape("Moon")), (500, shape("Star"))]), none)

@@ -269,12 +269,25 @@ def press_k():
     return usage.ru_utime + usage.ru_stime
 
 
+def rings_break_drop(piece, drop, line=0, is_lowered=False):
+    """Whether the strings that the rings need would lower some piece to end below the drop."""
+    needed = ring(piece.holder) + 5 + ring(piece) if piece.holder else 0
+    line += max(piece.string, needed)
+    is_lowered = is_lowered or needed > piece.string
+    if is_lowered and line + (piece.shape["height"] if piece.shape else 0) > drop:
+        return True
+    return any(rings_break_drop(below, drop, line, is_lowered) for below in piece.hung)
+
+
 def check_clearing(pieces, drop):
     save(pieces, drop)
     seconds = press_k()
     assert len(pieces) > 100 or seconds < 1, seconds
 
     cleared = load()
+    if drop and rings_break_drop(pieces[0], drop):
+        assert [each.entry() for each in cleared] == [each.entry() for each in pieces]
+        return
     check(cleared, drop)
     assert {each.name: loop(each) for each in cleared if each.rod} == {each.name: loop(each) for each in pieces if each.rod}
     assert all(worst_gap(one, other) is None for index, one in enumerate(cleared) for other in cleared[:index])
@@ -302,4 +315,6 @@ for _ in range(200):
 for is_cascade in [False, True]:
     check(with_loops(rng, random_mobile(rng, 1000, longest=100_000, heaviest=1_000_000, is_cascade=is_cascade), longest=1000))
 for per_rod in [2, 3, 10, 99]:
-    check_clearing(with_loops(rng, ordinary_mobile(rng, 100, per_rod), longest=1000), drop=700)
+    for longest, drop in [(1000, 700), (1000, None), (135, 700)]:
+        check_clearing(with_loops(rng, ordinary_mobile(rng, 100, per_rod), longest), drop)
+check_clearing(with_loops(rng, ordinary_mobile(rng, 1000, per_rod=2), longest=1000), drop=None)
