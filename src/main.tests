@@ -238,6 +238,18 @@ test "a change is saved if the screen goes away" {
   })
 }
 
+test "x and q don't wipe the file, and Ctrl-C at the question deletes nothing" {
+  with_machine(() => {
+    process = open("m.json")
+    process.type_text("xq")
+    wait(1s)
+    expect read_file_bytes("m.json") == saved.encode(stocked())
+    process.type_text("\x03")
+    expect process.wait_for_exit(1s) == 130
+    expect read_file_bytes("m.json") == saved.encode(stocked())
+  })
+}
+
 test "a file that isn't a mobile is left alone" {
   with_machine(() => {
     write_file("list.txt", "shopping list")

@@ -194,6 +194,37 @@ test "a deleted rod comes back with all that hung from it" {
   expect notice_after("+u-U") == "There's nothing to redo."
 }
 
+const delete = "\x1b[3~"
+
+test "x asks before it deletes a rod with pieces on it, and only y deletes" {
+  (start, question) = (studio_with(light_pair(0)), "Delete Bar and the 2 pieces below it?")
+  (asking, frame) = after(each("x", delete, "xqx\r"), start)
+  expect frame.text().contains(question) and asking.studio.value == start
+
+  (refused, shown) = after(each("xn", "x\x1b"), start)
+  expect refused.studio.value == start and shown.text() == screen_after("", start).text()
+  expect after("+uxnU", start).0.studio.value == after("+", start).0.studio.value
+
+  expect after("xy", start).0.studio.value == Studio.new()
+  expect after("xyu", start).0.studio.value == start
+}
+
+test "the question counts every level, in the mobile or the pile" {
+  expect screen_after(each("x", "tx"), arm_under_star(0))
+    .text()
+    .contains("Delete Beam and the 4 pieces below it?")
+  expect screen_after("{down}x{delete}", studio_with(light_pair(0)))
+    .text()
+    .contains("Delete Bar and the 1 piece below it?")
+}
+
+test "a shape or a bare rod is deleted at once" {
+  (start, name): (Studio, Str) = each((studio_with(pair()), "Sun"), (low_under_top(5), "Low"))
+  (app, _) = after("{down}x", start)
+  expect app.studio.find(name) is none and app.mode is :browsing
+  expect app.notice == "Deleted {name}. Press u to undo."
+}
+
 test "undo goes all the way back after many changes, and what's redone can be undone again" {
   expect studio_after("+".repeat(200) + "u".repeat(200)) == stocked()
   expect studio_after("+fuuUUu") == studio_after("+")
