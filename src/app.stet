@@ -254,6 +254,13 @@ fn describe_clearing(name: Str, before: Studio, after: Studio) -> Text {
 }
 
 pub fn App.delete(edit self) {
+  // This never takes any piece but the selected one.
+  claim every name: Text {
+    if (old self).selected_name() != name {
+      @studio.value.count(:named(name)) == (old @studio.value).count(:named(name))
+    }
+  }
+
   piece = @require_piece() else return
   @try_change(piece.name, changed => _ = changed.remove(piece.name))
   others = if piece.body is :rod(rod) and not rod.hangers.is_empty() {

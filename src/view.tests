@@ -1,4 +1,5 @@
 // A Session runs the view with no terminal.
+import random
 import extra/tui { Frame }
 import ./samples { Seed, beam, light_pair, pair, random_mobile, rod, shape, stocked, studio_with }
 import ./studio { Studio }
@@ -608,6 +609,30 @@ test "whatever keys are pressed, undo leads back to the start" (choices: List<u8
 
   for _ in choices { app.undo() }
   expect app.studio.value == stocked()
+}
+
+// Redo is let off, since it only repeats what was answered.
+test "whatever keys are pressed, only a yes takes more than one piece" (seed: Seed) {
+  var app = App.new(stocked()), session = ui.Session.new((80, 24))
+  var frame = render(edit session, edit app), rng = random.new(seed)
+  for _ in 0..40 {
+    events = session.active_events()
+    (event, count) = (events[rng.below(events.size)], app.studio.all().size)
+    is_yes = event is :key(:char('y'), :plain) and frame.text().contains(" below it?")
+    session.send_event(event)
+    frame = render(edit session, edit app)
+    if not is_yes and event is not :key(:char('U'), :plain) {
+      expect app.studio.all().size >= count - 1
+    }
+  }
+}
+
+test "only y, n or Escape answers the question about deleting" {
+  key: Text = each("{Char(u8(each(0..128)))}", up, down, left, right, delete, "\x1b[200~y\x1b[201~")
+  (app, frame) = after("x{key}")
+  expect (app.studio.value == stocked()) == (key != "y")
+  is_answer = key is "y" | "n" | "\x1b"
+  expect frame.text().contains("Delete Top and the 4 pieces") == not is_answer
 }
 
 test "no key on any screen quits a changed example, unless it answers the question" {
