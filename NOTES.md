@@ -17,6 +17,7 @@
 11. A rod that I cut as the sheet says, and bend as it says, comes out at its finished length.
 12. Only a rod's own card changes its loop. Lengthening, flipping, moving and clearing keep it.
 13. Only Escape by itself, or ending the program, discards what I've typed on a card.
+14. A rod with pieces on it is never deleted unless I answer yes.
 
 ## Other rules
 - A shape weighs 1 g to a tonne, a length is 1 mm to 100 m, and wire weighs 1 g to 100 kg a metre.
@@ -53,6 +54,7 @@
   6. If some piece has no such string, the rod grows by the least multiple of 10 mm at which steps 3 to 5 succeed. Each length is tried from the strings and places that the pieces had before the rod was settled, with the places scaled once.
 - If no length up to 100 m serves, or step 1 would break step 5, `k` changes nothing, names the rod, or the string and the length that it needs, and says why. Of several, it names one, and a string before a rod.
 - Otherwise `k` says how many strings and rods grew, counting each once, or that there was nothing to clear, which leaves undo and redo as they were.
+- `x` or Delete asks first about a rod with anything hanging from it, in the mobile or the pile, and counts every level. Only `y`, `n` and Escape answer, and Ctrl-C quits with nothing deleted. Redoing that deletion doesn't ask again.
 - Alt with a letter or Backspace does nothing, except that on a card Alt-B and Alt-F move by a word, and Alt-D and Alt-Backspace cut one. A terminal sends Alt as Escape, so a key within 50 ms of an Escape counts as Alt with that key.
 - `q` and `p` ask before changes to the example are lost. Ctrl-C doesn't.
 - Undo goes back to when the program started.

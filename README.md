@@ -45,7 +45,7 @@ Unicode, and should have at least 80 columns and 24 rows.
 | `-` `+` | Shorten or lengthen its string |
 | `[` `]` | Shorten or lengthen the rod |
 | `f` | Flip the rod end for end |
-| `x` | Delete it, with all that hangs from it |
+| `x` | Delete it. If anything hangs from it, you're asked first, and `y` deletes them all |
 | `d` | Set the drop, which is how far below the ceiling the mobile may reach. Leave it blank for no limit |
 | `k` | Clear the clashes below the rod, by lengthening strings, or a rod where no string will do. On a shape it takes the shape's rod, and on CEILING the top rod |
 | `u` `U` | Undo or redo |
@@ -124,6 +124,8 @@ balance point can be several millimetres from the mark, and too near an end with
 - Moving, sliding, swapping, taking down and flipping never lose or double a piece, or change its
   measurements or its string. A move or a swap that's refused changes nothing.
 - The keys that change a string's or a rod's length never lose or double a piece.
+- Until its question is answered, `x` takes no piece but the selected one. That only `y` goes on to
+  delete the rest is only tested.
 - Every change can be undone, one at a time, back to when the program started. Straight after an
   undo, redo reverses it. What other keys do to redo is only tested: a new change empties it.
 

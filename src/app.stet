@@ -54,6 +54,8 @@ pub type Mode =
   | reading(Frozen<List<Text>>)
   | helping
   | confirming_quit
+  // This rod has pieces on it.
+  | confirming_delete(Text)
 
 data Version { studio: Frozen<Studio>, selected: Size }
 
@@ -253,6 +255,7 @@ fn describe_clearing(name: Str, before: Studio, after: Studio) -> Text {
   "Cleared {name}: {string_count} and {rod_count} grew. Press u to undo."
 }
 
+// A rod with pieces on it waits for `confirm_delete`.
 pub fn App.delete(edit self) {
   // This never takes any piece but the selected one.
   claim every name: Text {
@@ -262,14 +265,19 @@ pub fn App.delete(edit self) {
   }
 
   piece = @require_piece() else return
-  @try_change(piece.name, changed => _ = changed.remove(piece.name))
-  others = if piece.body is :rod(rod) and not rod.hangers.is_empty() {
-    ", and all that hung from it"
-  } else {
-    ""
+  if piece.body is :rod(rod) and not rod.hangers.is_empty() {
+    @mode = :confirming_delete(piece.name)
+    return
   }
 
-  @tell("Deleted {piece.name}{others}. Press u to undo.")
+  @try_change(piece.name, changed => _ = changed.remove(piece.name))
+  @tell("Deleted {piece.name}. Press u to undo.")
+}
+
+pub fn App.confirm_delete(edit self, rod: Str) {
+  @try_change(rod, changed => _ = changed.remove(rod))
+  @mode = :browsing
+  @tell("Deleted {rod}, and all that hung from it. Press u to undo.")
 }
 
 // Where a piece goes if it's put down at the selection: on a rod, or beside a shape.

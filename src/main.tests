@@ -167,7 +167,7 @@ test "a change is saved before Ctrl-Z suspends the program" {
 test "no key gives the terminal back while a change is unsaved" {
   with_machine(() => {
     process = open("m.json")
-    process.type_text("+{each("", " ", "s", "c", "?")}")
+    process.type_text("+{each("", " ", "s", "c", "?", "x")}")
     process.type_bytes([each(u8('q'), u8('p'), u8(each(0..32)))])
     wait(save_interval / 2)
     if has_left_screen(process) { expect top_string(read_file_bytes("m.json")) == 60 }
@@ -180,7 +180,7 @@ const alt = "\x1b"
 // Each card here has a name typed, and the cursor in an empty field, where there's nothing to edit.
 test "Alt with a letter or Backspace does nothing, on any screen" {
   with_machine(() => {
-    keys = each("", "z", " ", "sFin\r", "rArm\r", "\r\t\x15", "d", "c", "?", "q")
+    keys = each("", "z", " ", "sFin\r", "rArm\r", "\r\t\x15", "d", "c", "?", "x", "q")
 
     // Only the example asks before it quits.
     process = open(if keys == "q" { "" } else { "m.json" })

@@ -117,6 +117,12 @@ pub fn Piece.lowest(self) -> Lowest {
   Lowest { ..lowest, depth: @string + lowest.depth }
 }
 
+// How many pieces hang below this one, at every level.
+pub fn Piece.count_below(self) -> Int {
+  :rod(rod) = @body else return 0
+  rod.hangers.sum(hanger => 1 + hanger.piece.count_below())
+}
+
 // The weight of this piece, without what hangs from it.
 pub fn Piece.grams(self) -> Int {
   match @body {

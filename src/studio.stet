@@ -135,6 +135,12 @@ fn is_valid_name(name: Str) -> Bool {
 // Takes a piece away, with all that hangs from it.
 pub fn Studio.remove(edit self, name: Str) -> Piece {
   claim result.name == name and (old self).contains(result)
+  claim every named: Piece {
+    if named.name == name and (old self).contains(named) { result == named }
+  } by {
+    name_settles_piece(old self, result, named)
+  }
+
   claim every wanted: Wanted {
     @count(wanted) == (old self).count(wanted) - count(result, wanted)
   }
@@ -191,8 +197,7 @@ pub fn Studio.replace(edit self, name: Str, take piece: Piece) {
   spot = copy @get(name).spot
   row = @pile.find_where(each => each.name == name)
   var changed = copy self
-  gone = changed.remove(name)
-  proof name_settles_piece(self, gone, @get(name).piece)
+  _ = changed.remove(name)
   changed.add(piece, spot)
   if row is some(index) { changed.move_last_in_pile(index) }
   self = changed

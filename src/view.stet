@@ -17,7 +17,7 @@ const key_guide: List<(Text, Text)> = [
   ("-  +", "shorten or lengthen its string by {step} mm"),
   ("[  ]", "shorten or lengthen the rod by {step} mm"),
   ("f", "flip the rod end for end"),
-  ("x", "delete it, with all that hangs from it"),
+  ("x", "delete it, after asking if anything hangs from it"),
   ("d", "set the drop: how far below the ceiling it all may reach"),
   ("k", "clear the clashes below the rod, within the drop"),
   ("u  U", "undo or redo"),
@@ -47,6 +47,7 @@ pub fn show(edit app: App) {
     :reading(lines) => sheet_panel(edit app, lines.value)
     :helping => help_dialog(edit app)
     :confirming_quit => quit_dialog(edit app)
+    :confirming_delete(name) => delete_dialog(edit app, name)
   }
 
   ui.key_help()
@@ -221,5 +222,14 @@ fn quit_dialog(edit app: App) {
       app.prints_at_exit = false
       app.mode = :browsing
     }
+  })
+}
+
+fn delete_dialog(edit app: App, rod: Str) {
+  below = app.studio.get(rod).piece.count_below().with_noun("piece", "pieces")
+  ui.dialog("delete", "Are you sure?", width: :fixed(76), () => {
+    ui.text("Delete {rod} and the {below} below it?")
+    if is_typed('y', "delete") { app.confirm_delete(rod) }
+    if is_typed('n', "keep") or ui.is_pressed(:escape) { app.mode = :browsing }
   })
 }

@@ -188,10 +188,11 @@ test "shortening a rod brings a warning, and undoing it takes that away" {
 }
 
 test "a deleted rod comes back with all that hung from it" {
-  expect notice_after("{down}{down}x") == "Deleted Arm, and all that hung from it. Press u to undo."
-  expect studio_after("{down}{down}x").all().size == 4
-  expect studio_after("{down}{down}xu") == stocked()
-  expect studio_after("{down}{down}xuU") == studio_after("{down}{down}x")
+  expect notice_after("{down}{down}xy")
+    == "Deleted Arm, and all that hung from it. Press u to undo."
+  expect studio_after("{down}{down}xy").all().size == 4
+  expect studio_after("{down}{down}xyu") == stocked()
+  expect studio_after("{down}{down}xyuU") == studio_after("{down}{down}xy")
   expect notice_after("+u-U") == "There's nothing to redo."
 }
 
@@ -408,7 +409,7 @@ test "setting the drop leaves the selection where it was, even on a heading" {
 }
 
 test "the drop blocks no change by hand, and outlasts each" {
-  keys = each("+", "]", "f", "t", "x", "a\r900\r", "s\r9\r20\r30\r", "{down} {down.repeat(5)}w")
+  keys = each("+", "]", "f", "t", "xy", "a\r900\r", "s\r9\r20\r30\r", "{down} {down.repeat(5)}w")
   var expected = studio_after(keys)
   expected.drop = 1
   expect studio_after("d1\r{keys}") == expected
@@ -638,7 +639,7 @@ test "only y, n or Escape answers the question about deleting" {
 test "no key on any screen quits a changed example, unless it answers the question" {
   var app = App.new(stocked()), session = ui.Session.new((80, 24))
   app.saving = :scratch
-  session.send_keys("+{each("", " ", "s", "c", "?", "z")}")
+  session.send_keys("+{each("", " ", "s", "c", "?", "z", "x")}")
   _ = render(edit session, edit app)
   events = session.active_events()
   session.send_event(events[each(0..events.size)])
