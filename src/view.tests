@@ -536,6 +536,32 @@ test "k says so if there's no rod" {
     == "There's no rod to clear: Sun isn't on one."
 }
 
+// The screen's words in one line, so that a message reads the same wherever it wraps.
+fn unwrapped(frame: Frame) -> Text { frame.text().replace("│", " ").words().list().join(" ") }
+
+// The pair, with other names for Sun and Moon.
+fn named_pair(one: Str, other: Str, other_at: pieces.Position = 150) -> Studio {
+  (sun, moon) = (shape(one, 200, 200, 100, 100), shape(other, 100, 120, 80, 100))
+  studio_with(rod("Bar", 150, [(0, sun), (other_at, moon)], wire: 6, string: 100))
+}
+
+const left_leaf = "Large hammered copper leaf, left"
+const right_leaf = "Large hammered copper leaf, right"
+
+test "the outline shows both ends of a long name" {
+  start = named_pair(left_leaf, right_leaf)
+  expect selected_line(screen_after(down, start)) == "├ * Large hamme…leaf, left 0 100 200"
+  expect selected_line(screen_after(down.repeat(2), start))
+    == "└ * Large hamme…eaf, right 150 100 100"
+}
+
+test "a warning and a refusal with long names show whole" {
+  expect unwrapped(screen_after("", named_pair(left_leaf, right_leaf)))
+    .contains("* {left_leaf} could strike {right_leaf}: their circles overlap by 10 mm.")
+  expect unwrapped(screen_after("k", named_pair(left_leaf, right_leaf, 0)))
+    .contains("Can't clear Bar: {left_leaf} and {right_leaf} are tied at the same place.")
+}
+
 test "c shows the sheet, which scrolls, and Escape goes back to the same piece" {
   expect screen_after("c").text().contains("Arm  200 mm  20 g/m")
   expect screen_after("c\x1b[F").text().contains("Hang Top from the ceiling")
