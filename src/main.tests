@@ -277,6 +277,15 @@ test "a failed save is shown, and tried again until it works" {
   })
 }
 
+test "a long file name doesn't hide why a save failed" {
+  with_machine(() => {
+    process = open("{"long".repeat(20)}.json")
+    set_disk_fault(:full)
+    press(process, "r\r100\r", "NOT SAVED")
+    expect screen(process).contains("full")
+  })
+}
+
 test "of two programs on one file, the later doesn't write over the other, and prints its work" {
   with_machine(() => {
     (first, second) = (open("m.json"), open("m.json"))

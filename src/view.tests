@@ -1,6 +1,7 @@
 // A Session runs the view with no terminal.
 import random
 import extra/tui { Frame }
+import unicode/wrapping
 import ./samples { Seed, beam, light_pair, pair, random_mobile, rod, shape, stocked, studio_with }
 import ./studio { Studio }
 import ./warnings
@@ -560,6 +561,100 @@ test "a warning and a refusal with long names show whole" {
     .contains("* {left_leaf} could strike {right_leaf}: their circles overlap by 10 mm.")
   expect unwrapped(screen_after("k", named_pair(left_leaf, right_leaf, 0)))
     .contains("Can't clear Bar: {left_leaf} and {right_leaf} are tied at the same place.")
+}
+
+// Some words of random lengths, of which the last tells the name from others.
+fn wordy_name(edit rng: random.Rng, last: Str) -> Text {
+  var name = "Big"
+  for _ in 0..rng.below([3, 10, 40][rng.below(3)]) { name.add(" {"o".repeat(1 + rng.below(9))}") }
+  "{name} {last}"
+}
+
+fn screen_at(columns: Int, keys: Str, edit app: App) -> Frame {
+  var session = ui.Session.new((columns, 24))
+  session.send_keys(keys)
+  render(edit session, edit app)
+}
+
+fn model_wrap(message: Str, columns: Int) -> List<Text> {
+  wrapping.at_spaces(message, F64(columns), part => F64(tui.display_width(part)))
+}
+
+// Whether these lines have all of the message, or else its start and a sign that it was cut.
+fn shows(lines: [Text], message: Str, columns: Int) -> Bool {
+  whole = model_wrap(message, columns)
+  if whole.size <= 3 { return lines == whole }
+  lines.size == 3
+    and lines[..2] == whole[..2]
+    and lines[2].ends_with("…")
+    and whole[2].starts_with(lines[2].trim_suffix("…").trim())
+}
+
+// The lines inside the warnings' box that aren't blank, and those between that box and the keys.
+fn warning_and_status_lines(frame: Frame) -> (List<Text>, List<Text>) {
+  lines = frame.text().lines().map(line => copy line.trim_prefix("│").trim_suffix("│").trim())
+  title = lines.find_where(line => line.contains(" warning")) else panic("the box has a title")
+  keys = lines.find_last_where(line => line.contains("space ")) else panic("the keys are listed")
+  (lines[title + 1..title + 4].filter(line => not line.is_empty()), copy lines[title + 5..keys])
+}
+
+test "whatever the names, a message shows whole if three lines can hold it" (seed: Seed) {
+  var rng = random.new(seed)
+  (one, other, columns) = (wordy_name(edit rng, "A"), wordy_name(edit rng, "B"), 60 + rng.below(60))
+  (keys, message): (Text, Text) = each(
+    ("k", "Can't clear Bar: {one} and {other} are tied at the same place."),
+    (down, "{one}: a 200 g disc, 200 mm wide and 100 mm tall"),
+    ("{down} ", "Carrying {one}. Choose a rod, the pile or the ceiling."),
+    ("{down}x", "Deleted {one}. Press u to undo."),
+  )
+
+  var app = App.new(named_pair(one, other, 0))
+  expect shows(warning_and_status_lines(screen_at(columns, keys, edit app)).1, message, columns)
+}
+
+test "whatever the names, the first warning shows, and then others until one doesn't fit whole" (
+  seed: Seed,
+) {
+  var rng = random.new(seed), hung = List<(pieces.Position, Piece)>()
+  for index in 0..2 + rng.below(3) {
+    hung.push((45 + index, shape(wordy_name(edit rng, "{index}"))))
+  }
+
+  var app = App.new(studio_with(rod("Top", 100, hung)))
+  (columns, row) = (60 + rng.below(90), rng.below(hung.size))
+  frame = screen_at(columns, down.repeat(row + 1), edit app)
+  (all, shown) = (app.review.warnings, warning_and_status_lines(frame).0)
+  expect frame.text().contains(" {all.size} warning")
+
+  messages =
+    all.sorted_by(each => not each.is_about(hung[row].1.name)).map(each => "* {each.message()}")
+  var expected = List<Text>()
+  for message in messages {
+    lines = model_wrap(message, columns - 2)
+    if expected.size + lines.size > 3 { break }
+    expected.append(lines)
+  }
+
+  expect if expected.is_empty() {
+    shows(shown, messages[0], columns - 2)
+  } else {
+    shown == expected
+  }
+}
+
+test "whatever its length, script or depth, a name in the outline shows both ends" {
+  name = "AZ{each("o", "é", "e\u{301}", "葉", "🍂").repeat(each(each(0..25), 250))}YB"
+  tiers = each(0, 2, 30)
+  var piece = shape(name)
+  for tier in 0..tiers {
+    piece = rod("Arm {tier}", 200, [(0, shape("Leaf {tier}")), (9, piece)])
+  }
+
+  var app = App.new(studio_with(piece))
+  app.selected = 1 + 2 * tiers
+  line = selected_line(screen_at(80, "", edit app))
+  expect line.contains("AZ") and line.contains("YB ")
+  expect line.contains(name) or line.cut_text("AZ").1?.contains("…") == true
 }
 
 test "c shows the sheet, which scrolls, and Escape goes back to the same piece" {
