@@ -38,11 +38,13 @@
 - A new string is 100 mm. A new rod has the wire and the loop of the rod that it hangs from, or else 25 g/m and 0.
 - The sketch, the list of warnings and the sheet cover only what hangs from the ceiling. Pieces in the pile get `*` and `!` as they would in the mobile, and while any has one, the screen doesn't say that all is clear.
 - The sketch shows every arm flat to the viewer, with no loops. A shape's form only changes the sketch, since any shape is taken to sweep its full width.
-- A row of the outline that's too deep to fit loses the start of its indentation before its name is cut.
+- A row of the outline that's too deep to fit loses the start of its indentation before its name is cut. A name is cut in its middle, with "…", so that both ends show.
+- A message that doesn't fit wraps, over three lines at most, and then ends in "…". That includes the selected piece's measurements, a card's complaint, the question about deleting, and why a save failed.
 - "Across" is the width of the circle that the mobile can sweep around its hook, and "tall" is measured from the ceiling.
 - If any rod in the mobile has a loop, the cutting list gives every rod's cut length in a column, Cut, and says to cut to that. The step of each rod with a loop says to bend it before anything is hung. Otherwise the sheet has neither, whatever is in the pile.
 - Each wire's total adds up cut lengths. Strings are finished lengths, with nothing added for knots.
-- Each pair of pieces gets one warning at most, which gives their greatest overlap. The screen shows three, with the selected piece's first, and the sheet has them all.
+- Each pair of pieces gets one warning at most, which gives their greatest overlap. The sheet has them all.
+- The screen wraps its warnings within three lines, with the selected piece's first. The first is cut only if it needs more than three, and later ones show until one doesn't fit whole. The title counts them all.
 - The drop is how far below the ceiling the mobile may reach: 1 mm to 100 m, or none, as in a new file, an older file and the example. It's saved and can be undone, and the screen and the sheet show it. It doesn't apply to the pile, and never blocks a change by hand.
 - A mobile that's taller than the drop gets one warning, listed before the others, which names its lowest piece, or on a tie the first in the outline. That piece gets no mark in the outline.
 - `k` clears the selected rod and all below it, in the mobile or the pile. On a shape it takes that shape's rod, and on CEILING the top rod. If there's no such rod, as on PILE, it says so. The selection, the rod's own string and place, and all outside it stay as they are.

@@ -157,7 +157,8 @@ again.
   program has changed it. Also a failing disk, a power cut, two programs on one file, a terminal
   that goes away, and the save before Ctrl-Z.
 - That pieces in the pile get their `*` and `!`.
-- The sketch and the keys.
+- The sketch and the keys, including that only Escape by itself discards a card. Also how messages
+  wrap, and how long names are cut.
 
 Each number's range, and that a piece is tied within its rod's length, are checked as it runs.
 

@@ -6,9 +6,10 @@ import ./app { App, Review }
 import ./outline { Line, Row }
 import ./pieces { Form }
 import ./sketch
-import ./warnings
+import ./warnings { Warning }
 
 const warning_lines = 3
+const message_lines = 3
 
 const good = Style { color: :green }
 const caution = Style { color: :yellow }
@@ -29,6 +30,11 @@ pub fn show(edit app: App) {
   }))
 
   warnings_panel(app)
+}
+
+// Wraps a message, since a name in it may be long. It ends in … if its lines can't hold it.
+pub fn message(text: Str, style: Style = Style {}) {
+  ui.column(height: :at_most(message_lines), () => ui.text(text, style: style))
 }
 
 // The outline handles these itself when it's on the screen.
@@ -87,8 +93,8 @@ fn cell(line: Line, column: Column, striking: Set<Text>, name_room: Int? = none)
 // A warning has a mark as well as a color, for a terminal that has no colors.
 fn piece_cell(row: Row, column: Column, is_striking: Bool, name_room: Int?) -> (Text, Style) {
   match column {
-    :piece if is_striking => (indented(row.branch, "* {row.name}", name_room), danger)
-    :piece => (indented(row.branch, row.name, name_room), Style {})
+    :piece if is_striking => (indented(row.branch, "* ", row.name, name_room), danger)
+    :piece => (indented(row.branch, "", row.name, name_room), Style {})
     :at => (if row.at is some(at) { "{at}" } else { "" }, Style {})
     :string => ("{row.string}", Style {})
     :load => ("{row.load}", Style {})
@@ -101,9 +107,18 @@ fn piece_cell(row: Row, column: Column, is_striking: Bool, name_room: Int?) -> (
 }
 
 // A deep row gives up the start of its branch, down to half of the room, before its name is cut.
-fn indented(branch: Str, name: Str, room: Int?) -> Text {
-  columns = room else return "{branch}{name}"
-  unicode.truncate_start(branch, max(columns - tui.display_width(name), columns / 2)) + name
+fn indented(branch: Str, mark: Str, name: Str, room: Int?) -> Text {
+  columns = room else return "{branch}{mark}{name}"
+  spare = columns - tui.display_width("{mark}{name}")
+  lead = unicode.truncate_start(branch, max(spare, columns / 2)) + mark
+  lead + truncate_middle(name, columns - tui.display_width(lead))
+}
+
+// Names that are alike often differ only at one end, so both are kept.
+fn truncate_middle(name: Str, columns: Int) -> Text {
+  if tui.display_width(name) <= columns { return name }
+  start = unicode.truncate(name, columns / 2, ellipsis: "")
+  start + unicode.truncate_start(name, columns - tui.display_width(start))
 }
 
 fn sketch_panel(app: App) {
@@ -134,35 +149,41 @@ table form_color(form: Form) -> tui.Color {
   :block or :star    => :magenta
 }
 
-// The warnings about the selected piece come first, since there may not be room for them all.
 fn warnings_panel(app: App) {
-  (all, selected) = (app.review.warnings[..], app.selected_name())
+  all = app.review.warnings[..]
   var title = all.size.with_noun("warning", "warnings")
   if app.studio.drop is some(drop) { title.add(", with a {drop} mm drop") }
   ui.panel(title, height: :fixed(warning_lines + 2), () => {
-    if app.studio.mobile is not none and all.is_empty() {
-      if app.review.is_pile_sound {
-        ui.label(warnings.all_clear, style: good)
-      } else {
-        ui.label("The mobile has no warnings, but there are pieces marked * or ! in the pile.")
-      }
-    }
-
-    var shown = 0
-    for wants_selected in [true, false] {
-      for warning in all {
-        if shown == warning_lines { return }
-        is_selected = selected is some(name) and warning.is_about(name)
-        if is_selected != wants_selected { continue }
-        (mark, style) = match warning {
-          :too_low(_) => ("↓", caution)
-          :near_end(_) => ("!", caution)
-          :short_string(_) | :clash(_) => ("*", danger)
-        }
-
-        ui.label("{mark} {warning.message()}", style: Style { ..style, bold: is_selected })
-        shown += 1
-      }
+    if app.studio.mobile is none { return }
+    if not all.is_empty() {
+      ui.with_size((columns, _) => list_warnings(all, app.selected_name(), columns))
+    } else if app.review.is_pile_sound {
+      message(warnings.all_clear, good)
+    } else {
+      message("The mobile has no warnings, but there are pieces marked * or ! in the pile.")
     }
   })
+}
+
+// The warnings about the selected piece come first, since there may not be room for them all. Only
+// the first may be cut.
+fn list_warnings(all: [Warning], selected: Text?, columns: Size) {
+  var lines = 0
+  for wants_selected in [true, false] {
+    for warning in all {
+      is_selected = selected is some(name) and warning.is_about(name)
+      if is_selected != wants_selected { continue }
+      (mark, style) = match warning {
+        :too_low(_) => ("↓", caution)
+        :near_end(_) => ("!", caution)
+        :short_string(_) | :clash(_) => ("*", danger)
+      }
+
+      text = "{mark} {warning.message()}"
+      needed = tui.wrap([tui.Run { text }], columns).size
+      if lines > 0 and lines + needed > warning_lines { return }
+      message(text, Style { ..style, bold: is_selected })
+      lines += needed
+    }
+  }
 }

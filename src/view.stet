@@ -82,7 +82,7 @@ fn is_typed(char: Char, help: Str = "") -> Bool { ui.is_pressed(:char(char), hel
 
 fn title_line(app: App) {
   if app.saving is :failed(reason) {
-    return ui.label("NOT SAVED: {reason}", style: Style { color: :red, bold: true, reverse: true })
+    return panels.message("NOT SAVED: {reason}", Style { color: :red, bold: true, reverse: true })
   }
 
   ui.row(gap: 1, () => {
@@ -95,14 +95,14 @@ fn title_line(app: App) {
 
 fn status_line(app: App) {
   if not app.notice.is_empty() {
-    ui.label(app.notice, style: Style { color: :yellow, bold: true })
+    panels.message(app.notice, Style { color: :yellow, bold: true })
   } else if app.mode is :carrying(name) {
-    ui.label("Carrying {name}. Choose a rod, the pile or the ceiling.", style: Style {
+    panels.message("Carrying {name}. Choose a rod, the pile or the ceiling.", Style {
       color: :cyan,
       bold: true,
     })
   } else if app.selected_name() is some(name) {
-    ui.label(measurements(app.studio.get(name).piece))
+    panels.message(measurements(app.studio.get(name).piece))
   } else {
     ui.label("")
   }
@@ -139,7 +139,7 @@ fn card_dialog(edit app: App) {
         dim: true,
       })
     } else {
-      ui.text(shown.problem, style: Style { color: :red })
+      panels.message(shown.problem, Style { color: :red })
     }
 
     if is_entered or ui.is_pressed(:enter) {
@@ -228,7 +228,7 @@ fn quit_dialog(edit app: App) {
 fn delete_dialog(edit app: App, rod: Str) {
   below = app.studio.get(rod).piece.count_below().with_noun("piece", "pieces")
   ui.dialog("delete", "Are you sure?", width: :fixed(76), () => {
-    ui.text("Delete {rod} and the {below} below it?")
+    panels.message("Delete {rod} and the {below} below it?")
     if is_typed('y', "delete") { app.confirm_delete(rod) }
     if is_typed('n', "keep") or ui.is_pressed(:escape) { app.mode = :browsing }
   })
