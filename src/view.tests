@@ -47,6 +47,23 @@ test "a flagged rod shows its mark, and not the millimetre below it" {
   expect selected_line(frame) == "Top 50 104 ! 4"
 }
 
+fn lopsided(sun_grams: pieces.Grams) -> Studio {
+  (sun, moon) = (shape("Sun", sun_grams, string: 100), shape("Moon", 20, string: 100))
+  studio_with(rod("Bar", 300, [(0, sun), (300, moon)], wire: 6, string: 100))
+}
+
+test "a flagged rod whose mark is at the limit is said to balance just under it" {
+  (keys, end, mark): (Str, Str, Int) = each(("", "left", 30), ("f", "right", 270))
+  message = "Bar balances just under 30 mm from its {end} end, which is too near."
+  (frame, sheet) = (screen_after(keys, lopsided(190)), sheet_after(keys, lopsided(190)))
+  expect frame.text().contains(message) and sheet.contains(message)
+  expect selected_line(frame) == "Bar 100 212 ! {mark}"
+  expect sheet.contains("It balances at {mark} mm, which is TOO NEAR THE END.")
+
+  plain = "Bar balances at 28 mm, less than 30 mm from its left end."
+  expect screen_after(each("", "c"), lopsided(200)).text().contains(plain)
+}
+
 test "a mobile with a clash isn't called clear, though its rods balance well" {
   text = screen_after("", studio_with(rod("Top", 30, [(0, shape("A")), (30, shape("B"))]))).text()
   expect text.contains("1 warning") and text.contains("* A could strike B")
