@@ -22,6 +22,24 @@ test "a mark at the middle of a short rod doesn't hide which end is too near" {
     == ["Top balances at 10 mm, less than 10 mm from its right end."]
 }
 
+// The weights slide the balance point from one end to the other, across both limits.
+test "whatever a warning says about a rod's end is true of its mark" {
+  (length, grams) = (each(1, 15, 19, 20, 21, 100, 101, 295), each(1..=300))
+  top = rod("Top", length, [(0, shape("A", grams)), (length, shape("B", 301 - grams))])
+  :rod(body) = top.body else panic("it's a rod")
+  (point, limit) = (balance.point(body), balance.end_room(body))
+  if not point.is_near_end { return }
+
+  (message, end) = (messages(top)[0], point.nearer_end.name)
+  from_end = if end == "left" { point.mark } else { length - point.mark }
+  if message == "Top balances at {point.mark} mm, less than {limit} mm from its {end} end." {
+    expect from_end < limit
+  } else {
+    expect message == "Top balances just under {limit} mm from its {end} end, which is too near."
+    expect from_end == limit
+  }
+}
+
 test "a clash names both pieces, and says by how much" {
   expect messages(rod("Top", 30, [(0, shape("Sun")), (30, shape("Moon"))]))
     == ["Sun could strike Moon: their circles overlap by 10 mm."]

@@ -128,6 +128,14 @@ def is_near_end(rod):
     return min(rod.point, rod.rod["length"] - rod.point) < end_room(rod)
 
 
+def near_end_warning(rod):
+    mark, limit, length = nearest(rod.point), end_room(rod), rod.rod["length"]
+    end, from_end = ("left", mark) if 2 * rod.point < length else ("right", length - mark)
+    if from_end < limit:
+        return f"{rod.name} balances at {mark} mm, less than {limit} mm from its {end} end."
+    return f"{rod.name} balances just under {limit} mm from its {end} end, which is too near."
+
+
 def found(pattern, sheet):
     return sorted(re.findall(pattern, sheet, re.MULTILINE))
 
@@ -147,12 +155,8 @@ def check_warnings(sheet, pieces, rods, drop):
     too_low = [(lowest.name, str(lowest.bottom - drop), str(drop))] if drop and lowest.bottom > drop else []
     assert found(r"^- (P\d+) hangs (\d+) mm below the (\d+) mm drop\.$", sheet) == too_low
 
-    near_ends = sorted(
-        (each.name, str(nearest(each.point)), str(end_room(each)), "left" if 2 * each.point < each.rod["length"] else "right")
-        for each in rods
-        if is_near_end(each)
-    )
-    assert found(r"^- (P\d+) balances at (\d+) mm, less than (\d+) mm from its (\w+) end\.$", sheet) == near_ends
+    near_ends = sorted(near_end_warning(each) for each in rods if is_near_end(each))
+    assert found(r"^- (P\d+ balances .*)$", sheet) == near_ends
 
     clashes = sorted(
         (sorted([one.name, other.name]), f"overlap by {-gap} mm." if gap < 0 else f"are only {gap} mm apart.")
