@@ -30,7 +30,7 @@
 - Two pieces need 5 mm between their heights or between their circles. A piece's string counts too, since an arm can catch it.
 - A piece is clear of its own rod only if its string is at least 5 mm, plus that rod's ring, plus its own. It has to hang as far below any higher rod, if either has a ring, and that warning gives the distance from that rod's line. A string isn't compared with the rods above it.
 - No two pieces have the same name. Names are compared character by character, so two can look alike. A new piece whose name is left blank becomes "Shape 1", "Rod 1" and so on, and an old one keeps its name.
-- A balance point that's exactly between two millimetres is marked at the right-hand one. It's the exact point that's flagged, so a flagged rod's mark can be just at the limit.
+- A balance point that's exactly between two millimetres is marked at the right-hand one. It's the exact point that's flagged, so a flagged rod's mark can be just at the limit. Its warning then says that it balances "just under" that far from the end, and doesn't give the mark.
 - A rod can hold any number of pieces. A new one goes to its left end, then its right end, and then the middle of its widest gap.
 - A piece that's added or put down while a shape is selected goes on the same rod as that shape, or in the pile with it. Whatever is put in the pile goes to its end, even by a swap.
 - A piece takes its string, and all that hangs from it, when it's moved or swapped.

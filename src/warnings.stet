@@ -10,7 +10,8 @@ pub type Warning = too_low(TooLow) | near_end(NearEnd) | short_string(ShortStrin
 // The mobile's lowest piece ends `excess` below the drop.
 pub data TooLow { piece: Text, excess: Int, drop: Length }
 
-pub data NearEnd { rod: Text, mark: Int, side: Side, needed: Int }
+// It's the exact point that's flagged, so the mark may be just at the limit, `needed` from the end.
+pub data NearEnd { rod: Text, mark: Int, side: Side, needed: Int, is_at_limit: Bool }
 
 // This piece hangs so close below its own rod, or one above that, that the two aren't clear.
 pub data ShortString { piece: Text, rod: Text, distance: Int }
@@ -114,11 +115,14 @@ fn add_near_ends(edit found: List<Warning>, piece: Piece) {
   :rod(rod) = piece.body else return
   point = balance.point(rod)
   if point.is_near_end {
+    needed = balance.end_room(rod)
+    limit = if point.nearer_end is :left { needed } else { rod.length - needed }
     found.push(:near_end(NearEnd {
       rod: piece.name,
       mark: point.mark,
       side: point.nearer_end,
-      needed: balance.end_room(rod),
+      needed,
+      is_at_limit: point.mark == limit,
     }))
   }
 
@@ -213,6 +217,7 @@ pub fn Warning.is_about(self, name: Str) -> Bool {
 pub fn Warning.message(self) -> Text {
   match self {
     :too_low(low) => "{low.piece} hangs {low.excess} mm below the {low.drop} mm drop."
+    :near_end(near) if near.is_at_limit => "{near.rod} balances just under {near.needed} mm from its {near.side.name} end, which is too near."
     :near_end(near) => "{near.rod} balances at {near.mark} mm, less than {near.needed} mm from its {near.side.name} end."
     :short_string(short) =>
       "{short.piece} could strike {short.rod}: it hangs only {short.distance} mm below it."

@@ -19,7 +19,7 @@ test "a mark at the middle of a short rod doesn't hide which end is too near" {
   // It balances 10.2 mm from its left end, and 9.8 mm from its right.
   hung: List<(Position, Piece)> = [(0, shape("A", 100, 2)), (20, shape("B", 105, 2))]
   expect messages(rod("Top", 20, hung))
-    == ["Top balances at 10 mm, less than 10 mm from its right end."]
+    == ["Top balances just under 10 mm from its right end, which is too near."]
 }
 
 // The weights slide the balance point from one end to the other, across both limits.
