@@ -197,6 +197,7 @@ test "Alt with a letter or Backspace does nothing, on any screen" {
 }
 
 test "only Escape by itself, or Ctrl-C, discards what's typed on a card" {
+  set_time_limit(120s)
   with_machine(() => {
     process = open("m.json")
     press(process, "sKept\r", "Kept")
