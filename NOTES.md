@@ -1,8 +1,5 @@
 # Notes
 
-## Open questions about the spec
-- **Should a piece be warned of against a rod that's higher than its own?** The rule for rings only names its own rod. But where a string is too short, a ring can reach further, and rule 4 would be false without a warning. So that pair gets one too.
-
 ## Rules that must always hold
 1. Each string carries exactly the sum of the weights below it, in whole grams, rods included.
 2. A rod hung from its mark balances: the mark is the millimetre nearest to the true balance point, counting the rod's own weight.
@@ -20,45 +17,48 @@
 14. A rod with pieces on it is never deleted unless I answer yes.
 
 ## Other rules
-- A shape weighs 1 g to a tonne, a length is 1 mm to 100 m, and wire weighs 1 g to 100 kg a metre.
-- A rod's loop is the wire that the loop at each end takes, from 0 to 1,000 mm. It's saved and can be undone, and is 0 in an older file and the example.
-- A rod's length is its finished length, from end to end. Places, circles and the 100 m limit go by that. Its cut length is its length plus two loops, and so can be over 100 m.
-- A rod weighs its cut length times its wire's grams per metre, to the nearest whole gram, and at least 1 g. Its loops are alike, so that weight pulls at its middle. Strings weigh nothing.
-- A rod is flagged if its exact balance point is less than a tenth of its length (rounded up to a millimetre), or less than 10 mm, from an end.
-- Two pieces are compared from the lowest rod that they both hang from, since that rod turns them together. Each circle is centred where its branch is tied to that rod, and covers every turn of every arm in the branch.
-- A rod's ring is a third of its loop, rounded up to a millimetre. For clashes, the whole rod reaches that far above and below its line. Circles, string lengths, "tall", "across", the drop and the sketch go by its line.
-- Two pieces need 5 mm between their heights or between their circles. A piece's string counts too, since an arm can catch it.
-- A piece is clear of its own rod only if its string is at least 5 mm, plus that rod's ring, plus its own. It has to hang as far below any higher rod, if either has a ring, and that warning gives the distance from that rod's line. A string isn't compared with the rods above it.
-- No two pieces have the same name. Names are compared character by character, so two can look alike. A new piece whose name is left blank becomes "Shape 1", "Rod 1" and so on, and an old one keeps its name.
-- A balance point that's exactly between two millimetres is marked at the right-hand one. It's the exact point that's flagged, so a flagged rod's mark can be just at the limit. Its warning then says that it balances "just under" that far from the end, and doesn't give the mark.
+These are the ones that neither SPEC.md nor README.md gives.
+
+### Pieces
+- A shape weighs 1 g to a tonne, wire weighs 1 g to 100 kg a metre, and a loop is 0 to 1,000 mm. Any other length, including the drop, is 1 mm to 100 m. Places, circles and that limit go by a rod's finished length, so its cut length can be over 100 m.
+- Names are compared character by character, so two can look alike. A new piece whose name is left blank becomes "Shape 1", "Rod 1" and so on, and an old one keeps its name.
+- A new string is 100 mm. A new rod has the wire and the loop of the rod that it hangs from, or else 25 g/m and 0.
 - A rod can hold any number of pieces. A new one goes to its left end, then its right end, and then the middle of its widest gap.
 - A piece that's added or put down while a shape is selected goes on the same rod as that shape, or in the pile with it. Whatever is put in the pile goes to its end, even by a swap.
 - A piece takes its string, and all that hangs from it, when it's moved or swapped.
-- When a rod's length changes, the pieces on it keep their places in proportion, to the nearest millimetre. Each `[` or `]` rounds again, so many presses drift.
-- A new string is 100 mm. A new rod has the wire and the loop of the rod that it hangs from, or else 25 g/m and 0.
+- When a rod's length changes, the pieces on it keep their places in proportion, to the nearest millimetre. Each change rounds again, so many presses of `[` or `]` drift, and a very short length can merge two places.
+
+### Balance and warnings
+- Strings weigh nothing, and a rod's own weight pulls at its middle.
+- A balance point that's exactly between two millimetres is marked at the right-hand one. It's the exact point that's flagged, so a flagged rod's mark can be just at the limit. Its warning then says that it balances "just under" that far from the end, and doesn't give the mark.
+- Two pieces are compared from the lowest rod that they both hang from, since that rod turns them together. Each circle is centred where its branch is tied to that rod, and covers every turn of every arm in the branch. A pair gets one warning at most, which gives its greatest overlap.
+- A piece has to hang 5 mm, plus both of their rings, below its own rod. It has to hang as far below a higher rod too, if either of the two has a ring. The warning gives the distance from that rod's line, which is also where strings are measured from. A string isn't compared with the rods above it.
+- The drop's warning is listed before the others. On a tie it names the first piece in the outline, and it gives that piece no mark. The drop doesn't apply to the pile, and never blocks a change by hand.
 - The sketch, the list of warnings and the sheet cover only what hangs from the ceiling. Pieces in the pile get `*` and `!` as they would in the mobile, and while any has one, the screen doesn't say that all is clear.
-- The sketch shows every arm flat to the viewer, with no loops. A shape's form only changes the sketch, since any shape is taken to sweep its full width.
-- A row of the outline that's too deep to fit loses the start of its indentation before its name is cut. A name is cut in its middle, with "…", so that both ends show.
-- A message that doesn't fit wraps, over three lines at most, and then ends in "…". That includes the selected piece's measurements, a card's complaint, the question about deleting, and why a save failed.
-- "Across" is the width of the circle that the mobile can sweep around its hook, and "tall" is measured from the ceiling.
-- If any rod in the mobile has a loop, the cutting list gives every rod's cut length in a column, Cut, and says to cut to that. The step of each rod with a loop says to bend it before anything is hung. Otherwise the sheet has neither, whatever is in the pile.
-- Each wire's total adds up cut lengths. Strings are finished lengths, with nothing added for knots.
-- Each pair of pieces gets one warning at most, which gives their greatest overlap. The sheet has them all.
-- The screen wraps its warnings within three lines, with the selected piece's first. The first is cut only if it needs more than three, and later ones show until one doesn't fit whole. The title counts them all.
-- The drop is how far below the ceiling the mobile may reach: 1 mm to 100 m, or none, as in a new file, an older file and the example. It's saved and can be undone, and the screen and the sheet show it. It doesn't apply to the pile, and never blocks a change by hand.
-- A mobile that's taller than the drop gets one warning, listed before the others, which names its lowest piece, or on a tie the first in the outline. That piece gets no mark in the outline.
-- `k` clears the selected rod and all below it, in the mobile or the pile. On a shape it takes that shape's rod, and on CEILING the top rod. If there's no such rod, as on PILE, it says so. The selection, the rod's own string and place, and all outside it stay as they are.
-  1. Every string below that rod that's too short to clear its own rod becomes just long enough: 5 mm, plus the rings at its two ends.
+
+### Clearing
+- `k` works in the mobile or the pile, and says so if there's no rod to take, as on PILE. The selection, the rod's own string and place, and all outside it stay as they are. It takes these steps:
+  1. Every string below that rod that's too short to clear its own rod becomes just long enough.
   2. Then each rod is settled, after all the rods below it.
   3. A rod's pieces are taken narrowest first, by the widest circle that the piece, or anything below it, sweeps around the piece's string. Radii are rounded up to a millimetre, so shapes 99 and 100 mm wide tie. On a tie, the leftmost goes first.
   4. Each gets the shortest string, no shorter than it has, that leaves it and all below it clear of the pieces already taken and all below them.
   5. No string may be lengthened past 100 m, or so that anything it carries ends below the drop. A string that keeps its length is always allowed.
   6. If some piece has no such string, the rod grows by the least multiple of 10 mm at which steps 3 to 5 succeed. Each length is tried from the strings and places that the pieces had before the rod was settled, with the places scaled once.
-- If no length up to 100 m serves, or step 1 would break step 5, `k` changes nothing, names the rod, or the string and the length that it needs, and says why. Of several, it names one, and a string before a rod.
+- If no length up to 100 m serves, or step 1 would break step 5, `k` refuses. It names the rod, or the string and the length that it needs, and says why. Of several, it names one, and a string before a rod.
 - Otherwise `k` says how many strings and rods grew, counting each once, or that there was nothing to clear, which leaves undo and redo as they were.
-- `x` or Delete asks first about a rod with anything hanging from it, in the mobile or the pile, and counts every level. Only `y`, `n` and Escape answer, and Ctrl-C quits with nothing deleted. Redoing that deletion doesn't ask again.
+
+### The screen and the sheet
+- "Across" is the width of the circle that the mobile can sweep around its hook, and "tall" is measured from the ceiling.
+- The sketch shows every arm flat to the viewer, with no loops. A shape's form only changes the sketch, since any shape is taken to sweep its full width.
+- A row of the outline that's too deep to fit loses the start of its indentation before its name is cut. A name is cut in its middle, with "…", so that both ends show.
+- A message that doesn't fit wraps, over three lines at most, and then ends in "…". That includes the selected piece's measurements, a card's complaint, the question about deleting, and why a save failed.
+- The screen wraps its warnings within three lines, with the selected piece's first. The first is cut only if it needs more than three, and later ones show until one doesn't fit whole. The title counts them all.
+- The sheet has its Cut column only if a rod in the mobile has a loop, and then says to cut to it. Only a rod with a loop is bent, before anything is hung from it. Strings are finished lengths, with nothing added for knots.
+
+### Keys and saving
+- The question about deleting a rod is asked in the pile too, and counts every level. Only `y`, `n` and Escape answer, and Ctrl-C quits with nothing deleted. Redoing that deletion doesn't ask again. Delete does the same as `x`.
 - Alt with a letter or Backspace does nothing, except that on a card Alt-B and Alt-F move by a word, and Alt-D and Alt-Backspace cut one. A terminal sends Alt as Escape, so a key within 50 ms of an Escape counts as Alt with that key.
 - `q` and `p` ask before changes to the example are lost. Ctrl-C doesn't.
-- Undo goes back to when the program started.
+- A file holds the drop and the loops with the rest. A new file, the example and a file that gives neither have no drop, and loops of 0.
 - A new file is made at the first change, and one that has been deleted is made again at the next. Changes are saved within about a quarter of a second, before Ctrl-Z suspends the program, and at exit. Keys don't wait for the disk, so the latest change is lost if the program is killed before its save, or gets a signal then while its terminal isn't taking output.
-- A save is refused if another program has changed the file. A save that fails is shown and tried again, and if the last one fails, the file's contents are printed and the exit code is 1, unless a signal ended the program. There's no rescue file, so that work is lost if the terminal has closed too.
+- If the last save fails, the file's contents are printed and the exit code is 1, unless a signal ended the program. That work is lost if the terminal has closed too.
