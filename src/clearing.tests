@@ -1,16 +1,12 @@
 import random
 import ./pieces { Hanger, Length, Position }
-import ./samples { Seed, beam, random_mobile, pair, rod, shape, studio_with }
+import ./samples { Seed, beam, messages, pair, random_mobile, rod, shape, studio_with }
 import ./warnings
 
 fn cleared(mobile: Piece, name: Str, drop: Length? = none) -> Piece {
   var studio = studio_with(mobile, drop: drop)
   studio.clear(name)
   studio.mobile else panic("the mobile still hangs")
-}
-
-fn messages(mobile: Piece, drop: Length? = none) -> List<Text> {
-  warnings.find(mobile, drop).map(warning => warning.message())
 }
 
 test "the wider piece is lowered past the narrower one, if the drop allows" {

@@ -4,7 +4,7 @@ import server/scenarios {
   CommandResult, HostProcess, becomes_true, run_command, start_command, write_file, read_file,
   read_file_bytes, set_disk_fault, wait, power_loss,
 }
-import ./samples { beam, light_pair, pair, stocked, studio_with, two_tiers }
+import ./samples { beam, pair, stocked, studio_with, two_tiers }
 
 with scenarios
 
@@ -99,7 +99,7 @@ test "the drop and what k did are saved, and --print warns of the drop" {
 
 test "a loop that's entered is on the sheet, and --print gives the same sheet afterwards" {
   with_machine(() => {
-    write_file("m.json", saved.encode(studio_with(light_pair(0))))
+    write_file("m.json", saved.encode(studio_with(pair(wire: 6))))
     process = open("m.json")
     process.type_text("\r\t\t\t\x1510\rcp")
     expect process.wait_for_exit(1s) == 0

@@ -2,6 +2,7 @@
 import random
 import ./pieces { Grams, GramsPerMetre, Hanger, Length, LoopLength, Piece, Position, Rod, Shape }
 import ./studio { Studio }
+import ./warnings
 
 pub fn shape(
   name: Str,
@@ -31,16 +32,19 @@ pub fn two_tiers() -> Piece {
   rod("Top", 500, [(0, shape("Sun", 120)), (500, arm)])
 }
 
-// Sun and Moon overlap, unless the rod or Sun's string is longer.
-pub fn pair(length: Length = 150, sun_string: Length = 100) -> Piece {
-  (sun, moon) = (shape("Sun", 200, 200, 100, sun_string), shape("Moon", 100, 120, 80, 100))
-  rod("Bar", length, [(0, sun), (length, moon)], wire: 25, string: 100)
-}
-
-// The pair on 6 g/m wire, which is so light that a small loop leaves its weight at 1 g.
-pub fn light_pair(loop_length: LoopLength) -> Piece {
-  (sun, moon) = (shape("Sun", 200, 200, 100, 100), shape("Moon", 100, 120, 80, 100))
-  rod("Bar", 150, [(0, sun), (150, moon)], wire: 6, string: 100, loop_length: loop_length)
+// Sun and Moon overlap, unless the rod or Sun's string is longer. Moon is at the right end, unless
+// it's given a place. On 6 g/m wire, a small loop leaves the rod's weight at 1 g.
+pub fn pair(
+  length: Length = 150,
+  sun_string: Length = 100,
+  wire: GramsPerMetre = 25,
+  loop_length: LoopLength = 0,
+  sun_name: Str = "Sun",
+  moon_name: Str = "Moon",
+  moon_at: Position? = none,
+) -> Piece {
+  (sun, moon) = (shape(sun_name, 200, 200, 100, sun_string), shape(moon_name, 100, 120, 80, 100))
+  rod("Bar", length, [(0, sun), (moon_at else length, moon)], wire, 100, loop_length)
 }
 
 // Star hangs low, and `right` is at the right end.
@@ -65,6 +69,11 @@ pub fn studio_with(mobile: Piece, pile: [Piece] = [], drop: Length? = none) -> S
 // Two tiers on the ceiling, and a shape and a rod in the pile.
 pub fn stocked() -> Studio {
   studio_with(two_tiers(), [shape("Fin", 7), rod("Spare", 100, [])])
+}
+
+// What each of the mobile's warnings says.
+pub fn messages(mobile: Piece, drop: Length? = none) -> List<Text> {
+  warnings.find(mobile, drop).map(warning => warning.message())
 }
 
 pub type Seed = u32

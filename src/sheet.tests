@@ -1,5 +1,5 @@
 import ./outline
-import ./samples { Seed, light_pair, random_mobile, rod, shape, two_tiers }
+import ./samples { Seed, pair, random_mobile, rod, shape, two_tiers }
 
 fn sheet_of(mobile: Piece) -> Text { write(mobile, none, warnings.find(mobile, none)) }
 
@@ -142,7 +142,7 @@ test "the sheet gives the drop under its summary, and is otherwise the same" {
 
 fn beam_over_pair(wire: pieces.GramsPerMetre, loop_length: pieces.LoopLength) -> Piece {
   star = shape("Star", 150, 100, 100, 100)
-  rod("Beam", 180, [(0, star), (180, light_pair(10))], wire, 100, loop_length)
+  rod("Beam", 180, [(0, star), (180, pair(wire: 6, loop_length: 10))], wire, 100, loop_length)
 }
 
 test "one loop gives every rod a cut length, and only its own rod is bent" {

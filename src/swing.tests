@@ -3,7 +3,8 @@ import random
 import ./pieces { Length }
 import ./samples { Seed, random_mobile, rod, shape, two_tiers }
 
-fn pair(length: Length, left: Piece, right: Piece) -> Piece {
+// A rod with a piece at each end.
+fn at_ends(length: Length, left: Piece, right: Piece) -> Piece {
   rod("Top", length, [(0, left), (length, right)])
 }
 
@@ -18,18 +19,18 @@ test "a lone shape, a bare rod and a roomy mobile are clear" {
 
 test "shapes at one height are clear once their circles are 5 mm apart" {
   (left, right) = (shape("L", width: 100), shape("R", width: 60))
-  expect clashes(pair(85, left, right)).is_empty()
-  expect clashes(pair(84, left, right)).map(each => each.gap) == [4]
-  expect clashes(pair(80, left, right)).map(each => each.gap) == [0]
-  expect clashes(pair(60, left, right))
+  expect clashes(at_ends(85, left, right)).is_empty()
+  expect clashes(at_ends(84, left, right)).map(each => each.gap) == [4]
+  expect clashes(at_ends(80, left, right)).map(each => each.gap) == [0]
+  expect clashes(at_ends(60, left, right))
     == [Clash { first: "L", first_part: :body, second: "R", second_part: :body, gap: -20 }]
-  expect clashes(pair(1, left, right)).map(each => each.gap) == [-79]
+  expect clashes(at_ends(1, left, right)).map(each => each.gap) == [-79]
 }
 
 test "shapes whose circles overlap are clear once their heights are 5 mm apart" {
   upper = shape("Upper", width: 100, height: 40, string: 50)
-  expect clashes(pair(60, upper, shape("Lower", width: 100, string: 95))).is_empty()
-  expect strikes(pair(60, upper, shape("Lower", width: 100, string: 94)))
+  expect clashes(at_ends(60, upper, shape("Lower", width: 100, string: 95))).is_empty()
+  expect strikes(at_ends(60, upper, shape("Lower", width: 100, string: 94)))
     == ["Upper body, Lower body"]
 }
 
@@ -39,14 +40,14 @@ test "an arm strikes with its long end, though that points away in the sketch" {
     (0, shape("Heavy", 200, string: 100)),
     (300, shape("Light", 20, string: 100)),
   ])
-  expect strikes(pair(290, shape("Sun", width: 40, string: 40), arm))
+  expect strikes(at_ends(290, shape("Sun", width: 40, string: 40), arm))
     == ["Sun body, Arm body", "Sun body, Light string"]
-  expect clashes(pair(295, shape("Sun", width: 40, string: 40), arm)).is_empty()
+  expect clashes(at_ends(295, shape("Sun", width: 40, string: 40), arm)).is_empty()
 }
 
 test "an arm can strike the string of a shape that hangs far below it" {
   arm = rod("Arm", 400, [])
-  expect strikes(pair(150, arm, shape("Low", string: 900))) == ["Arm body, Low string"]
+  expect strikes(at_ends(150, arm, shape("Low", string: 900))) == ["Arm body, Low string"]
 }
 
 test "the reach of arms adds up on the way down" {
@@ -55,8 +56,8 @@ test "the reach of arms adds up on the way down" {
   block = shape("Block", width: 40, height: 10, string: 160)
 
   // A and B each reach 100 + 100 + 20 mm.
-  expect clashes(pair(245, block, bough)).is_empty()
-  expect strikes(pair(244, block, bough)) == ["Block body, A body", "Block body, B body"]
+  expect clashes(at_ends(245, block, bough)).is_empty()
+  expect strikes(at_ends(244, block, bough)) == ["Block body, A body", "Block body, B body"]
 }
 
 test "two pieces tied at one place aren't clear" {

@@ -2,7 +2,7 @@
 import random
 import extra/tui { Frame }
 import unicode/wrapping
-import ./samples { Seed, beam, light_pair, pair, random_mobile, rod, shape, stocked, studio_with }
+import ./samples { Seed, beam, messages, pair, random_mobile, rod, shape, stocked, studio_with }
 import ./studio { Studio }
 import ./warnings
 
@@ -217,7 +217,7 @@ test "a deleted rod comes back with all that hung from it" {
 const delete = "\x1b[3~"
 
 test "x asks before it deletes a rod with pieces on it, and only y deletes" {
-  (start, question) = (studio_with(light_pair(0)), "Delete Bar and the 2 pieces below it?")
+  (start, question) = (studio_with(pair(wire: 6)), "Delete Bar and the 2 pieces below it?")
   (asking, frame) = after(each("x", delete, "xqx\r"), start)
   expect frame.text().contains(question) and asking.studio.value == start
 
@@ -230,17 +230,17 @@ test "x asks before it deletes a rod with pieces on it, and only y deletes" {
 }
 
 test "the question counts every level, in the mobile or the pile" {
-  expect screen_after(each("x", "tx"), arm_under_star(0))
+  expect screen_after(each("x", "tx"), studio_with(arm_under_star(0)))
     .text()
     .contains("Delete Beam and the 4 pieces below it?")
-  expect screen_after("{down}x{delete}", studio_with(light_pair(0)))
+  expect screen_after("{down}x{delete}", studio_with(pair(wire: 6)))
     .text()
     .contains("Delete Bar and the 1 piece below it?")
 }
 
 test "a shape or a bare rod is deleted at once" {
-  (start, name): (Studio, Str) = each((studio_with(pair()), "Sun"), (low_under_top(5), "Low"))
-  (app, _) = after("{down}x", start)
+  (mobile, name): (Piece, Str) = each((pair(), "Sun"), (low_under_top(5), "Low"))
+  (app, _) = after("{down}x", studio_with(mobile))
   expect app.studio.find(name) is none and app.mode is :browsing
   expect app.notice == "Deleted {name}. Press u to undo."
 }
@@ -340,23 +340,29 @@ test "a name that's taken, or a place past the rod's end, changes nothing" {
 fn enter_loop(typed: Str) -> Text { "\r\t\t\t{erase}{typed}\r" }
 
 test "a rod's card has its loop after its wire, and a shape's has none" {
-  words = screen_after("\r", studio_with(light_pair(10))).text().replace("│", " ").words().list()
+  words = screen_after("\r", studio_with(pair(wire: 6, loop_length: 10)))
+    .text()
+    .replace("│", " ")
+    .words()
+    .list()
   expect words.join(" ").contains("Loop 10 mm of wire at each end")
   expect words.filter(word => word is "Wire" | "Loop" | "Name") == ["Name", "Wire", "Loop"]
   expect not screen_after("{down}\r").text().contains("Loop")
 }
 
 test "a loop that's entered can be undone and redone" {
-  (start, loop_length) = (studio_with(light_pair(0)), each(1, 10, 1000))
+  (start, loop_length) = (studio_with(pair(wire: 6)), each(1, 10, 1000))
   keys = enter_loop("{loop_length}")
-  expect after(keys + each("", "uU"), start).0.studio.mobile == light_pair(loop_length)
+  expect after(keys + each("", "uU"), start).0.studio.mobile
+    == pair(wire: 6, loop_length: loop_length)
   expect after(keys + each("u", enter_loop("0")), start).0.studio.value == start
 }
 
 test "a rod's card refuses a loop that's out of range, and stays open" {
-  (app, frame) = after(enter_loop(each("-1", "1001", "big", "1.5")), studio_with(light_pair(10)))
+  (app, frame) =
+    after(enter_loop(each("-1", "1001", "big", "1.5")), studio_with(pair(wire: 6, loop_length: 10)))
   expect frame.text().contains("Loop has to be a whole number from 0 to 1,000.")
-  expect app.studio.mobile == light_pair(10)
+  expect app.studio.mobile == pair(wire: 6, loop_length: 10)
 }
 
 test "a new rod starts with the loop of the rod that it hangs from, or else 0" {
@@ -369,7 +375,7 @@ test "a new rod starts with the loop of the rod that it hangs from, or else 0" {
     ("t{up.repeat(2)}r", 0),
   )
 
-  start = studio_with(light_pair(10))
+  start = studio_with(pair(wire: 6, loop_length: 10))
   expect after(keys, start).0.mode is :measuring(open) and open.text(:loop_length) == "{expected}"
 
   made = after("{keys}\r90\r", start).0.studio
@@ -392,7 +398,7 @@ test "a loop outlasts every change that isn't to its own field" {
     "\r\t0\t0\r",
   )
 
-  start = studio_with(light_pair(10), [rod("Spare", 100, [], loop_length: 20)])
+  start = studio_with(pair(wire: 6, loop_length: 10), [rod("Spare", 100, [], loop_length: 20)])
   changed = after(keys, start).0.studio
   expect changed.value != start
   expect changed.rod("Bar").loop_length == 10 and changed.rod("Spare").loop_length == 20
@@ -496,52 +502,50 @@ test "a refusal says why, and leaves undo and redo as they were" {
   expect after("+ukU", start).0.studio.value == after("+", start).0.studio.value
 }
 
-fn warnings_in(studio: Studio) -> List<Text> {
-  App.new(studio).review.warnings.map(warning => warning.message())
-}
-
 // Arm passes under Star, whose bottom is 200 mm below Beam.
-fn arm_under_star(loop_length: pieces.LoopLength, string: pieces.Length = 205) -> Studio {
+fn arm_under_star(loop_length: pieces.LoopLength, string: pieces.Length = 205) -> Piece {
   (ann, bob) = (shape("Ann", 50, string: 100), shape("Bob", 50, string: 100))
   arm = rod("Arm", 200, [(0, ann), (200, bob)], 6, string, loop_length)
-  studio_with(rod("Beam", 180, [(0, shape("Star", 150, 200, 100, 100)), (180, arm)], 6, 100))
+  rod("Beam", 180, [(0, shape("Star", 150, 200, 100, 100)), (180, arm)], 6, 100)
 }
 
 test "a rod that passes 5 mm under a shape is clear only if it has no loops" {
-  expect screen_after("", arm_under_star(0)).text().contains(warnings.all_clear)
+  expect screen_after("", studio_with(arm_under_star(0))).text().contains(warnings.all_clear)
 
-  start = arm_under_star(each(1, 20))
-  expect warnings_in(start) == ["Star could strike Arm: their circles overlap by 20 mm."]
-  text = screen_after("", start).text()
+  mobile = arm_under_star(each(1, 20))
+  expect messages(mobile) == ["Star could strike Arm: their circles overlap by 20 mm."]
+  text = screen_after("", studio_with(mobile)).text()
   expect text.contains("├ * Star") and text.contains("└ * Arm")
   expect text.contains("445 mm tall, and 456 mm across")
 }
 
 test "k lowers a rod until its rings pass 5 mm under a shape" {
   (loop_length, string): (pieces.LoopLength, pieces.Length) = each((20, 212), (1, 206), (3, 206))
-  (app, frame) = after("k", arm_under_star(loop_length))
-  expect app.studio.value == arm_under_star(loop_length, string)
+  (app, frame) = after("k", studio_with(arm_under_star(loop_length)))
+  expect app.studio.value == studio_with(arm_under_star(loop_length, string))
   expect frame.text().contains(warnings.all_clear)
-  expect sheet_after("k", arm_under_star(1)).contains("Arm   200 mm  202 mm")
+  expect sheet_after("k", studio_with(arm_under_star(1))).contains("Arm   200 mm  202 mm")
 }
 
 // Top and Low both have rings of 20 mm.
-fn low_under_top(string: pieces.Length, drop: pieces.Length? = none) -> Studio {
+fn low_under_top(string: pieces.Length) -> Piece {
   (low, dot) = (rod("Low", 200, [], 25, string, 60), shape("Dot", 10, 20, 20, 100))
-  studio_with(rod("Top", 300, [(0, low), (300, dot)], 25, 100, 60), drop: drop)
+  rod("Top", 300, [(0, low), (300, dot)], 25, 100, 60)
 }
 
 test "a rod needs 5 mm between its rings and those of the rod that it hangs from" {
   string = each(5, 44)
-  expect warnings_in(low_under_top(string))
+  expect messages(low_under_top(string))
     == ["Low could strike Top: it hangs only {string} mm below it."]
-  expect warnings_in(low_under_top(45)).is_empty()
-  expect after("k", low_under_top(string)).0.studio.value == low_under_top(45)
+  expect messages(low_under_top(45)).is_empty()
+  expect after("k", studio_with(low_under_top(string))).0.studio.value
+    == studio_with(low_under_top(45))
 }
 
 test "k names the length that the rings need, if the drop doesn't allow it" {
-  (app, frame) = after("k", low_under_top(5, 140))
-  expect app.studio.value == low_under_top(5, 140)
+  start = studio_with(low_under_top(5), drop: 140)
+  (app, frame) = after("k", start)
+  expect app.studio.value == start
   expect frame.text()
     .contains("Can't make Low's string 45 mm: what it carries would end below the drop.")
 }
@@ -557,26 +561,23 @@ test "k says so if there's no rod" {
 // The screen's words in one line, so that a message reads the same wherever it wraps.
 fn unwrapped(frame: Frame) -> Text { frame.text().replace("│", " ").words().list().join(" ") }
 
-// The pair, with other names for Sun and Moon.
-fn named_pair(one: Str, other: Str, other_at: pieces.Position = 150) -> Studio {
-  (sun, moon) = (shape(one, 200, 200, 100, 100), shape(other, 100, 120, 80, 100))
-  studio_with(rod("Bar", 150, [(0, sun), (other_at, moon)], wire: 6, string: 100))
-}
-
 const left_leaf = "Large hammered copper leaf, left"
 const right_leaf = "Large hammered copper leaf, right"
 
 test "the outline shows both ends of a long name" {
-  start = named_pair(left_leaf, right_leaf)
+  start = studio_with(pair(wire: 6, sun_name: left_leaf, moon_name: right_leaf))
   expect selected_line(screen_after(down, start)) == "├ * Large hamme…leaf, left 0 100 200"
   expect selected_line(screen_after(down.repeat(2), start))
     == "└ * Large hamme…eaf, right 150 100 100"
 }
 
 test "a warning and a refusal with long names show whole" {
-  expect unwrapped(screen_after("", named_pair(left_leaf, right_leaf)))
+  apart = pair(wire: 6, sun_name: left_leaf, moon_name: right_leaf)
+  expect unwrapped(screen_after("", studio_with(apart)))
     .contains("* {left_leaf} could strike {right_leaf}: their circles overlap by 10 mm.")
-  expect unwrapped(screen_after("k", named_pair(left_leaf, right_leaf, 0)))
+
+  together = pair(wire: 6, sun_name: left_leaf, moon_name: right_leaf, moon_at: 0)
+  expect unwrapped(screen_after("k", studio_with(together)))
     .contains("Can't clear Bar: {left_leaf} and {right_leaf} are tied at the same place.")
 }
 
@@ -625,7 +626,7 @@ test "whatever the names, a message shows whole if three lines can hold it" (see
     ("{down}x", "Deleted {one}. Press u to undo."),
   )
 
-  var app = App.new(named_pair(one, other, 0))
+  var app = App.new(studio_with(pair(wire: 6, sun_name: one, moon_name: other, moon_at: 0)))
   expect shows(warning_and_status_lines(screen_at(columns, keys, edit app)).1, message, columns)
 }
 
@@ -643,20 +644,16 @@ test "whatever the names, the first warning shows, and then others until one doe
   (all, shown) = (app.review.warnings, warning_and_status_lines(frame).0)
   expect frame.text().contains(" {all.size} warning")
 
-  messages =
+  listed =
     all.sorted_by(each => not each.is_about(hung[row].1.name)).map(each => "* {each.message()}")
   var expected = List<Text>()
-  for message in messages {
+  for message in listed {
     lines = model_wrap(message, columns - 2)
     if expected.size + lines.size > 3 { break }
     expected.append(lines)
   }
 
-  expect if expected.is_empty() {
-    shows(shown, messages[0], columns - 2)
-  } else {
-    shown == expected
-  }
+  expect if expected.is_empty() { shows(shown, listed[0], columns - 2) } else { shown == expected }
 }
 
 test "whatever its length, script or depth, a name in the outline shows both ends" {
@@ -703,23 +700,23 @@ test "the sheet's cut length follows the rod's length" {
     ("d384\rk", "Bar  170 mm  190 mm"),
   )
 
-  expect sheet_after(enter_loop("10") + keys, studio_with(light_pair(0))).contains(row)
+  expect sheet_after(enter_loop("10") + keys, studio_with(pair(wire: 6))).contains(row)
 }
 
 test "undoing the only loop takes the Cut column away, and redoing brings it back" {
-  (start, keys) = (studio_with(light_pair(0)), enter_loop("10"))
+  (start, keys) = (studio_with(pair(wire: 6)), enter_loop("10"))
   expect sheet_after("{keys}u", start).contains("Rod  Length   Wire")
   expect sheet_after("{keys}uU", start).contains("Rod  Length     Cut   Wire")
 }
 
 test "a loop in the pile leaves the sheet as it was" {
   spare = rod("Spare", 100, [], wire: 6, loop_length: 20)
-  expect sheet_after("", studio_with(light_pair(0), [spare]))
-    == sheet_after("", studio_with(light_pair(0)))
+  expect sheet_after("", studio_with(pair(wire: 6), [spare]))
+    == sheet_after("", studio_with(pair(wire: 6)))
 }
 
 test "the line about cut lengths wraps at 80 columns, and none of it is lost" {
-  text = screen_after("c", studio_with(light_pair(10))).text()
+  text = screen_after("c", studio_with(pair(wire: 6, loop_length: 10))).text()
   expect text.contains("Cut each rod to its Cut length. Strings are finished lengths, so add what")
   expect text.contains("your knots take.")
 }

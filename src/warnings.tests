@@ -1,9 +1,5 @@
 import ./pieces { Position }
-import ./samples { rod, shape, two_tiers }
-
-fn messages(mobile: Piece, drop: Length? = none) -> List<Text> {
-  find(mobile, drop).map(warning => warning.message())
-}
+import ./samples { messages, rod, shape, two_tiers }
 
 test "a sound mobile has no warnings" { expect find(two_tiers(), none).is_empty() }
 
