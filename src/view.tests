@@ -1,35 +1,13 @@
-// A Session runs the view with no terminal.
 import random
 import extra/tui { Frame }
 import unicode/wrapping
 import ./samples { Seed, beam, messages, pair, random_mobile, rod, shape, stocked, studio_with }
 import ./studio { Studio }
 import ./warnings
-
-const up = "\x1b[A"
-const down = "\x1b[B"
-const right = "\x1b[C"
-const left = "\x1b[D"
-
-fn render(edit session: ui.Session, edit app: App) -> Frame {
-  session.render((edit provider) => with ui.View = edit provider { show(edit app) })
+import ./window {
+  Window, after, app_after, delete, down, enter_loop, erase, left, notice_after, right,
+  screen_after, selected_line, sheet_after, studio_after, unwrapped, up,
 }
-
-// Returns the state and the screen after these keys are typed. Top is selected at first, and below
-// it come Sun, Arm, Moon, Star, the pile's heading, Fin and Spare. An Escape here is always pressed
-// by itself, and main.tests has the Alt keys.
-fn after(keys: Str, start: Studio = stocked()) -> (App, Frame) {
-  var app = App.new(start), session = ui.Session.new((80, 24))
-  session.send_keys(keys, uses_alt: false)
-  frame = render(edit session, edit app)
-  (app, frame)
-}
-
-fn screen_after(keys: Str, start: Studio = stocked()) -> Frame { after(keys, start).1 }
-fn studio_after(keys: Str) -> Studio { after(keys).0.studio.value }
-fn notice_after(keys: Str) -> Text { after(keys).0.notice }
-
-fn selected_line(frame: Frame) -> Text { ui.highlighted_text(frame).words().list().join(" ") }
 
 test "the outline shows where a piece is tied, its string, its load and its balance point" {
   expect selected_line(screen_after(down.repeat(2))) == "└ Arm 500 50 44 55"
@@ -115,9 +93,9 @@ test "the lowest piece of a long cascade still has its name in the outline" {
 }
 
 test "however deep a piece is, its row has its name, its mark and its figures" {
-  var app = App.new(studio_with(cascade(30))), session = ui.Session.new((each(80, 100, 132), 24))
-  app.selected = each(1..=61)
-  line = selected_line(render(edit session, edit app))
+  var window = Window(studio_with(cascade(30)), columns: each(80, 100, 132))
+  window.app.selected = each(1..=61)
+  (line, app) = (selected_line(window.screen()), window.app)
   :piece(row) = app.review.lines[app.selected] else panic("a piece is selected")
   at = if row.at is some(position) { " {position}" } else { "" }
   expect line.contains("{row.name}{at} {row.string} {row.load}")
@@ -214,8 +192,6 @@ test "a deleted rod comes back with all that hung from it" {
   expect notice_after("+u-U") == "There's nothing to redo."
 }
 
-const delete = "\x1b[3~"
-
 test "x asks before it deletes a rod with pieces on it, and only y deletes" {
   (start, question) = (studio_with(pair(wire: 6)), "Delete Bar and the 2 pieces below it?")
   (asking, frame) = after(each("x", delete, "xqx\r"), start)
@@ -223,10 +199,10 @@ test "x asks before it deletes a rod with pieces on it, and only y deletes" {
 
   (refused, shown) = after(each("xn", "x\x1b"), start)
   expect refused.studio.value == start and shown.text() == screen_after("", start).text()
-  expect after("+uxnU", start).0.studio.value == after("+", start).0.studio.value
+  expect studio_after("+uxnU", start) == studio_after("+", start)
 
-  expect after("xy", start).0.studio.value == Studio.new()
-  expect after("xyu", start).0.studio.value == start
+  expect studio_after("xy", start) == Studio.new()
+  expect studio_after("xyu", start) == start
 }
 
 test "the question counts every level, in the mobile or the pile" {
@@ -240,7 +216,7 @@ test "the question counts every level, in the mobile or the pile" {
 
 test "a shape or a bare rod is deleted at once" {
   (mobile, name): (Piece, Str) = each((pair(), "Sun"), (low_under_top(5), "Low"))
-  (app, _) = after("{down}x", studio_with(mobile))
+  app = app_after("{down}x", studio_with(mobile))
   expect app.studio.find(name) is none and app.mode is :browsing
   expect app.notice == "Deleted {name}. Press u to undo."
 }
@@ -268,17 +244,17 @@ test "w swaps the carried piece with the selected one" {
 }
 
 test "a rod can't hang from its own branch, and is still carried after that" {
-  (app, _) = after(" {down.repeat(2)} ")
+  app = app_after(" {down.repeat(2)} ")
   expect app.notice == "Arm hangs below Top." and app.mode == :carrying("Top")
 }
 
 test "a rod can't be swapped with a piece below it" {
-  (app, _) = after(" {down.repeat(3)}w")
+  app = app_after(" {down.repeat(3)}w")
   expect app.notice == "Moon hangs below Top." and app.studio.value == stocked()
 }
 
 test "a piece stays where it was after Escape, or if it's put down on itself" {
-  (app, _) = after(each("{down} {down}\x1b", "{down}  "))
+  app = app_after(each("{down} {down}\x1b", "{down}  "))
   expect app.studio.value == stocked() and app.mode is :browsing
 }
 
@@ -287,8 +263,6 @@ test "the whole mobile can be taken down, and another hung in its place" {
   expect studio_after("t{up} {up.repeat(3)} ").get("Spare").spot == :ceiling
   expect notice_after("{down.repeat(6)} {up.repeat(7)} ") == "Top already hangs from the ceiling."
 }
-
-const erase = "\x15"
 
 test "a mobile is built from nothing, with Enter leading through each card" {
   (app, frame) = after("rTop\r300\rsSun\r200\r50\r60\rs\r100\r40\r40\r", Studio.new())
@@ -336,26 +310,19 @@ test "a name that's taken, or a place past the rod's end, changes nothing" {
   expect notice_after("{up}s").starts_with("Top already hangs from the ceiling.")
 }
 
-// Opens the selected rod's card, and types over its loop.
-fn enter_loop(typed: Str) -> Text { "\r\t\t\t{erase}{typed}\r" }
-
 test "a rod's card has its loop after its wire, and a shape's has none" {
-  words = screen_after("\r", studio_with(pair(wire: 6, loop_length: 10)))
-    .text()
-    .replace("│", " ")
-    .words()
-    .list()
-  expect words.join(" ").contains("Loop 10 mm of wire at each end")
-  expect words.filter(word => word is "Wire" | "Loop" | "Name") == ["Name", "Wire", "Loop"]
+  text = unwrapped(screen_after("\r", studio_with(pair(wire: 6, loop_length: 10))))
+  expect text.contains("Loop 10 mm of wire at each end")
+  expect text.words().filter(word => word is "Wire" | "Loop" | "Name") == ["Name", "Wire", "Loop"]
   expect not screen_after("{down}\r").text().contains("Loop")
 }
 
 test "a loop that's entered can be undone and redone" {
   (start, loop_length) = (studio_with(pair(wire: 6)), each(1, 10, 1000))
   keys = enter_loop("{loop_length}")
-  expect after(keys + each("", "uU"), start).0.studio.mobile
+  expect studio_after(keys + each("", "uU"), start).mobile
     == pair(wire: 6, loop_length: loop_length)
-  expect after(keys + each("u", enter_loop("0")), start).0.studio.value == start
+  expect studio_after(keys + each("u", enter_loop("0")), start) == start
 }
 
 test "a rod's card refuses a loop that's out of range, and stays open" {
@@ -376,9 +343,9 @@ test "a new rod starts with the loop of the rod that it hangs from, or else 0" {
   )
 
   start = studio_with(pair(wire: 6, loop_length: 10))
-  expect after(keys, start).0.mode is :measuring(open) and open.text(:loop_length) == "{expected}"
+  expect app_after(keys, start).mode is :measuring(open) and open.text(:loop_length) == "{expected}"
 
-  made = after("{keys}\r90\r", start).0.studio
+  made = studio_after("{keys}\r90\r", start)
   expect made.rod("Rod 1").loop_length == expected and made.rod("Bar").loop_length == 10
 }
 
@@ -399,8 +366,8 @@ test "a loop outlasts every change that isn't to its own field" {
   )
 
   start = studio_with(pair(wire: 6, loop_length: 10), [rod("Spare", 100, [], loop_length: 20)])
-  changed = after(keys, start).0.studio
-  expect changed.value != start
+  changed = studio_after(keys, start)
+  expect changed != start
   expect changed.rod("Bar").loop_length == 10 and changed.rod("Spare").loop_length == 20
 }
 
@@ -428,7 +395,7 @@ test "a drop that's canceled or left as it was is nothing to undo" {
 
 test "setting the drop leaves the selection where it was, even on a heading" {
   line = each(0..=8)
-  (app, _) = after("{up}{down.repeat(line)}d500\r")
+  app = app_after("{up}{down.repeat(line)}d500\r")
   expect app.selected == line and app.studio.drop == 500 and app.mode is :browsing
 }
 
@@ -460,19 +427,19 @@ test "k keeps to the drop that was typed, and the outline has the longer rod's b
 
 test "k on a lower rod, or one of its shapes, goes no higher, in the mobile or the pile" {
   keys = "{each("", "t")}{down.repeat(each(2..=4))}"
-  expect after("{keys}k", studio_with(beam(pair()))).0.studio.value
-    == after(keys, studio_with(beam(pair(sun_string: 185)))).0.studio.value
+  expect studio_after("{keys}k", studio_with(beam(pair())))
+    == studio_after(keys, studio_with(beam(pair(sun_string: 185))))
 }
 
 test "a string that's made 5 mm and then lowered further counts once" {
   start = studio_with(rod("Top", 30, [(0, shape("A", string: 1)), (30, shape("B", string: 1))]))
-  expect after("k", start).0.notice == "Cleared Top: 2 strings and 0 rods grew. Press u to undo."
+  expect notice_after("k", start) == "Cleared Top: 2 strings and 0 rods grew. Press u to undo."
 }
 
 test "a second k has nothing to clear, and one u takes the first back" {
   start = studio_with(each(pair(), beam(pair(60))))
-  expect after("kk", start).0.notice.starts_with("There's nothing to clear")
-  expect after("kku", start).0.studio.value == start
+  expect notice_after("kk", start).starts_with("There's nothing to clear")
+  expect studio_after("kku", start) == start
   expect studio_after("+ukU") == studio_after("+")
 }
 
@@ -498,8 +465,8 @@ test "a refusal says why, and leaves undo and redo as they were" {
 
   (app, frame) = after("k", start)
   expect frame.text().contains(message) and app.studio.value == start
-  expect after("ku", start).0.notice == "There's nothing to undo."
-  expect after("+ukU", start).0.studio.value == after("+", start).0.studio.value
+  expect notice_after("ku", start) == "There's nothing to undo."
+  expect studio_after("+ukU", start) == studio_after("+", start)
 }
 
 // Arm passes under Star, whose bottom is 200 mm below Beam.
@@ -538,8 +505,7 @@ test "a rod needs 5 mm between its rings and those of the rod that it hangs from
   expect messages(low_under_top(string))
     == ["Low could strike Top: it hangs only {string} mm below it."]
   expect messages(low_under_top(45)).is_empty()
-  expect after("k", studio_with(low_under_top(string))).0.studio.value
-    == studio_with(low_under_top(45))
+  expect studio_after("k", studio_with(low_under_top(string))) == studio_with(low_under_top(45))
 }
 
 test "k names the length that the rings need, if the drop doesn't allow it" {
@@ -552,14 +518,11 @@ test "k names the length that the rings need, if the drop doesn't allow it" {
 
 test "k says so if there's no rod" {
   expect notice_after("{down.repeat(5)}k") == "There's no rod here to clear."
-  expect after("k", Studio.new()).0.notice == "There's no rod here to clear."
+  expect notice_after("k", Studio.new()) == "There's no rod here to clear."
   expect notice_after("{down.repeat(6)}k") == "There's no rod to clear: Fin isn't on one."
-  expect after(each("k", "{up}k"), studio_with(shape("Sun"))).0.notice
+  expect notice_after(each("k", "{up}k"), studio_with(shape("Sun")))
     == "There's no rod to clear: Sun isn't on one."
 }
-
-// The screen's words in one line, so that a message reads the same wherever it wraps.
-fn unwrapped(frame: Frame) -> Text { frame.text().replace("│", " ").words().list().join(" ") }
 
 const left_leaf = "Large hammered copper leaf, left"
 const right_leaf = "Large hammered copper leaf, right"
@@ -588,12 +551,6 @@ fn wordy_name(edit rng: random.Rng, last: Str) -> Text {
   "{name} {last}"
 }
 
-fn screen_at(columns: Int, keys: Str, edit app: App) -> Frame {
-  var session = ui.Session.new((columns, 24))
-  session.send_keys(keys)
-  render(edit session, edit app)
-}
-
 fn model_wrap(message: Str, columns: Int) -> List<Text> {
   wrapping.at_spaces(message, F64(columns), part => F64(tui.display_width(part)))
 }
@@ -608,12 +565,23 @@ fn shows(lines: [Text], message: Str, columns: Int) -> Bool {
     and whole[2].starts_with(lines[2].trim_suffix("…").trim())
 }
 
-// The lines inside the warnings' box that aren't blank, and those between that box and the keys.
-fn warning_and_status_lines(frame: Frame) -> (List<Text>, List<Text>) {
+// The screen's lines, without their borders, from the first inside the warnings' box.
+fn lines_from_warnings(frame: Frame) -> List<Text> {
   lines = frame.text().lines().map(line => copy line.trim_prefix("│").trim_suffix("│").trim())
   title = lines.find_where(line => line.contains(" warning")) else panic("the box has a title")
+  copy lines[title + 1..]
+}
+
+// The lines inside the warnings' box that aren't blank.
+fn warning_lines(frame: Frame) -> List<Text> {
+  lines_from_warnings(frame)[..3].filter(line => not line.is_empty())
+}
+
+// The lines between that box and the keys.
+fn status_lines(frame: Frame) -> List<Text> {
+  lines = lines_from_warnings(frame)
   keys = lines.find_last_where(line => line.contains("space ")) else panic("the keys are listed")
-  (lines[title + 1..title + 4].filter(line => not line.is_empty()), copy lines[title + 5..keys])
+  copy lines[4..keys]
 }
 
 test "whatever the names, a message shows whole if three lines can hold it" (seed: Seed) {
@@ -626,8 +594,9 @@ test "whatever the names, a message shows whole if three lines can hold it" (see
     ("{down}x", "Deleted {one}. Press u to undo."),
   )
 
-  var app = App.new(studio_with(pair(wire: 6, sun_name: one, moon_name: other, moon_at: 0)))
-  expect shows(warning_and_status_lines(screen_at(columns, keys, edit app)).1, message, columns)
+  start = studio_with(pair(wire: 6, sun_name: one, moon_name: other, moon_at: 0))
+  (_, frame) = after(keys, start, columns)
+  expect shows(status_lines(frame), message, columns)
 }
 
 test "whatever the names, the first warning shows, and then others until one doesn't fit whole" (
@@ -638,10 +607,9 @@ test "whatever the names, the first warning shows, and then others until one doe
     hung.push((45 + index, shape(wordy_name(edit rng, "{index}"))))
   }
 
-  var app = App.new(studio_with(rod("Top", 100, hung)))
   (columns, row) = (60 + rng.below(90), rng.below(hung.size))
-  frame = screen_at(columns, down.repeat(row + 1), edit app)
-  (all, shown) = (app.review.warnings, warning_and_status_lines(frame).0)
+  (app, frame) = after(down.repeat(row + 1), studio_with(rod("Top", 100, hung)), columns)
+  (all, shown) = (app.review.warnings, warning_lines(frame))
   expect frame.text().contains(" {all.size} warning")
 
   listed =
@@ -664,9 +632,9 @@ test "whatever its length, script or depth, a name in the outline shows both end
     piece = rod("Arm {tier}", 200, [(0, shape("Leaf {tier}")), (9, piece)])
   }
 
-  var app = App.new(studio_with(piece))
-  app.selected = 1 + 2 * tiers
-  line = selected_line(screen_at(80, "", edit app))
+  var window = Window(studio_with(piece))
+  window.app.selected = 1 + 2 * tiers
+  line = selected_line(window.screen())
   expect line.contains("AZ") and line.contains("YB ")
   expect line.contains(name) or line.cut_text("AZ").1?.contains("…") == true
 }
@@ -685,11 +653,6 @@ test "the sheet that c shows has the warnings of the arrangement as it is now" {
   expect screen_after("{shortened}c\x1b{"u".repeat(35)}c")
     .text()
     .contains("Every piece swings clear")
-}
-
-fn sheet_after(keys: Str, start: Studio) -> Text {
-  :reading(lines) = copy after("{keys}c", start).0.mode else panic("the sheet is open")
-  lines.value.join("\n")
 }
 
 test "the sheet's cut length follows the rod's length" {
@@ -735,30 +698,28 @@ test "the whole list of keys fits 80 by 24" {
 }
 
 test "whatever keys are pressed, undo leads back to the start" (choices: List<u8>) {
-  var app = App.new(stocked()), session = ui.Session.new((80, 24))
-  _ = render(edit session, edit app)
+  var window = Window()
+  _ = window.screen()
   for choice in choices.first_items(60) {
-    events = session.active_events()
-    session.send_event(events[choice % events.size])
-    _ = render(edit session, edit app)
+    events = window.session.active_events()
+    _ = window.send(events[choice % events.size])
   }
 
-  for _ in choices { app.undo() }
-  expect app.studio.value == stocked()
+  for _ in choices { window.app.undo() }
+  expect window.app.studio.value == stocked()
 }
 
 // Redo is let off, since it only repeats what was answered.
 test "whatever keys are pressed, only a yes takes more than one piece" (seed: Seed) {
-  var app = App.new(stocked()), session = ui.Session.new((80, 24))
-  var frame = render(edit session, edit app), rng = random.new(seed)
+  var window = Window()
+  var frame = window.screen(), rng = random.new(seed)
   for _ in 0..40 {
-    events = session.active_events()
-    (event, count) = (events[rng.below(events.size)], app.studio.all().size)
+    events = window.session.active_events()
+    (event, count) = (events[rng.below(events.size)], window.app.studio.all().size)
     is_yes = event is :key(:char('y'), :plain) and frame.text().contains(" below it?")
-    session.send_event(event)
-    frame = render(edit session, edit app)
+    frame = window.send(event)
     if not is_yes and event is not :key(:char('U'), :plain) {
-      expect app.studio.all().size >= count - 1
+      expect window.app.studio.all().size >= count - 1
     }
   }
 }
@@ -772,17 +733,15 @@ test "only y, n or Escape answers the question about deleting" {
 }
 
 test "no key on any screen quits a changed example, unless it answers the question" {
-  var app = App.new(stocked()), session = ui.Session.new((80, 24))
-  app.saving = :scratch
-  session.send_keys("+{each("", " ", "s", "c", "?", "z", "x")}")
-  _ = render(edit session, edit app)
-  events = session.active_events()
-  session.send_event(events[each(0..events.size)])
-  _ = render(edit session, edit app)
-  expect not session.has_quit()
+  var window = Window()
+  window.app.saving = :scratch
+  _ = window.press("+{each("", " ", "s", "c", "?", "z", "x")}")
+  events = window.session.active_events()
+  _ = window.send(events[each(0..events.size)])
+  expect not window.session.has_quit()
 }
 
 test "a screen of any size can be drawn" (columns: u8, rows: u8) {
-  var app = App.new(stocked()), session = ui.Session.new((Int(columns), Int(rows)))
-  expect render(edit session, edit app).rows == rows
+  var window = Window(stocked(), columns, rows)
+  expect window.screen().rows == rows
 }
