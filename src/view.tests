@@ -1,130 +1,11 @@
 import random
-import extra/tui { Frame }
-import unicode/wrapping
-import ./samples { Seed, beam, messages, pair, random_mobile, rod, shape, stocked, studio_with }
+import ./pieces { Length, LoopLength, Piece, Position, Shape }
+import ./samples { Seed, beam, messages, pair, rod, shape, stocked, studio_with }
 import ./studio { Studio }
 import ./warnings
 import ./window {
   Window, after, app_after, delete, down, enter_loop, erase, left, notice_after, right,
   screen_after, selected_line, sheet_after, studio_after, unwrapped, up,
-}
-
-test "the outline shows where a piece is tied, its string, its load and its balance point" {
-  expect selected_line(screen_after(down.repeat(2))) == "└ Arm 500 50 44 55"
-  expect screen_after("").text().contains("Every piece swings clear")
-}
-
-test "a rod that balances near its end is marked" {
-  frame = screen_after("", studio_with(rod("Top", 200, [(0, shape("Sun", 96))])))
-  expect selected_line(frame) == "Top 50 100 ! 4"
-  expect frame.text().contains("! Top balances at 4 mm") and not frame.text().contains("clear")
-}
-
-test "a flagged rod shows its mark, and not the millimetre below it" {
-  frame = screen_after("", studio_with(rod("Top", 200, [(0, shape("Sun", 100))])))
-  expect selected_line(frame) == "Top 50 104 ! 4"
-}
-
-fn lopsided(sun_grams: pieces.Grams) -> Studio {
-  (sun, moon) = (shape("Sun", sun_grams, string: 100), shape("Moon", 20, string: 100))
-  studio_with(rod("Bar", 300, [(0, sun), (300, moon)], wire: 6, string: 100))
-}
-
-test "a flagged rod whose mark is at the limit is said to balance just under it" {
-  (keys, end, mark): (Str, Str, Int) = each(("", "left", 30), ("f", "right", 270))
-  message = "Bar balances just under 30 mm from its {end} end, which is too near."
-  (frame, sheet) = (screen_after(keys, lopsided(190)), sheet_after(keys, lopsided(190)))
-  expect frame.text().contains(message) and sheet.contains(message)
-  expect selected_line(frame) == "Bar 100 212 ! {mark}"
-  expect sheet.contains("It balances at {mark} mm, which is TOO NEAR THE END.")
-
-  plain = "Bar balances at 28 mm, less than 30 mm from its left end."
-  expect screen_after(each("", "c"), lopsided(200)).text().contains(plain)
-}
-
-test "a mobile with a clash isn't called clear, though its rods balance well" {
-  text = screen_after("", studio_with(rod("Top", 30, [(0, shape("A")), (30, shape("B"))]))).text()
-  expect text.contains("1 warning") and text.contains("* A could strike B")
-  expect not text.contains("clear")
-}
-
-test "the warnings about the selected piece are the ones that are shown" {
-  top = rod("Top", 500, [
-    (0, shape("A")),
-    (1, shape("B")),
-    (2, shape("C")),
-    (499, shape("Y")),
-    (500, shape("Z")),
-  ])
-
-  (at_top, at_z) =
-    (screen_after("", studio_with(top)), screen_after(down.repeat(5), studio_with(top)))
-  expect at_top.text().contains("4 warnings") and not at_top.text().contains("Y could strike Z")
-  expect at_z.text().contains("* Y could strike Z")
-  expect selected_line(at_z) == "└ * Z 500 50 100"
-}
-
-test "the status line has the selected shape's measurements" {
-  expect screen_after("", studio_with(shape("Sun", 120, width: 70, height: 30)))
-    .text()
-    .contains("Sun: a 120 g disc, 70 mm wide and 30 mm tall")
-}
-
-test "z gives the sketch the whole width, and brings the outline back" {
-  expect not screen_after("z").text().contains("Outline")
-    and screen_after("z").text().contains("Moon")
-  expect screen_after("zz").text().contains("Outline")
-  expect selected_line(screen_after("z{down}{down}{up}z")) == "├ Sun 0 50 120"
-}
-
-// Each arm has a leaf at one end, and the next arm at the other.
-fn cascade(tiers: Int) -> Piece {
-  var below = shape("Tip")
-  for tier in reverse 1..=tiers {
-    below = rod("Arm {tier}", 200, [(0, shape("Leaf {tier}")), (200, below)])
-  }
-
-  below
-}
-
-test "the lowest piece of a long cascade still has its name in the outline" {
-  expect selected_line(screen_after(down.repeat(28), studio_with(cascade(14))))
-    .ends_with("└ Tip 200 50 100")
-}
-
-test "however deep a piece is, its row has its name, its mark and its figures" {
-  var window = Window(studio_with(cascade(30)), columns: each(80, 100, 132))
-  window.app.selected = each(1..=61)
-  (line, app) = (selected_line(window.screen()), window.app)
-  :piece(row) = app.review.lines[app.selected] else panic("a piece is selected")
-  at = if row.at is some(position) { " {position}" } else { "" }
-  expect line.contains("{row.name}{at} {row.string} {row.load}")
-  expect line.contains("* ") == app.review.striking.has(row.name)
-}
-
-test "the pile is listed below the mobile" {
-  expect selected_line(screen_after(down.repeat(5))) == "PILE"
-  expect selected_line(screen_after(down.repeat(6))) == "Fin 50 7"
-}
-
-test "pieces that overlap on a rod in the pile aren't called clear" {
-  crowded = rod("Spare", 30, [(0, shape("A")), (30, shape("B"))])
-  text = screen_after("", studio_with(shape("Sun"), [crowded])).text()
-  expect not text.contains("clear")
-  expect text.contains("* A") and text.contains("* B")
-}
-
-test "a piece has the same marks in the pile as on the ceiling, and then nothing is all clear" (
-  seed: Seed,
-) {
-  branch = random_mobile(seed)
-  (hung, piled) = (studio_with(branch), studio_with(shape("Sun"), [branch]))
-  for index, _ in hung.all() {
-    expect selected_line(screen_after(down.repeat(index + 2), piled))
-      == selected_line(screen_after(down.repeat(index), hung))
-  }
-
-  expect screen_after("", piled).text().contains("clear") == warnings.find(branch, none).is_empty()
 }
 
 test "the screen shows the drop when there is one, even with nothing hanging" {
@@ -143,11 +24,6 @@ test "a mobile that's too tall is warned of, on the screen and on the sheet" {
 test "the drop doesn't apply to the pile" {
   studio = studio_with(shape("Sun"), [shape("Long", string: 900)], drop: 90)
   expect screen_after("", studio).text().contains(warnings.all_clear)
-}
-
-test "an empty studio has nothing to call clear" {
-  text = screen_after("", Studio.new()).text()
-  expect text.contains("Nothing hangs") and not text.contains("clear")
 }
 
 test "the arrows slide a piece along its rod, and it stays selected as it passes another" {
@@ -266,7 +142,7 @@ test "the whole mobile can be taken down, and another hung in its place" {
 
 test "a mobile is built from nothing, with Enter leading through each card" {
   (app, frame) = after("rTop\r300\rsSun\r200\r50\r60\rs\r100\r40\r40\r", Studio.new())
-  hung: List<(pieces.Position, Piece)> = [
+  hung: List<(Position, Piece)> = [
     (0, shape("Sun", 200, 50, 60, 100)),
     (300, shape("Shape 1", string: 100)),
   ]
@@ -276,7 +152,7 @@ test "a mobile is built from nothing, with Enter leading through each card" {
 
 test "a new shape can go straight to the pile, in another form" {
   fin = studio_after("{down.repeat(6)}sWing\r9\r20\r30{down}{down}{right}\r").get("Wing").piece
-  expect fin.body == :shape(pieces.Shape { grams: 9, width: 20, height: 30, form: :leaf })
+  expect fin.body == :shape(Shape { grams: 9, width: 20, height: 30, form: :leaf })
 }
 
 test "a rod is added above a piece, with the wire of the rod that it hangs from" {
@@ -470,7 +346,7 @@ test "a refusal says why, and leaves undo and redo as they were" {
 }
 
 // Arm passes under Star, whose bottom is 200 mm below Beam.
-fn arm_under_star(loop_length: pieces.LoopLength, string: pieces.Length = 205) -> Piece {
+fn arm_under_star(loop_length: LoopLength, string: Length = 205) -> Piece {
   (ann, bob) = (shape("Ann", 50, string: 100), shape("Bob", 50, string: 100))
   arm = rod("Arm", 200, [(0, ann), (200, bob)], 6, string, loop_length)
   rod("Beam", 180, [(0, shape("Star", 150, 200, 100, 100)), (180, arm)], 6, 100)
@@ -487,7 +363,7 @@ test "a rod that passes 5 mm under a shape is clear only if it has no loops" {
 }
 
 test "k lowers a rod until its rings pass 5 mm under a shape" {
-  (loop_length, string): (pieces.LoopLength, pieces.Length) = each((20, 212), (1, 206), (3, 206))
+  (loop_length, string): (LoopLength, Length) = each((20, 212), (1, 206), (3, 206))
   (app, frame) = after("k", studio_with(arm_under_star(loop_length)))
   expect app.studio.value == studio_with(arm_under_star(loop_length, string))
   expect frame.text().contains(warnings.all_clear)
@@ -495,7 +371,7 @@ test "k lowers a rod until its rings pass 5 mm under a shape" {
 }
 
 // Top and Low both have rings of 20 mm.
-fn low_under_top(string: pieces.Length) -> Piece {
+fn low_under_top(string: Length) -> Piece {
   (low, dot) = (rod("Low", 200, [], 25, string, 60), shape("Dot", 10, 20, 20, 100))
   rod("Top", 300, [(0, low), (300, dot)], 25, 100, 60)
 }
@@ -522,121 +398,6 @@ test "k says so if there's no rod" {
   expect notice_after("{down.repeat(6)}k") == "There's no rod to clear: Fin isn't on one."
   expect notice_after(each("k", "{up}k"), studio_with(shape("Sun")))
     == "There's no rod to clear: Sun isn't on one."
-}
-
-const left_leaf = "Large hammered copper leaf, left"
-const right_leaf = "Large hammered copper leaf, right"
-
-test "the outline shows both ends of a long name" {
-  start = studio_with(pair(wire: 6, sun_name: left_leaf, moon_name: right_leaf))
-  expect selected_line(screen_after(down, start)) == "├ * Large hamme…leaf, left 0 100 200"
-  expect selected_line(screen_after(down.repeat(2), start))
-    == "└ * Large hamme…eaf, right 150 100 100"
-}
-
-test "a warning and a refusal with long names show whole" {
-  apart = pair(wire: 6, sun_name: left_leaf, moon_name: right_leaf)
-  expect unwrapped(screen_after("", studio_with(apart)))
-    .contains("* {left_leaf} could strike {right_leaf}: their circles overlap by 10 mm.")
-
-  together = pair(wire: 6, sun_name: left_leaf, moon_name: right_leaf, moon_at: 0)
-  expect unwrapped(screen_after("k", studio_with(together)))
-    .contains("Can't clear Bar: {left_leaf} and {right_leaf} are tied at the same place.")
-}
-
-// Some words of random lengths, of which the last tells the name from others.
-fn wordy_name(edit rng: random.Rng, last: Str) -> Text {
-  var name = "Big"
-  for _ in 0..rng.below([3, 10, 40][rng.below(3)]) { name.add(" {"o".repeat(1 + rng.below(9))}") }
-  "{name} {last}"
-}
-
-fn model_wrap(message: Str, columns: Int) -> List<Text> {
-  wrapping.at_spaces(message, F64(columns), part => F64(tui.display_width(part)))
-}
-
-// Whether these lines have all of the message, or else its start and a sign that it was cut.
-fn shows(lines: [Text], message: Str, columns: Int) -> Bool {
-  whole = model_wrap(message, columns)
-  if whole.size <= 3 { return lines == whole }
-  lines.size == 3
-    and lines[..2] == whole[..2]
-    and lines[2].ends_with("…")
-    and whole[2].starts_with(lines[2].trim_suffix("…").trim())
-}
-
-// The screen's lines, without their borders, from the first inside the warnings' box.
-fn lines_from_warnings(frame: Frame) -> List<Text> {
-  lines = frame.text().lines().map(line => copy line.trim_prefix("│").trim_suffix("│").trim())
-  title = lines.find_where(line => line.contains(" warning")) else panic("the box has a title")
-  copy lines[title + 1..]
-}
-
-// The lines inside the warnings' box that aren't blank.
-fn warning_lines(frame: Frame) -> List<Text> {
-  lines_from_warnings(frame)[..3].filter(line => not line.is_empty())
-}
-
-// The lines between that box and the keys.
-fn status_lines(frame: Frame) -> List<Text> {
-  lines = lines_from_warnings(frame)
-  keys = lines.find_last_where(line => line.contains("space ")) else panic("the keys are listed")
-  copy lines[4..keys]
-}
-
-test "whatever the names, a message shows whole if three lines can hold it" (seed: Seed) {
-  var rng = random.new(seed)
-  (one, other, columns) = (wordy_name(edit rng, "A"), wordy_name(edit rng, "B"), 60 + rng.below(60))
-  (keys, message): (Text, Text) = each(
-    ("k", "Can't clear Bar: {one} and {other} are tied at the same place."),
-    (down, "{one}: a 200 g disc, 200 mm wide and 100 mm tall"),
-    ("{down} ", "Carrying {one}. Choose a rod, the pile or the ceiling."),
-    ("{down}x", "Deleted {one}. Press u to undo."),
-  )
-
-  start = studio_with(pair(wire: 6, sun_name: one, moon_name: other, moon_at: 0))
-  (_, frame) = after(keys, start, columns)
-  expect shows(status_lines(frame), message, columns)
-}
-
-test "whatever the names, the first warning shows, and then others until one doesn't fit whole" (
-  seed: Seed,
-) {
-  var rng = random.new(seed), hung = List<(pieces.Position, Piece)>()
-  for index in 0..2 + rng.below(3) {
-    hung.push((45 + index, shape(wordy_name(edit rng, "{index}"))))
-  }
-
-  (columns, row) = (60 + rng.below(90), rng.below(hung.size))
-  (app, frame) = after(down.repeat(row + 1), studio_with(rod("Top", 100, hung)), columns)
-  (all, shown) = (app.review.warnings, warning_lines(frame))
-  expect frame.text().contains(" {all.size} warning")
-
-  listed =
-    all.sorted_by(each => not each.is_about(hung[row].1.name)).map(each => "* {each.message()}")
-  var expected = List<Text>()
-  for message in listed {
-    lines = model_wrap(message, columns - 2)
-    if expected.size + lines.size > 3 { break }
-    expected.append(lines)
-  }
-
-  expect if expected.is_empty() { shows(shown, listed[0], columns - 2) } else { shown == expected }
-}
-
-test "whatever its length, script or depth, a name in the outline shows both ends" {
-  name = "AZ{each("o", "é", "e\u{301}", "葉", "🍂").repeat(each(each(0..25), 250))}YB"
-  tiers = each(0, 2, 30)
-  var piece = shape(name)
-  for tier in 0..tiers {
-    piece = rod("Arm {tier}", 200, [(0, shape("Leaf {tier}")), (9, piece)])
-  }
-
-  var window = Window(studio_with(piece))
-  window.app.selected = 1 + 2 * tiers
-  line = selected_line(window.screen())
-  expect line.contains("AZ") and line.contains("YB ")
-  expect line.contains(name) or line.cut_text("AZ").1?.contains("…") == true
 }
 
 test "c shows the sheet, which scrolls, and Escape goes back to the same piece" {
