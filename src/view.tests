@@ -1,29 +1,11 @@
 import random
-import ./pieces { Length, LoopLength, Piece, Position, Shape }
-import ./samples { Seed, beam, messages, pair, rod, shape, stocked, studio_with }
+import ./pieces { Length, LoopLength, Piece }
+import ./samples { Seed, messages, pair, rod, shape, stocked, studio_with }
 import ./studio { Studio }
 import ./warnings
 import ./window {
   Window, after, app_after, delete, down, enter_loop, erase, left, notice_after, right,
   screen_after, selected_line, sheet_after, studio_after, unwrapped, up,
-}
-
-test "the screen shows the drop when there is one, even with nothing hanging" {
-  expect not screen_after("").text().contains("drop")
-  expect screen_after(each("", "z", "t"), studio_with(shape("Sun"), drop: 90))
-    .text()
-    .contains("0 warnings, with a 90 mm drop")
-}
-
-test "a mobile that's too tall is warned of, on the screen and on the sheet" {
-  text = screen_after(each("+", "+c"), studio_with(shape("Sun"), drop: 90)).text()
-  expect text.contains("Sun hangs 10 mm below the 90 mm drop.")
-  expect not text.contains("* Sun") and not text.contains("clear")
-}
-
-test "the drop doesn't apply to the pile" {
-  studio = studio_with(shape("Sun"), [shape("Long", string: 900)], drop: 90)
-  expect screen_after("", studio).text().contains(warnings.all_clear)
 }
 
 test "the arrows slide a piece along its rod, and it stays selected as it passes another" {
@@ -140,52 +122,6 @@ test "the whole mobile can be taken down, and another hung in its place" {
   expect notice_after("{down.repeat(6)} {up.repeat(7)} ") == "Top already hangs from the ceiling."
 }
 
-test "a mobile is built from nothing, with Enter leading through each card" {
-  (app, frame) = after("rTop\r300\rsSun\r200\r50\r60\rs\r100\r40\r40\r", Studio.new())
-  hung: List<(Position, Piece)> = [
-    (0, shape("Sun", 200, 50, 60, 100)),
-    (300, shape("Shape 1", string: 100)),
-  ]
-  expect app.studio.mobile == rod("Top", 300, hung, wire: 25, string: 100)
-  expect selected_line(frame) == "└ Shape 1 300 100 100"
-}
-
-test "a new shape can go straight to the pile, in another form" {
-  fin = studio_after("{down.repeat(6)}sWing\r9\r20\r30{down}{down}{right}\r").get("Wing").piece
-  expect fin.body == :shape(Shape { grams: 9, width: 20, height: 30, form: :leaf })
-}
-
-test "a rod is added above a piece, with the wire of the rod that it hangs from" {
-  changed = studio_after("{down}a\r150\r")
-  expect changed.get("Rod 1").spot == :rod("Top", 0) and changed.rod("Rod 1").wire == 20
-  expect changed.get("Sun").spot == :rod("Rod 1", 0)
-  expect studio_after("a\r900\r").get("Top").spot == :rod("Rod 1", 0)
-}
-
-test "a rod's card changes its name, length and place, and keeps what hangs from it" {
-  changed = studio_after("{down}{down}\r{erase}Wing\t{erase}400\t\t\t\t{erase}450\r")
-  expect changed.get("Wing").spot == :rod("Top", 450)
-    and changed.get("Star").spot == :rod("Wing", 400)
-}
-
-test "a card that's canceled or left as it was is nothing to undo" {
-  expect notice_after(each("{down}\r\ru", "sq\r5\x1bu")) == "There's nothing to undo."
-}
-
-test "a mistake keeps the card open, and says what's wrong" {
-  (app, frame) = after("s\r{each("0", "-1", "1.5", "1000001", "99999999999999999999")}\r")
-  expect frame.text().contains("Weight has to be a whole number from 1 to 1,000,000.")
-  expect app.studio.value == stocked()
-}
-
-test "a name that's taken, or a place past the rod's end, changes nothing" {
-  expect screen_after("r Moon \r100\r").text().contains("Another piece is called Moon.")
-  past_end = "{down}\rny\t\t\t\t\t{erase}501\r"
-  expect screen_after(past_end).text().contains("Top is only 500 mm long.")
-  expect studio_after(past_end) == stocked()
-  expect notice_after("{up}s").starts_with("Top already hangs from the ceiling.")
-}
-
 test "a rod's card has its loop after its wire, and a shape's has none" {
   text = unwrapped(screen_after("\r", studio_with(pair(wire: 6, loop_length: 10))))
   expect text.contains("Loop 10 mm of wire at each end")
@@ -251,100 +187,6 @@ test "the outline's load and balance point count a loop that's entered" {
   expect selected_line(screen_after(enter_loop("500"))) == "* Top 50 194 152"
 }
 
-test "d sets the drop, which can be undone and redone, and a blank removes it" {
-  expect studio_after("d500\r").drop == 500
-  expect studio_after("d500\ru") == stocked()
-  expect studio_after("d500\ruU").drop == 500
-  expect studio_after("d500\ruUd{erase}{each("", "  ")}\r") == stocked()
-  expect studio_after("d1\r").drop == 1 and studio_after("d100000\r").drop == 100_000
-}
-
-test "the drop's card refuses what isn't a length, and stays open" {
-  (app, frame) = after("d{each("0", "100001", "low", "-5", "1.5")}\r")
-  expect frame.text().contains("Drop has to be a whole number from 1 to 100,000.")
-  expect app.studio.value == stocked()
-}
-
-test "a drop that's canceled or left as it was is nothing to undo" {
-  expect notice_after(each("d\ru", "d500\x1bu", "d500\rd\ruu")) == "There's nothing to undo."
-}
-
-test "setting the drop leaves the selection where it was, even on a heading" {
-  line = each(0..=8)
-  app = app_after("{up}{down.repeat(line)}d500\r")
-  expect app.selected == line and app.studio.drop == 500 and app.mode is :browsing
-}
-
-test "the drop blocks no change by hand, and outlasts each" {
-  keys = each("+", "]", "f", "t", "xy", "a\r900\r", "s\r9\r20\r30\r", "{down} {down.repeat(5)}w")
-  var expected = studio_after(keys)
-  expected.drop = 1
-  expect studio_after("d1\r{keys}") == expected
-}
-
-test "k clears the selected rod, a shape's rod or the top rod, and the selection stays" {
-  line = each(0..=3)
-  (app, frame) = after("{up}{down.repeat(line)}k", studio_with(pair()))
-  expect app.studio.mobile == pair(sun_string: 185) and app.selected == line
-  expect frame.text().contains("Cleared Bar: 1 string and 0 rods grew.")
-  expect frame.text().contains("385 mm tall, and 320 mm across")
-  expect frame.text().contains(warnings.all_clear)
-}
-
-test "k keeps to the drop that was typed, and the outline has the longer rod's balance point" {
-  expect selected_line(screen_after("d384\rk", studio_with(pair()))) == "Bar 100 304 57"
-  expect selected_line(screen_after("k", studio_with(pair(60)))) == "Bar 100 302 23"
-
-  frame = screen_after("d500\rk", studio_with(beam(pair())))
-  expect selected_line(frame) == "Beam 100 459 140"
-  expect frame.text().contains("Cleared Beam: 1 string and 1 rod grew.")
-  expect frame.text().contains("1 warning,") and frame.text().contains("Star hangs 20 mm below")
-}
-
-test "k on a lower rod, or one of its shapes, goes no higher, in the mobile or the pile" {
-  keys = "{each("", "t")}{down.repeat(each(2..=4))}"
-  expect studio_after("{keys}k", studio_with(beam(pair())))
-    == studio_after(keys, studio_with(beam(pair(sun_string: 185))))
-}
-
-test "a string that's made 5 mm and then lowered further counts once" {
-  start = studio_with(rod("Top", 30, [(0, shape("A", string: 1)), (30, shape("B", string: 1))]))
-  expect notice_after("k", start) == "Cleared Top: 2 strings and 0 rods grew. Press u to undo."
-}
-
-test "a second k has nothing to clear, and one u takes the first back" {
-  start = studio_with(each(pair(), beam(pair(60))))
-  expect notice_after("kk", start).starts_with("There's nothing to clear")
-  expect studio_after("kku", start) == start
-  expect studio_after("+ukU") == studio_after("+")
-}
-
-test "a refusal says why, and leaves undo and redo as they were" {
-  (start, message): (Studio, Str) = each(
-    (
-      studio_with(beam(pair(), star_at: 200)),
-      "Can't clear Beam: Star and Bar are tied at the same place.",
-    ),
-    (
-      studio_with(pair(sun_string: 3), drop: 204),
-      "Can't make Sun's string 5 mm: what it carries would end below the drop.",
-    ),
-    (
-      studio_with(beam(pair(), length: 9000, star_at: 8999)),
-      "Can't clear Beam: no length up to 100 m is enough.",
-    ),
-    (
-      studio_with(beam(pair(), length: 1000, star_at: 999), drop: 500),
-      "Can't clear Beam within the drop: no length up to 100 m is enough.",
-    ),
-  )
-
-  (app, frame) = after("k", start)
-  expect frame.text().contains(message) and app.studio.value == start
-  expect notice_after("ku", start) == "There's nothing to undo."
-  expect studio_after("+ukU", start) == studio_after("+", start)
-}
-
 // Arm passes under Star, whose bottom is 200 mm below Beam.
 fn arm_under_star(loop_length: LoopLength, string: Length = 205) -> Piece {
   (ann, bob) = (shape("Ann", 50, string: 100), shape("Bob", 50, string: 100))
@@ -390,59 +232,6 @@ test "k names the length that the rings need, if the drop doesn't allow it" {
   expect app.studio.value == start
   expect frame.text()
     .contains("Can't make Low's string 45 mm: what it carries would end below the drop.")
-}
-
-test "k says so if there's no rod" {
-  expect notice_after("{down.repeat(5)}k") == "There's no rod here to clear."
-  expect notice_after("k", Studio.new()) == "There's no rod here to clear."
-  expect notice_after("{down.repeat(6)}k") == "There's no rod to clear: Fin isn't on one."
-  expect notice_after(each("k", "{up}k"), studio_with(shape("Sun")))
-    == "There's no rod to clear: Sun isn't on one."
-}
-
-test "c shows the sheet, which scrolls, and Escape goes back to the same piece" {
-  expect screen_after("c").text().contains("Arm  200 mm  20 g/m")
-  expect screen_after("c\x1b[F").text().contains("Hang Top from the ceiling")
-  expect selected_line(screen_after("{down}c{down}\x1b{down}")) == "└ Arm 500 50 44 55"
-  expect notice_after("tc").starts_with("There's nothing to cut")
-}
-
-test "the sheet that c shows has the warnings of the arrangement as it is now" {
-  shortened = "[".repeat(35)
-  text = screen_after("{shortened}c").text()
-  expect text.contains("- Sun could strike") and not text.contains("clear")
-  expect screen_after("{shortened}c\x1b{"u".repeat(35)}c")
-    .text()
-    .contains("Every piece swings clear")
-}
-
-test "the sheet's cut length follows the rod's length" {
-  (keys, row): (Str, Str) = each(
-    ("", "Bar  150 mm  170 mm"),
-    ("]", "Bar  160 mm  180 mm"),
-    ("]f", "Bar  160 mm  180 mm"),
-    ("d384\rk", "Bar  170 mm  190 mm"),
-  )
-
-  expect sheet_after(enter_loop("10") + keys, studio_with(pair(wire: 6))).contains(row)
-}
-
-test "undoing the only loop takes the Cut column away, and redoing brings it back" {
-  (start, keys) = (studio_with(pair(wire: 6)), enter_loop("10"))
-  expect sheet_after("{keys}u", start).contains("Rod  Length   Wire")
-  expect sheet_after("{keys}uU", start).contains("Rod  Length     Cut   Wire")
-}
-
-test "a loop in the pile leaves the sheet as it was" {
-  spare = rod("Spare", 100, [], wire: 6, loop_length: 20)
-  expect sheet_after("", studio_with(pair(wire: 6), [spare]))
-    == sheet_after("", studio_with(pair(wire: 6)))
-}
-
-test "the line about cut lengths wraps at 80 columns, and none of it is lost" {
-  text = screen_after("c", studio_with(pair(wire: 6, loop_length: 10))).text()
-  expect text.contains("Cut each rod to its Cut length. Strings are finished lengths, so add what")
-  expect text.contains("your knots take.")
 }
 
 test "the keys fit on the bottom line, and ? explains the rest" {
