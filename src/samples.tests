@@ -53,6 +53,19 @@ pub fn beam(right: Piece, length: Length = 200, star_at: Position = 0) -> Piece 
   rod("Beam", length, [(star_at, star), (length, right)], wire: 25, string: 100)
 }
 
+// Arm passes under Star, whose bottom is 200 mm below Beam.
+pub fn arm_under_star(loop_length: LoopLength, string: Length = 205) -> Piece {
+  (ann, bob) = (shape("Ann", 50, string: 100), shape("Bob", 50, string: 100))
+  arm = rod("Arm", 200, [(0, ann), (200, bob)], 6, string, loop_length)
+  rod("Beam", 180, [(0, shape("Star", 150, 200, 100, 100)), (180, arm)], 6, 100)
+}
+
+// Top and Low both have rings of 20 mm.
+pub fn low_under_top(string: Length) -> Piece {
+  (low, dot) = (rod("Low", 200, [], 25, string, 60), shape("Dot", 10, 20, 20, 100))
+  rod("Top", 300, [(0, low), (300, dot)], 25, 100, 60)
+}
+
 pub fn studio_with(mobile: Piece, pile: [Piece] = [], drop: Length? = none) -> Studio {
   var filled = Studio.new()
   filled.drop = drop
