@@ -227,7 +227,7 @@ def load():
     return list(by_name.values())
 
 
-def check(pieces, drop=None):
+def check_sheet(pieces, drop=None):
     save(pieces, drop)
     sheet = subprocess.run([os.environ["PROGRAM"], "mobile.json", "--print"], capture_output=True, text=True, check=True).stdout
 
@@ -292,7 +292,7 @@ def check_clearing(pieces, drop):
     if drop and rings_break_drop(pieces[0], drop):
         assert [each.entry() for each in cleared] == [each.entry() for each in pieces]
         return
-    check(cleared, drop)
+    check_sheet(cleared, drop)
     assert {each.name: loop(each) for each in cleared if each.rod} == {each.name: loop(each) for each in pieces if each.rod}
     assert all(worst_gap(one, other) is None for index, one in enumerate(cleared) for other in cleared[:index])
     assert not any(too_close_above(each) for each in cleared)
@@ -303,22 +303,63 @@ def check_clearing(pieces, drop):
     assert len(cleared) == len(pieces) and after == before
 
 
-rng = random.Random(1)
-for _ in range(200):
-    check(random_mobile(rng, rng.randint(1, 25), longest=rng.choice([40, 400]), heaviest=300))
-check(random_mobile(rng, 1000, longest=100_000, heaviest=1_000_000))
-check(random_mobile(rng, 1000, longest=100_000, heaviest=1_000_000, is_cascade=True))
-for _ in range(100):
-    check(random_mobile(rng, rng.randint(1, 25), longest=8, heaviest=300), drop=rng.randint(1, 30))
-for per_rod in [2, 3, 10, 99]:
-    for drop in [None, 700, 2500]:
-        check_clearing(ordinary_mobile(rng, 100, per_rod), drop)
-check_clearing(ordinary_mobile(rng, 1000, per_rod=2), drop=None)
-for _ in range(200):
-    check(with_loops(rng, random_mobile(rng, rng.randint(1, 25), longest=rng.choice([40, 400]), heaviest=3000), longest=40))
-for is_cascade in [False, True]:
-    check(with_loops(rng, random_mobile(rng, 1000, longest=100_000, heaviest=1_000_000, is_cascade=is_cascade), longest=1000))
-for per_rod in [2, 3, 10, 99]:
-    for longest, drop in [(1000, 700), (1000, None), (135, 700)]:
-        check_clearing(with_loops(rng, ordinary_mobile(rng, 100, per_rod), longest), drop)
-check_clearing(with_loops(rng, ordinary_mobile(rng, 1000, per_rod=2), longest=1000), drop=None)
+def small_sheets(rng):
+    """The pieces are crowded, so these have every kind of warning but the drop's."""
+    for _ in range(200):
+        check_sheet(random_mobile(rng, rng.randint(1, 25), longest=rng.choice([40, 400]), heaviest=300))
+
+
+def largest_sheets(rng):
+    """1,000 pieces, up to the limits of length and weight, in a bushy mobile and in one long cascade."""
+    for is_cascade in [False, True]:
+        check_sheet(random_mobile(rng, 1000, longest=100_000, heaviest=1_000_000, is_cascade=is_cascade))
+
+
+def sheets_with_a_drop(rng):
+    """The lengths are tiny, so pieces often tie for lowest, or end just at the drop."""
+    for _ in range(100):
+        check_sheet(random_mobile(rng, rng.randint(1, 25), longest=8, heaviest=300), drop=rng.randint(1, 30))
+
+
+def clearing(rng):
+    """k on 100 pieces, from two to a rod to all on one, with no drop, a tight one and a roomy one. Then on 1,000."""
+    for per_rod in [2, 3, 10, 99]:
+        for drop in [None, 700, 2500]:
+            check_clearing(ordinary_mobile(rng, 100, per_rod), drop)
+    check_clearing(ordinary_mobile(rng, 1000, per_rod=2), drop=None)
+
+
+def small_sheets_with_loops(rng):
+    """The wire is heavy enough for loops to count in the loads, and the rings outgrow the shorter strings."""
+    for _ in range(200):
+        pieces = random_mobile(rng, rng.randint(1, 25), longest=rng.choice([40, 400]), heaviest=3000)
+        check_sheet(with_loops(rng, pieces, longest=40))
+
+
+def largest_sheets_with_loops(rng):
+    """The largest sheets again, with loops up to their limit."""
+    for is_cascade in [False, True]:
+        pieces = random_mobile(rng, 1000, longest=100_000, heaviest=1_000_000, is_cascade=is_cascade)
+        check_sheet(with_loops(rng, pieces, longest=1000))
+
+
+def clearing_with_loops(rng):
+    """k on 100 pieces, whose rings can break the drop, or have no drop to break, or fit their strings. Then on 1,000."""
+    for per_rod in [2, 3, 10, 99]:
+        for longest, drop in [(1000, 700), (1000, None), (135, 700)]:
+            check_clearing(with_loops(rng, ordinary_mobile(rng, 100, per_rod), longest), drop)
+    check_clearing(with_loops(rng, ordinary_mobile(rng, 1000, per_rod=2), longest=1000), drop=None)
+
+
+def main():
+    rng = random.Random(1)
+    small_sheets(rng)
+    largest_sheets(rng)
+    sheets_with_a_drop(rng)
+    clearing(rng)
+    small_sheets_with_loops(rng)
+    largest_sheets_with_loops(rng)
+    clearing_with_loops(rng)
+
+
+main()
