@@ -1,5 +1,5 @@
 // Adjusting pieces and carrying them elsewhere, and undoing that.
-import ./samples { stocked }
+import ./samples { pair, stocked, studio_with }
 import ./window {
   app_after, down, erase, left, notice_after, right, screen_after, selected_line, studio_after, up,
 }
@@ -78,4 +78,16 @@ test "the whole mobile can be taken down, and another hung in its place" {
   expect screen_after("t").text().contains("Nothing hangs")
   expect studio_after("t{up} {up.repeat(3)} ").get("Spare").spot == :ceiling
   expect notice_after("{down.repeat(6)} {up.repeat(7)} ") == "Top already hangs from the ceiling."
+}
+
+test "a rod can be shortened, but not to nothing" {
+  start = studio_with(pair(wire: 6))
+  expect studio_after("[".repeat(14), start).mobile == pair(10, wire: 6)
+
+  app = app_after("[".repeat(15), start)
+  expect app.notice == "A rod can't be 0 mm long." and app.studio.mobile == pair(10, wire: 6)
+}
+
+test "a piece can't be taken down twice" {
+  expect notice_after("tt", studio_with(pair(wire: 6))) == "Bar is already in the pile."
 }

@@ -1,9 +1,10 @@
 // Adding and changing pieces on a card.
 import ./pieces { Piece, Position, Shape }
-import ./samples { rod, shape, stocked }
+import ./samples { pair, rod, shape, stocked, studio_with }
 import ./studio { Studio }
 import ./window {
-  after, down, erase, notice_after, right, screen_after, selected_line, studio_after, up,
+  Window, after, down, erase, notice_after, right, screen_after, selected_line, studio_after,
+  unwrapped, up,
 }
 
 test "a mobile is built from nothing, with Enter leading through each card" {
@@ -50,4 +51,30 @@ test "a name that's taken, or a place past the rod's end, changes nothing" {
   expect screen_after(past_end).text().contains("Top is only 500 mm long.")
   expect studio_after(past_end) == stocked()
   expect notice_after("{up}s").starts_with("Top already hangs from the ceiling.")
+}
+
+test "a rod that's added above one in the pile takes its row, and isn't tied to anything" {
+  (star, fin) = (shape("Star", 150, 100, 100, 100), shape("Fin", 7, string: 100))
+  var window = Window(studio_with(star, [pair(wire: 6), fin]))
+  expect unwrapped(window.screen())
+    .contains("The mobile has no warnings, but there are pieces marked * or ! in the pile.")
+
+  text = unwrapped(window.press("{down}{down}a"))
+  expect text.contains("New rod above Bar") and text.contains("Wire 25 g for each metre")
+  expect not text.contains("Tied at")
+
+  expect selected_line(window.press("\r400\r")) == "Rod 1 100 311 ! 6"
+  expect window.app.studio.pile == [rod("Rod 1", 400, [(0, pair(wire: 6))], 25, 100), fin]
+}
+
+test "an empty field is no mistake, but has to be filled, and a blank name keeps the old one" {
+  var window = Window(studio_with(pair(wire: 6)))
+  text = unwrapped(window.press("{down}{down}\r{erase}\t\t\t\t\t{erase}\r"))
+  expect text.contains("Change Moon") and text.contains("Enter goes on to what's missing")
+  expect unwrapped(window.press("x\r"))
+    .contains("Tied at has to be a whole number from 0 to 100,000.")
+
+  _ = window.press("{erase}120\r")
+  expect window.app.mode is :browsing and window.app.studio.mobile == pair(wire: 6, moon_at: 120)
+  expect selected_line(window.press("{up}{up}")) == "Bar 100 301 40"
 }

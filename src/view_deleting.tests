@@ -4,7 +4,8 @@ import ./pieces { Piece }
 import ./samples { Seed, arm_under_star, low_under_top, pair, stocked, studio_with }
 import ./studio { Studio }
 import ./window {
-  Window, after, app_after, delete, down, left, notice_after, right, screen_after, studio_after, up,
+  Window, after, app_after, delete, down, left, notice_after, right, screen_after, selected_line,
+  studio_after, up,
 }
 
 test "a shape or a bare rod is deleted at once" {
@@ -66,4 +67,23 @@ test "whatever keys are pressed, only a yes takes more than one piece" (seed: Se
       expect window.app.studio.all().size >= count - 1
     }
   }
+}
+
+test "deleting a shape selects the line above, and undo selects the shape again" {
+  var window = Window(studio_with(pair(wire: 6)))
+  expect selected_line(window.press("{down}{down}x")) == "└ Sun 0 100 200"
+  expect selected_line(window.press("=")) == "└ Sun 0 110 200"
+  expect selected_line(window.press("uu")) == "└ * Moon 150 100 100"
+}
+
+test "deleting the top rod selects the ceiling, and redoing that doesn't ask again" {
+  start = studio_with(pair(wire: 6))
+  expect selected_line(screen_after("xy", start)) == "CEILING"
+  expect notice_after("xy+", start) == "Select a piece first."
+
+  undone = app_after("xy+u", start)
+  expect undone.studio.value == start and undone.selected_name() == "Bar"
+
+  redone = app_after("xy+uU", start)
+  expect redone.studio.value == Studio.new() and redone.mode is :browsing
 }

@@ -1,6 +1,6 @@
 // A rod's loops: entering and keeping them, and the room that their rings take.
 import ./pieces { Length, LoopLength }
-import ./samples { arm_under_star, low_under_top, messages, pair, rod, studio_with }
+import ./samples { arm_under_star, low_under_top, messages, pair, rod, shape, studio_with }
 import ./warnings
 import ./window {
   after, app_after, down, enter_loop, screen_after, selected_line, sheet_after, studio_after,
@@ -104,4 +104,19 @@ test "k names the length that the rings need, if the drop doesn't allow it" {
   expect app.studio.value == start
   expect frame.text()
     .contains("Can't make Low's string 45 mm: what it carries would end below the drop.")
+}
+
+test "k clears a piece of a higher rod's rings by lengthening the string between them" {
+  (ann, bob) = (shape("Ann", 10, 20, 20, 6), shape("Bob", 10, 20, 20, 100))
+  (mid, dot) = (rod("Mid", 200, [(0, ann), (200, bob)], 25, 5), shape("Dot", 10, 20, 20, 100))
+  top = rod("Top", 300, [(0, mid), (300, dot)], 25, 100, 60)
+  expect messages(top) == [
+    "Mid could strike Top: it hangs only 5 mm below it.",
+    "Ann could strike Top: it hangs only 11 mm below it.",
+  ]
+
+  app = app_after("k", studio_with(top))
+  expect app.studio.get("Mid").piece.string == 25 and app.studio.get("Ann").piece.string == 6
+  expect app.notice == "Cleared Top: 1 string and 0 rods grew. Press u to undo."
+  expect app.review.warnings.is_empty()
 }

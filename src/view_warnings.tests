@@ -1,9 +1,11 @@
 // The warnings that the screen lists, and the marks that go with them.
 import ./pieces { Grams }
-import ./samples { Seed, random_mobile, rod, shape, studio_with }
+import ./samples { Seed, pair, random_mobile, rod, shape, studio_with }
 import ./studio { Studio }
 import ./warnings
-import ./window { down, screen_after, selected_line, sheet_after }
+import ./window {
+  Window, down, erase, screen_after, selected_line, sheet_after, studio_after, warning_lines,
+}
 
 fn lopsided(sun_grams: Grams) -> Studio {
   (sun, moon) = (shape("Sun", sun_grams, string: 100), shape("Moon", 20, string: 100))
@@ -67,4 +69,26 @@ test "a piece has the same marks in the pile as on the ceiling, and then nothing
 test "an empty studio has nothing to call clear" {
   text = screen_after("", Studio.new()).text()
   expect text.contains("Nothing hangs") and not text.contains("clear")
+}
+
+test "each kind of warning has its place on the sheet, and its mark and its pieces on the screen" {
+  low = "Sun hangs 50 mm below the 250 mm drop."
+  near_end = "Bar balances at 2 mm, less than 15 mm from its left end."
+  near_rod = "Moon could strike Bar: it hangs only 3 mm below it."
+  clash = "Sun's string could strike Moon: their circles overlap by 55 mm."
+
+  // Moon is tied at 5, on a 3 mm string.
+  start =
+    studio_after("{down}{down}\r\t\t\t\t{erase}3\t{erase}5\rd250\r", studio_with(pair(wire: 6)))
+
+  expect sheet_after("", start)
+    .contains("WARNINGS\n- {low}\n- {near_end}\n- {near_rod}\n- {clash}\n\n")
+
+  var window = Window(start)
+  text = window.screen().text()
+  expect text.contains("4 warnings, with a 250 mm drop")
+  expect text.contains("│* Bar") and text.contains("├ * Sun") and text.contains("└ * Moon")
+  expect warning_lines(window.screen()) == ["! {near_end}", "* {near_rod}", "↓ {low}"]
+  expect warning_lines(window.press(down)) == ["↓ {low}", "* {clash}", "! {near_end}"]
+  expect warning_lines(window.press(down)) == ["* {near_rod}", "* {clash}", "↓ {low}"]
 }

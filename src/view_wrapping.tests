@@ -1,10 +1,12 @@
 // Long names: how messages and warnings wrap, and how the outline cuts a name.
 import random
-import extra/tui { Frame }
+import extra/tui
 import unicode/wrapping
 import ./pieces { Piece, Position }
 import ./samples { Seed, pair, rod, shape, studio_with }
-import ./window { Window, after, down, screen_after, selected_line, unwrapped }
+import ./window {
+  Window, after, down, screen_after, selected_line, status_lines, unwrapped, warning_lines,
+}
 
 const left_leaf = "Large hammered copper leaf, left"
 const right_leaf = "Large hammered copper leaf, right"
@@ -28,25 +30,6 @@ fn shows(lines: [Text], message: Str, columns: Int) -> Bool {
     and lines[..2] == whole[..2]
     and lines[2].ends_with("…")
     and whole[2].starts_with(lines[2].trim_suffix("…").trim())
-}
-
-// The screen's lines, without their borders, from the first inside the warnings' box.
-fn lines_from_warnings(frame: Frame) -> List<Text> {
-  lines = frame.text().lines().map(line => copy line.trim_prefix("│").trim_suffix("│").trim())
-  title = lines.find_where(line => line.contains(" warning")) else panic("the box has a title")
-  copy lines[title + 1..]
-}
-
-// The lines inside the warnings' box that aren't blank.
-fn warning_lines(frame: Frame) -> List<Text> {
-  lines_from_warnings(frame)[..3].filter(line => not line.is_empty())
-}
-
-// The lines between that box and the keys.
-fn status_lines(frame: Frame) -> List<Text> {
-  lines = lines_from_warnings(frame)
-  keys = lines.find_last_where(line => line.contains("space ")) else panic("the keys are listed")
-  copy lines[4..keys]
 }
 
 test "the outline shows both ends of a long name" {
@@ -119,4 +102,15 @@ test "whatever its length, script or depth, a name in the outline shows both end
   line = selected_line(window.screen())
   expect line.contains("AZ") and line.contains("YB ")
   expect line.contains(name) or line.cut_text("AZ").1?.contains("…") == true
+}
+
+test "at 80 columns the outline stops at 53, which leaves a name on the top rod 22 letters" {
+  (name, shown): (Str, Str) = each(
+    ("abcdefghijklmnopqrstuv", "abcdefghijklmnopqrstuv"),
+    ("abcdefghijklmnopqrstuvw", "abcdefghijk…nopqrstuvw"),
+  )
+
+  frame = screen_after(down, studio_with(pair(wire: 6, sun_name: name)))
+  expect selected_line(frame) == "├ * {shown} 0 100 200"
+  expect frame.text().lines()[1].char_list().find('╮') == 52
 }

@@ -67,3 +67,22 @@ pub fn selected_line(frame: Frame) -> Text { ui.highlighted_text(frame).words().
 
 // The screen's words in one line, so that a message reads the same wherever it wraps.
 pub fn unwrapped(frame: Frame) -> Text { frame.text().replace("│", " ").words().list().join(" ") }
+
+// The screen's lines, without their borders, from the first inside the warnings' box.
+fn lines_from_warnings(frame: Frame) -> List<Text> {
+  lines = frame.text().lines().map(line => copy line.trim_prefix("│").trim_suffix("│").trim())
+  title = lines.find_where(line => line.contains(" warning")) else panic("the box has a title")
+  copy lines[title + 1..]
+}
+
+// The lines inside the warnings' box that aren't blank.
+pub fn warning_lines(frame: Frame) -> List<Text> {
+  lines_from_warnings(frame)[..3].filter(line => not line.is_empty())
+}
+
+// The lines between that box and the keys.
+pub fn status_lines(frame: Frame) -> List<Text> {
+  lines = lines_from_warnings(frame)
+  keys = lines.find_last_where(line => line.contains("space ")) else panic("the keys are listed")
+  copy lines[4..keys]
+}
