@@ -176,7 +176,7 @@ fn list_warnings(all: [Warning], selected: Text?, columns: Size) {
       (mark, style) = match warning {
         :too_low(_) => ("↓", caution)
         :near_end(_) => ("!", caution)
-        :short_string(_) | :clash(_) => ("*", danger)
+        :too_close(_) | :clash(_) => ("*", danger)
       }
 
       text = "{mark} {warning.message()}"

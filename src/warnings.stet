@@ -5,7 +5,7 @@ import ./swing { Clash, Meeting }
 
 pub const all_clear = "Every piece swings clear, and no rod balances too near an end."
 
-pub type Warning = too_low(TooLow) | near_end(NearEnd) | short_string(ShortString) | clash(Clash)
+pub type Warning = too_low(TooLow) | near_end(NearEnd) | too_close(TooClose) | clash(Clash)
 
 // The mobile's lowest piece ends `excess` below the drop.
 pub data TooLow { piece: Text, excess: Int, drop: Length }
@@ -14,7 +14,7 @@ pub data TooLow { piece: Text, excess: Int, drop: Length }
 pub data NearEnd { rod: Text, mark: Int, side: Side, needed: Int, is_at_limit: Bool }
 
 // This piece hangs so close below its own rod, or one above that, that the two aren't clear.
-pub data ShortString { piece: Text, rod: Text, distance: Int }
+pub data TooClose { piece: Text, rod: Text, distance: Int }
 
 // Whether this piece, or one below it, is a rod of that name which balances too near an end.
 spec fn needs_flag(piece: Piece, name: Text) -> Bool {
@@ -42,8 +42,9 @@ spec fn hangs_tight(piece: Piece, lower: Text, upper: Text) -> Bool {
 }
 
 // Whether the named piece is this one or below it, and comes within 5 mm of a rod with this ring.
-// That rod's line is `depth` above the top of this piece's string. Only a ring can bring a piece up
-// to a rod that's higher than its own.
+// That rod's line is `depth` above the top of this piece's string. A rod that's higher than the
+// piece's own only counts if one of the two has a ring. Two 1 mm strings can bring a piece that
+// near with no ring, but then it's too close to its own rod, and has a warning for that.
 spec fn comes_near(piece: Piece, name: Text, upper_ring: Int, depth: Int) -> Bool {
   (line, rings) = (depth + piece.string, upper_ring + swing.ring(piece))
   (piece.name == name and line - rings < 5 and (depth == 0 or rings > 0))
@@ -53,7 +54,7 @@ spec fn comes_near(piece: Piece, name: Text, upper_ring: Int, depth: Int) -> Boo
 
 spec fn names_both(found: [Warning], lower: Text, upper: Text) -> Bool {
   any warning in found {
-    warning is :short_string(short) and short.piece == lower and short.rod == upper
+    warning is :too_close(close) and close.piece == lower and close.rod == upper
   }
 }
 
@@ -90,7 +91,7 @@ pub fn find(mobile: Piece, drop: Length?) -> List<Warning> {
   var found = List<Warning>()
   if too_low(mobile, drop) is some(low) { found.push(:too_low(low)) }
   add_near_ends(edit found, mobile)
-  for short in take short_strings(mobile) { found.push(:short_string(short)) }
+  for close in take all_too_close(mobile) { found.push(:too_close(close)) }
   for clash in take swing.clashes(mobile) { found.push(:clash(clash)) }
   found
 }
@@ -129,13 +130,14 @@ fn add_near_ends(edit found: List<Warning>, piece: Piece) {
   for hanger in rod.hangers { add_near_ends(edit found, hanger.piece) }
 }
 
-fn short_strings(piece: Piece) -> List<ShortString> {
+// Lists each piece that's too close to a rod above it, from this piece down.
+fn all_too_close(piece: Piece) -> List<TooClose> {
   claim every lower: Text, upper: Text {
     if hangs_tight(piece, lower, upper) { lists(result, lower, upper) }
   }
 
   :rod(rod) = piece.body else return []
-  var found = List<ShortString>()
+  var found = List<TooClose>()
   for index, Hanger { piece: hung, .. } in rod.hangers {
     invariant every done in rod.hangers[..index] {
       every lower: Text {
@@ -149,36 +151,46 @@ fn short_strings(piece: Piece) -> List<ShortString> {
       }
     }
 
-    found.append(too_close(piece, hung, 0))
-    found.append(short_strings(hung))
+    if too_close(piece, hung, hung.string) is some(close) { found.push(close) }
+    found.append(too_close_by_rings(piece, hung, hung.string))
+    found.append(all_too_close(hung))
   }
 
   found
 }
 
-// Compares a rod with this piece and all below it. The piece's string begins `depth` below that
-// rod.
-fn too_close(upper: Piece, piece: Piece, depth: Int) -> List<ShortString> {
-  claim every lower: Text {
-    if comes_near(piece, lower, swing.ring(upper), depth) { lists(result, lower, upper.name) }
+// Compares a rod with each piece below `holder`, which hangs `depth` below that rod. None of those
+// is tied to the rod itself, so a pair only counts if one of the two has a ring.
+fn too_close_by_rings(upper: Piece, holder: Piece, depth: Int) -> List<TooClose> {
+  claim if depth > 0 and holder.body is :rod(rod) {
+    every hanger in rod.hangers {
+      every lower: Text {
+        if comes_near(hanger.piece, lower, swing.ring(upper), depth) {
+          lists(result, lower, upper.name)
+        }
+      }
+    }
   }
 
-  (distance, needed) = (depth + piece.string, swing.clearance(upper.ring(), piece))
-  (is_own_rod, has_ring) = (depth == 0, needed > swing.min_gap)
-  var found = List<ShortString>()
-  if distance < needed and (is_own_rod or has_ring) {
-    found.push(ShortString { piece: piece.name, rod: upper.name, distance })
-  }
-
-  if piece.body is :rod(rod) {
-    for hanger in rod.hangers { found.append(too_close(upper, hanger.piece, distance)) }
+  :rod(rod) = holder.body else return []
+  var found = List<TooClose>()
+  for Hanger { piece, .. } in rod.hangers {
+    (distance, has_ring) = (depth + piece.string, upper.ring() > 0 or piece.ring() > 0)
+    if has_ring and too_close(upper, piece, distance) is some(close) { found.push(close) }
+    found.append(too_close_by_rings(upper, piece, distance))
   }
 
   found
 }
 
-spec fn lists(found: [ShortString], lower: Text, upper: Text) -> Bool {
-  any short in found { short.piece == lower and short.rod == upper }
+// Compares a rod with a piece that hangs `distance` below it.
+fn too_close(upper: Piece, piece: Piece, distance: Int) -> TooClose? {
+  if distance >= swing.clearance(upper.ring(), piece) { return none }
+  TooClose { piece: piece.name, rod: upper.name, distance }
+}
+
+spec fn lists(found: [TooClose], lower: Text, upper: Text) -> Bool {
+  any close in found { close.piece == lower and close.rod == upper }
 }
 
 // The names of all the pieces that aren't clear.
@@ -186,7 +198,7 @@ pub fn striking(warnings: [Warning]) -> Set<Text> {
   claim every name: Text {
     result.has(name) == any warning in warnings {
       (warning is :clash(clash) and (clash.first == name or clash.second == name))
-        or (warning is :short_string(short) and (short.piece == name or short.rod == name))
+        or (warning is :too_close(close) and (close.piece == name or close.rod == name))
     }
   }
 
@@ -194,7 +206,7 @@ pub fn striking(warnings: [Warning]) -> Set<Text> {
   for warning in warnings {
     (one, other): (Str, Str) = match warning {
       :too_low(_) | :near_end(_) => continue
-      :short_string(short) => (short.piece, short.rod)
+      :too_close(close) => (close.piece, close.rod)
       :clash(clash) => (clash.first, clash.second)
     }
 
@@ -209,7 +221,7 @@ pub fn Warning.is_about(self, name: Str) -> Bool {
   match self {
     :too_low(low) => low.piece == name
     :near_end(near) => near.rod == name
-    :short_string(short) => short.piece == name or short.rod == name
+    :too_close(close) => close.piece == name or close.rod == name
     :clash(clash) => clash.first == name or clash.second == name
   }
 }
@@ -219,8 +231,8 @@ pub fn Warning.message(self) -> Text {
     :too_low(low) => "{low.piece} hangs {low.excess} mm below the {low.drop} mm drop."
     :near_end(near) if near.is_at_limit => "{near.rod} balances just under {near.needed} mm from its {near.side.name} end, which is too near."
     :near_end(near) => "{near.rod} balances at {near.mark} mm, less than {near.needed} mm from its {near.side.name} end."
-    :short_string(short) =>
-      "{short.piece} could strike {short.rod}: it hangs only {short.distance} mm below it."
+    :too_close(close) =>
+      "{close.piece} could strike {close.rod}: it hangs only {close.distance} mm below it."
     :clash(clash) => {
       (first, second) =
         (describe(clash.first, clash.first_part), describe(clash.second, clash.second_part))
