@@ -193,6 +193,18 @@ spec fn lists(found: [TooClose], lower: Text, upper: Text) -> Bool {
   any close in found { close.piece == lower and close.rod == upper }
 }
 
+// What a warning names: one piece, or two that could strike each other.
+type Subject = piece(Str) | strikers(Str, Str)
+
+fn Warning.subject(self) -> Subject {
+  match self {
+    :too_low(low) => :piece(low.piece)
+    :near_end(near) => :piece(near.rod)
+    :too_close(close) => :strikers(close.piece, close.rod)
+    :clash(clash) => :strikers(clash.first, clash.second)
+  }
+}
+
 // The names of all the pieces that aren't clear.
 pub fn striking(warnings: [Warning]) -> Set<Text> {
   claim every name: Text {
@@ -204,12 +216,7 @@ pub fn striking(warnings: [Warning]) -> Set<Text> {
 
   var names = Set<Text>()
   for warning in warnings {
-    (one, other): (Str, Str) = match warning {
-      :too_low(_) | :near_end(_) => continue
-      :too_close(close) => (close.piece, close.rod)
-      :clash(clash) => (clash.first, clash.second)
-    }
-
+    :strikers(one, other) = warning.subject() else continue
     names.add(one)
     names.add(other)
   }
@@ -218,11 +225,9 @@ pub fn striking(warnings: [Warning]) -> Set<Text> {
 }
 
 pub fn Warning.is_about(self, name: Str) -> Bool {
-  match self {
-    :too_low(low) => low.piece == name
-    :near_end(near) => near.rod == name
-    :too_close(close) => close.piece == name or close.rod == name
-    :clash(clash) => clash.first == name or clash.second == name
+  match @subject() {
+    :piece(piece) => piece == name
+    :strikers(one, other) => one == name or other == name
   }
 }
 
