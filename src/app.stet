@@ -1,5 +1,5 @@
 // The state of the interface. This module knows nothing about the screen.
-import ./card { Card, Field }
+import ./card { Card }
 import ./census
 import ./outline { Line }
 import ./pieces { Length, Piece, Rod }
@@ -369,20 +369,19 @@ pub fn App.measure_again(edit self) {
 
 pub fn App.measure_drop(edit self) { @mode = :measuring(card.for_drop(@studio.value)) }
 
-// Accepts the card, or else leaves it open and returns the field to type in next. One that's only
+// Accepts the card, or else leaves it open and returns where to type next. A field that's only
 // empty isn't a mistake, so Enter leads through a new card.
-pub fn App.submit(edit self, filled: Card) -> Field? {
-  focus: Text? = if filled.purpose is :set_drop { none } else { filled.name() }
-  @change(focus, changed => filled.apply(edit changed)) catch e {
-    (field, problem): (Field, Text) = match e {
-      card.Invalid(invalid) if filled.text(invalid.field).is_empty() => (invalid.field, "")
-      card.Invalid(invalid) => (invalid.field, invalid.message)
+pub fn App.submit(edit self, filled: Card) -> card.Input? {
+  @change(filled.piece_name(), changed => filled.apply(edit changed)) catch e {
+    (input, problem): (card.Input, Text) = match e {
+      card.Invalid(invalid) if filled.text(invalid.field).is_empty() => (:number(invalid.field), "")
+      card.Invalid(invalid) => (:number(invalid.field), invalid.message)
       Refusal(refusal) =>
-        (if refusal is :past_end(_, _) { :at } else { :piece_name }, refusal.message())
+        (if refusal is :past_end(_, _) { :number(:at) } else { :piece_name }, refusal.message())
     }
 
     @mode = :measuring(Card { ..filled, problem })
-    return field
+    return input
   }
 
   @mode = :browsing

@@ -8,122 +8,114 @@ import ./studio { Spot, Studio }
 const usual_string = 100
 const usual_wire = 25  // 2 mm steel
 
-pub table Field | title: Str | unit: Str {
-  piece_name    | "Name"     | ""
-  grams         | "Weight"   | "g"
-  width         | "Width"    | "mm"
-  height        | "Height"   | "mm"
-  length        | "Length"   | "mm"
-  wire          | "Wire"     | "g for each metre"
-  loop_length   | "Loop"     | "mm of wire at each end"
-  string        | "String"   | "mm"
-  at            | "Tied at"  | "mm from the rod's left end"
-  drop          | "Drop"     | "mm below the ceiling, or blank for no limit"
+// Each of these is a whole number, from `low` to `high`.
+pub table Field | title: Str | low: Int | high: Int  | unit: Str {
+  grams         | "Weight"   | 1        | max_grams  | "g"
+  width         | "Width"    | 1        | max_length | "mm"
+  height        | "Height"   | 1        | max_length | "mm"
+  length        | "Length"   | 1        | max_length | "mm"
+  wire          | "Wire"     | 1        | max_wire   | "g for each metre"
+  loop_length   | "Loop"     | 0        | max_loop   | "mm of wire at each end"
+  string        | "String"   | 1        | max_length | "mm"
+  at            | "Tied at"  | 0        | max_length | "mm from the rod's left end"
+  drop          | "Drop"     | 1        | max_length | "mm below the ceiling, or blank for no limit"
 }
 
-pub type Purpose = add(Spot) | add_above(Text) | change(Text) | set_drop
+// Somewhere to type on a card.
+pub type Input = piece_name | number(Field)
 
-pub data Card {
+pub data Card { title: Text, subject: Subject, typed: Map<Field, Text>, problem: Text = "" }
+
+pub type Subject = piece(Draft) | drop
+
+// What a piece's card has besides its numbers.
+pub data Draft {
   purpose: Purpose,
-  title: Text,
+  kind: Kind,
+  typed_name: Text = "",
   // The name that's used if none is typed.
   spare_name: Text,
-  typed: Map<Field, Text>,
-  // Only a shape has one.
-  form: Form?,
-  problem: Text = "",
 }
+
+pub type Purpose = add(Spot) | add_above(Text) | change(Text)
+pub type Kind = shape(Form) | rod
 
 // This field is empty, or isn't a number in its range.
 pub data Invalid { field: Field, message: Text }
 
 // What has to be measured starts empty, so that a guess can't be left in by mistake.
 pub fn for_new_shape(studio: Studio, spot: Spot) -> Card {
+  spare_name = unused_name(studio, "Shape")
   Card {
-    purpose: :add(spot),
     title: "New shape",
-    spare_name: unused_name(studio, "Shape"),
-    typed: with_place(
-      [(:piece_name, ""), (:grams, ""), (:width, ""), (:height, "")],
-      usual_string,
-      spot,
-    ),
-    form: :disc,
+    subject: :piece(Draft { purpose: :add(spot), kind: :shape(:disc), spare_name }),
+    typed: with_place(shape_fields(none), usual_string, spot),
   }
 }
 
 pub fn for_new_rod(studio: Studio, spot: Spot) -> Card {
-  (wire, loop_length): (Int, Int) = if spot is :rod(holder, _) {
-    above = studio.rod(holder)
-    (above.wire, above.loop_length)
-  } else {
-    (usual_wire, 0)
-  }
-
-  Card {
-    purpose: :add(spot),
-    title: "New rod",
-    spare_name: unused_name(studio, "Rod"),
-    typed: with_place(
-      [(:piece_name, ""), (:length, ""), (:wire, "{wire}"), (:loop_length, "{loop_length}")],
-      usual_string,
-      spot,
-    ),
-    form: none,
-  }
+  new_rod(studio, "New rod", :add(spot), spot)
 }
 
 // The new rod takes this piece's place, and the piece hangs from its left end.
 pub fn for_rod_above(studio: Studio, name: Str) -> Card {
+  new_rod(studio, "New rod above {name}", :add_above(name), studio.get(name).spot)
+}
+
+fn new_rod(studio: Studio, title: Str, purpose: Purpose, spot: Spot) -> Card {
+  fields = if spot is :rod(holder, _) {
+    above = studio.rod(holder)
+    rod_fields(none, above.wire, above.loop_length)
+  } else {
+    rod_fields(none, usual_wire, 0)
+  }
+
   Card {
-    ..for_new_rod(studio, studio.get(name).spot),
-    purpose: :add_above(name),
-    title: "New rod above {name}",
+    title,
+    subject: :piece(Draft { purpose, kind: :rod, spare_name: unused_name(studio, "Rod") }),
+    typed: with_place(fields, usual_string, spot),
   }
 }
 
 pub fn for_piece(studio: Studio, name: Str) -> Card {
   placed = studio.get(name)
-  fields: List<(Field, Text)> = match placed.piece.body {
-    :shape(shape) => [
-      (:piece_name, name),
-      (:grams, "{shape.grams}"),
-      (:width, "{shape.width}"),
-      (:height, "{shape.height}"),
-    ]
-    :rod(rod) => [
-      (:piece_name, name),
-      (:length, "{rod.length}"),
-      (:wire, "{rod.wire}"),
-      (:loop_length, "{rod.loop_length}"),
-    ]
+  (kind, fields): (Kind, Map<Field, Text>) = match placed.piece.body {
+    :shape(shape) => (:shape(shape.form), shape_fields(shape))
+    :rod(rod) => (:rod, rod_fields(rod.length, rod.wire, rod.loop_length))
   }
 
   Card {
-    purpose: :change(name),
     title: "Change {name}",
-    spare_name: name,
+    subject: :piece(Draft { purpose: :change(name), kind, typed_name: name, spare_name: name }),
     typed: with_place(fields, placed.piece.string, placed.spot),
-    form: if placed.piece.body is :shape(shape) { shape.form } else { none },
   }
 }
 
 pub fn for_drop(studio: Studio) -> Card {
-  typed = if studio.drop is some(drop) { "{drop}" } else { "" }
   Card {
-    purpose: :set_drop,
     title: "How low may the mobile reach?",
-    spare_name: "",
-    typed: Map.of_pairs([(Field.drop, typed)]),
-    form: none,
+    subject: :drop,
+    typed: written([(:drop, studio.drop)]),
   }
 }
 
-fn with_place(fields: [(Field, Text)], string: Int, spot: Spot) -> Map<Field, Text> {
-  var typed = Map.of_pairs(fields)
-  typed[:string] = "{string}"
-  if spot is :rod(_, at) { typed[:at] = "{at}" }
-  typed
+fn shape_fields(shape: Shape?) -> Map<Field, Text> {
+  written([(:grams, shape?.grams), (:width, shape?.width), (:height, shape?.height)])
+}
+
+fn rod_fields(length: Int?, wire: Int, loop_length: Int) -> Map<Field, Text> {
+  written([(:length, length), (:wire, wire), (:loop_length, loop_length)])
+}
+
+// A field with no number is left empty.
+fn written(numbers: [(Field, Int?)]) -> Map<Field, Text> {
+  Map.of(numbers, ((field, number)) => (field, if number is some(known) { "{known}" } else { "" }))
+}
+
+fn with_place(take fields: Map<Field, Text>, string: Int, spot: Spot) -> Map<Field, Text> {
+  fields[:string] = "{string}"
+  if spot is :rod(_, at) { fields[:at] = "{at}" }
+  fields
 }
 
 fn unused_name(studio: Studio, kind: Str) -> Text {
@@ -132,17 +124,51 @@ fn unused_name(studio: Studio, kind: Str) -> Text {
   "{kind} {number}"
 }
 
-pub fn Card.name(self) -> Text {
-  typed = unicode.trim(@text(:piece_name))
+// What the card's piece will be called, if it's for a piece.
+pub fn Card.piece_name(self) -> Text? {
+  if @subject is :piece(draft) { draft.name() } else { none }
+}
+
+fn Draft.name(self) -> Text {
+  typed = unicode.trim(@typed_name)
   if typed.is_empty() { @spare_name } else { typed }
 }
 
 // Makes the change that the card describes. After a failure, the studio may be half changed.
 pub fn Card.apply(self, edit studio: Studio) {
-  match @purpose {
-    :add(spot) => studio.add(@piece(), @typed_spot(spot))
+  match @subject {
+    :piece(draft) => @place(edit studio, @piece(draft), draft.purpose)
+    :drop => studio.drop = @drop()
+  }
+}
+
+fn Card.drop(self) -> Length? {
+  if @text(:drop).is_blank() { none } else { @number(:drop) }
+}
+
+// A rod comes with nothing on it.
+fn Card.piece(self, draft: Draft) -> Piece {
+  body: pieces.Body = match draft.kind {
+    :shape(form) => :shape(Shape {
+      grams: @number(:grams),
+      width: @number(:width),
+      height: @number(:height),
+      form,
+    })
+    :rod => :rod(Rod {
+      length: @number(:length),
+      wire: @number(:wire),
+      loop_length: @number(:loop_length),
+    })
+  }
+
+  Piece { name: draft.name(), string: @number(:string), body }
+}
+
+fn Card.place(self, edit studio: Studio, take piece: Piece, purpose: Purpose) {
+  match purpose {
+    :add(spot) => studio.add(piece, @typed_spot(spot))
     :add_above(name) => {
-      var piece = @piece()
       if edit piece.body is :rod(rod) {
         rod.hangers.push(Hanger { at: 0, piece: studio.get(name).piece })
       }
@@ -150,19 +176,13 @@ pub fn Card.apply(self, edit studio: Studio) {
       @replace(edit studio, name, piece)
     }
     :change(name) => {
-      var piece = @piece()
       if piece.body is :rod(rod) {
         piece.body = :rod(Rod { ..rod, hangers: studio.rod(name).with_length(rod.length).hangers })
       }
 
       @replace(edit studio, name, piece)
     }
-    :set_drop => studio.drop = @drop()
   }
-}
-
-fn Card.drop(self) -> Length? {
-  if @text(:drop).is_blank() { none } else { @number(:drop, 1, max_length) }
 }
 
 fn Card.replace(self, edit studio: Studio, name: Str, piece: Piece) {
@@ -172,33 +192,14 @@ fn Card.replace(self, edit studio: Studio, name: Str, piece: Piece) {
   if spot != old_spot { studio.move(piece.name, spot) }
 }
 
-// A rod comes with nothing on it.
-fn Card.piece(self) -> Piece {
-  body: pieces.Body = if @form is some(form) {
-    :shape(Shape {
-      grams: @number(:grams, 1, max_grams),
-      width: @number(:width, 1, max_length),
-      height: @number(:height, 1, max_length),
-      form,
-    })
-  } else {
-    :rod(Rod {
-      length: @number(:length, 1, max_length),
-      wire: @number(:wire, 1, max_wire),
-      loop_length: @number(:loop_length, 0, max_loop),
-    })
-  }
-
-  Piece { name: @name(), string: @number(:string, 1, max_length), body }
-}
-
 fn Card.typed_spot(self, spot: Spot) -> Spot {
-  if spot is :rod(holder, _) { :rod(holder, @number(:at, 0, max_length)) } else { spot }
+  if spot is :rod(holder, _) { :rod(holder, @number(:at)) } else { spot }
 }
 
-fn Card.number(self, field: Field, low: Int, high: Int) -> Int {
-  claim if succeeds { low <= result <= high }
+fn Card.number(self, field: Field) -> Int {
+  claim if succeeds { field.low <= result <= field.high }
 
+  (low, high) = (field.low, field.high)
   if @text(field).trim().to_int() is some(number) and low <= number <= high { return number }
   fail Invalid {
     field,

@@ -37,5 +37,5 @@ test "a rod's card changes its own loop, and nothing else" (
 
 test "a blank name takes the first number that's free" {
   studio = studio_with(shape("Shape 1"), [shape("Shape 2"), shape("Shape 4")])
-  expect for_new_shape(studio, :pile).name() == "Shape 3"
+  expect for_new_shape(studio, :pile).piece_name() == "Shape 3"
 }

@@ -2,7 +2,7 @@
 import extra/term_ui as ui
 import extra/tui { Style }
 import ./app { App, step }
-import ./card { Card }
+import ./card { Card, Input }
 import ./panels
 import ./pieces { Form, Piece }
 
@@ -143,8 +143,8 @@ fn card_dialog(edit app: App) {
     }
 
     if is_entered or ui.is_pressed(:enter) {
-      if copy app.mode is :measuring(filled) and app.submit(filled) is some(field) {
-        ui.focus(field.name)
+      if copy app.mode is :measuring(filled) and app.submit(filled) is some(input) {
+        ui.focus(control_name(input))
       }
     }
 
@@ -155,30 +155,49 @@ fn card_dialog(edit app: App) {
 // Returns true when Enter is pressed in a field.
 fn card_fields(edit open: Card) -> Bool {
   var is_entered = false
+  if edit open.subject is :piece(draft) {
+    is_entered = input_row(:piece_name, edit draft.typed_name, hint: draft.spare_name)
+  }
+
   for field, edit text in open.typed {
-    ui.row(gap: 1, () => {
-      ui.label(field.title, style: Style { bold: ui.has_focus(field.name) }, width: :fixed(8))
-      (hint, width): (Str, ui.Length) = if field is :piece_name {
-        (open.spare_name, :fill)
-      } else {
-        ("", :fixed(8))
-      }
-
-      if ui.text_input(field.name, edit text, placeholder: hint, width: width) { is_entered = true }
-      ui.label(field.unit, style: Style { dim: true })
-    })
+    if input_row(:number(field), edit text) { is_entered = true }
   }
 
-  if edit open.form is some(form) {
-    ui.row(gap: 1, () => {
-      ui.label("Drawn as", style: Style { bold: ui.has_focus("form") }, width: :fixed(8))
-      var chosen: Size = Int(form)
-      ui.tabs("form", Form.all.map(each => each.name), edit chosen)
-      form = Form.all[chosen]
-    })
+  if edit open.subject is :piece(draft) and edit draft.kind is :shape(form) { form_row(edit form) }
+  is_entered
+}
+
+fn input_row(input: Input, edit text: Text, hint: Str = "") -> Bool {
+  (title, unit, width): (Str, Str, ui.Length) = match input {
+    :piece_name => ("Name", "", :fill)
+    :number(field) => (field.title, field.unit, :fixed(8))
   }
+
+  control = control_name(input)
+  var is_entered = false
+  ui.row(gap: 1, () => {
+    ui.label(title, style: Style { bold: ui.has_focus(control) }, width: :fixed(8))
+    is_entered = ui.text_input(control, edit text, placeholder: hint, width: width)
+    ui.label(unit, style: Style { dim: true })
+  })
 
   is_entered
+}
+
+fn form_row(edit form: Form) {
+  ui.row(gap: 1, () => {
+    ui.label("Drawn as", style: Style { bold: ui.has_focus("form") }, width: :fixed(8))
+    var chosen: Size = Int(form)
+    ui.tabs("form", Form.all.map(each => each.name), edit chosen)
+    form = Form.all[chosen]
+  })
+}
+
+fn control_name(input: Input) -> Str {
+  match input {
+    :piece_name => "piece_name"
+    :number(field) => field.name
+  }
 }
 
 fn sheet_panel(edit app: App, lines: [Text]) {
