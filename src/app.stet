@@ -102,7 +102,7 @@ pub fn App.selected_name(self) -> Text? {
 }
 
 // Every change goes through here, so that it's reviewed and can be undone. It leaves the piece
-// called `focus` selected, or the line above if that has gone. With no focus, the selection stays.
+// called `focus` selected. With no focus, or if nothing changed, the selection stays.
 fn App.change<E>(edit self, focus: Text?, apply: fn(edit Studio) fails E) {
   var changed = copy @studio.value
   apply(edit changed)
@@ -112,13 +112,18 @@ fn App.change<E>(edit self, focus: Text?, apply: fn(edit Studio) fails E) {
   @future.clear()
   @show(Version { studio: Frozen.of(changed), selected: @selected })
   name = focus else return
-  @selected =
-    @review.lines.find_where(line => line is :piece(row) and row.name == name) else @selected - 1
+  @selected = @review.lines.find_where(line => line is :piece(row) and row.name == name)
+    else panic("the focus is in the studio")
 }
 
-// A key's change has nowhere to show a refusal but the notice.
-fn App.try_change(edit self, focus: Str, apply: fn(edit Studio) fails Refusal) {
-  @change(focus, apply) catch refusal { @notice = refusal.message() }
+// A key's change has nowhere to show a refusal but the notice. Returns false if it's refused.
+fn App.try_change(edit self, focus: Str, apply: fn(edit Studio) fails Refusal) -> Bool {
+  @change(focus, apply) catch refusal {
+    @tell(refusal.message())
+    return false
+  }
+
+  true
 }
 
 fn App.version(self) -> Version { Version { studio: @studio, selected: @selected } }
@@ -170,7 +175,7 @@ fn App.require_rod(edit self) -> (Piece, Rod)? {
 }
 
 fn App.update(edit self, piece: Piece) {
-  @try_change(piece.name, changed => changed.replace(piece.name, piece))
+  _ = @try_change(piece.name, changed => changed.replace(piece.name, piece))
 }
 
 // Moves the selected piece along its rod. It stops at an end.
@@ -181,7 +186,7 @@ pub fn App.slide(edit self, distance: Int) {
   :rod(holder, at) = copy @studio.get(name).spot else return @tell("{name} isn't on a rod.")
   target = (at + distance).clamp(0, @studio.rod(holder).length)
   if target == at { return @tell("{name} is at the end of {holder}.") }
-  @try_change(name, changed => changed.move(name, :rod(holder, target)))
+  _ = @try_change(name, changed => changed.move(name, :rod(holder, target)))
 }
 
 pub fn App.lengthen_string(edit self, extra: Int) {
@@ -223,9 +228,7 @@ fn App.require_rod_to_clear(edit self) -> Text? {
     }
   }
 
-  placed = @studio.get(name)
-  if placed.piece.body is :rod(_) { return name }
-  if placed.spot is :rod(holder, _) { return holder }
+  if @studio.get(name).nearest_rod() is some(rod) { return rod }
   @tell("There's no rod to clear: {name} isn't on one.")
   none
 }
@@ -270,14 +273,20 @@ pub fn App.delete(edit self) {
     return
   }
 
-  @try_change(piece.name, changed => _ = changed.remove(piece.name))
+  @remove(piece.name)
   @tell("Deleted {piece.name}. Press u to undo.")
 }
 
 pub fn App.confirm_delete(edit self, rod: Str) {
-  @try_change(rod, changed => _ = changed.remove(rod))
+  @remove(rod)
   @mode = :browsing
   @tell("Deleted {rod}, and all that hung from it. Press u to undo.")
+}
+
+// Takes away the selected piece, which has this name, and selects the line above it.
+fn App.remove(edit self, name: Str) {
+  @change(none, changed => _ = changed.remove(name))
+  @selected -= 1
 }
 
 // Where a piece goes if it's put down at the selection: on a rod, or beside a shape.
@@ -289,12 +298,8 @@ fn App.selected_spot(self) -> Spot {
   }
 
   placed = @studio.get(name)
-  if placed.piece.body is :rod(rod) { return :rod(name, rod.free_position()) }
-  if placed.spot is :rod(holder, _) {
-    :rod(holder, @studio.rod(holder).free_position())
-  } else {
-    placed.spot
-  }
+  rod = placed.nearest_rod() else return placed.spot
+  :rod(rod, @studio.rod(rod).free_position())
 }
 
 pub fn App.pick_up(edit self) {
@@ -308,24 +313,16 @@ pub fn App.put_down(edit self, carried: Str) {
   claim @studio.value.has_pieces_of(old @studio.value)
 
   spot = @selected_spot()
-  if @selected_name() != carried {
-    @change(carried, changed => changed.move(carried, spot)) catch refusal {
-      return @tell(refusal.message())
-    }
+  if @selected_name() == carried or @try_change(carried, changed => changed.move(carried, spot)) {
+    @mode = :browsing
   }
-
-  @mode = :browsing
 }
 
 pub fn App.swap_with_selected(edit self, carried: Str) {
   claim @studio.value.has_pieces_of(old @studio.value)
 
   other = @require_piece() else return
-  @change(carried, changed => changed.swap(carried, other.name)) catch refusal {
-    return @tell(refusal.message())
-  }
-
-  @mode = :browsing
+  if @try_change(carried, changed => changed.swap(carried, other.name)) { @mode = :browsing }
 }
 
 pub fn App.take_down(edit self) {
@@ -333,7 +330,7 @@ pub fn App.take_down(edit self) {
 
   name = (@require_piece() else return).name
   if @studio.get(name).spot is :pile { return @tell("{name} is already in the pile.") }
-  @try_change(name, changed => changed.move(name, :pile))
+  _ = @try_change(name, changed => changed.move(name, :pile))
 }
 
 // There's no use in filling in a card for a place that's taken.

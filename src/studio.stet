@@ -42,6 +42,12 @@ pub fn Studio.new() -> Studio { Studio {} }
 // A piece, and what it hangs from or lies in.
 pub data Placed { piece: read Piece, spot: Spot }
 
+// The name of this piece if it's a rod, or else of the rod that it hangs from, if there is one.
+pub fn Placed.nearest_rod(self) -> Text? {
+  if @piece.body is :rod(_) { return @piece.name }
+  if @spot is :rod(holder, _) { holder } else { none }
+}
+
 // Lists every piece, with each rod before what hangs from it.
 pub fn Studio.all(self) -> List<Placed> {
   claim every wanted: Wanted { count_listed(result, wanted) == @count(wanted) }
