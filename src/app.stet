@@ -1,11 +1,12 @@
 // The state of the interface. This module knows nothing about the screen.
 import ./card { Card }
 import ./census
+import ./clearing
 import ./outline { Line }
 import ./pieces { Length, Piece, Rod }
 import ./sheet
 import ./sketch
-import ./studio { Placed, Refusal, Spot, Studio }
+import ./studio { Refusal, Spot, Studio }
 import ./warnings { Warning }
 
 // How far one key moves or stretches something, in millimetres.
@@ -237,25 +238,7 @@ pub fn App.clear(edit self) {
   name = @require_rod_to_clear() else return
   before = @studio
   @change(none, changed => changed.clear(name)) catch obstacle { return @tell(obstacle.message()) }
-  @tell(describe_clearing(name, before.value, @studio.value))
-}
-
-// Clearing moves nothing, so the two studios list their pieces in the same order.
-fn describe_clearing(name: Str, before: Studio, after: Studio) -> Text {
-  earlier = before.all()
-  var strings = 0, rods = 0
-  for index, Placed { piece, .. } in after.all() {
-    was = earlier[index].piece
-    if piece.string > was.string { strings += 1 }
-    if piece.body is :rod(rod) and was.body is :rod(old_rod) and rod.length > old_rod.length {
-      rods += 1
-    }
-  }
-
-  if strings + rods == 0 { return "There's nothing to clear below {name}." }
-  (string_count, rod_count) =
-    (strings.with_noun("string", "strings"), rods.with_noun("rod", "rods"))
-  "Cleared {name}: {string_count} and {rod_count} grew. Press u to undo."
+  @tell(clearing.describe(before.get(name).piece, @studio.get(name).piece))
 }
 
 // A rod with pieces on it waits for `confirm_delete`.

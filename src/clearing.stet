@@ -29,6 +29,27 @@ pub fn Obstacle.message(self) -> Text {
   }
 }
 
+// Says what clearing did to a rod.
+pub fn describe(before: Piece, after: Piece) -> Text {
+  var grown = Growth {}
+  grown.add(before, after)
+  if grown.strings + grown.rods == 0 { return "There's nothing to clear below {after.name}." }
+  strings = grown.strings.with_noun("string", "strings")
+  rods = grown.rods.with_noun("rod", "rods")
+  "Cleared {after.name}: {strings} and {rods} grew. Press u to undo."
+}
+
+// How many strings and rods have become longer.
+data Growth { strings: Int = 0, rods: Int = 0 }
+
+// Counts a piece and all below it. Clearing keeps each rod's pieces in the same order.
+fn Growth.add(edit self, before: Piece, after: Piece) {
+  if after.string > before.string { @strings += 1 }
+  (:rod(was), :rod(now)) = (before.body, after.body) else return
+  if now.length > was.length { @rods += 1 }
+  for index, hanger in now.hangers { @add(was.hangers[index].piece, hanger.piece) }
+}
+
 // Clears the rod called `name`, if it's this piece or one below it. After a failure, the piece may
 // be half changed.
 pub fn clear(edit piece: Piece, name: Str, room: Int?) fails Obstacle {
