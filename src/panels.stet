@@ -11,6 +11,14 @@ import ./warnings { Warning }
 const warning_lines = 3
 const message_lines = 3
 
+// The space that term_ui takes between a table's columns, beside it, and on each side of a panel.
+const column_gap = 1
+const scroll_bar = 1
+const border = 1
+
+// What's left blank after the outline's longest name, if the screen is wide enough.
+const space_after_names = 7
+
 const good = Style { color: :green }
 const caution = Style { color: :yellow }
 const danger = Style { color: :red }
@@ -33,8 +41,8 @@ pub fn show(edit app: App) {
 }
 
 // Wraps a message, since a name in it may be long. It ends in … if its lines can't hold it.
-pub fn message(text: Str, style: Style = Style {}) {
-  ui.column(height: :at_most(message_lines), () => ui.text(text, style: style))
+pub fn message(text: Str, style: Style = Style {}, max_lines: Size = message_lines) {
+  ui.column(height: :at_most(max_lines), () => ui.text(text, style: style))
 }
 
 // The outline handles these itself when it's on the screen.
@@ -52,11 +60,10 @@ fn outline_panel(edit app: App, screen_width: Size) {
     align: column.align,
   })
 
-  // Besides the text, there are the gaps between columns, a scroll bar and the border.
-  width = min(widths.sum() + 2 * widths.size + 4, screen_width * 2 / 3)
-
-  // The first column gets what's left by the others, a gap before each, the scroll bar and border.
-  name_room = width - widths[1..].sum() - (widths.size - 1) - 3
+  figures = widths[1..]
+  beside_names = figures.sum() + figures.size * column_gap + scroll_bar + 2 * border
+  width = min(widths[0] + space_after_names + beside_names, screen_width * 2 / 3)
+  name_width = width - beside_names
   ui.panel("Outline (mm, g)", width: :fixed(width), height: :fill, () => {
     app.selected = ui.table_list(
       "outline",
@@ -64,9 +71,9 @@ fn outline_panel(edit app: App, screen_width: Size) {
       app.review.lines.size,
       app.selected,
       (row, index) => {
-        (text, style) =
-          cell(app.review.lines[row], Column.all[index], app.review.striking, name_room)
-        ui.label(text, style: style, align: Column.all[index].align)
+        column = Column.all[index]
+        (content, style) = cell(app.review.lines[row], column, app.review.striking)
+        ui.label(content.fitted(name_width), style: style, align: column.align)
       },
     )
   })
@@ -75,40 +82,58 @@ fn outline_panel(edit app: App, screen_width: Size) {
 fn column_width(review: Review, column: Column) -> Size {
   var width = column.title.size
   for line in review.lines {
-    width = max(width, tui.display_width(cell(line, column, review.striking).0))
+    (content, _) = cell(line, column, review.striking)
+    width = max(width, content.width())
   }
 
   width
 }
 
-fn cell(line: Line, column: Column, striking: Set<Text>, name_room: Int? = none) -> (Text, Style) {
+// What a cell of the outline holds. A name keeps its parts, since it may have to be cut.
+type Content = plain(Text) | name(branch: Str, mark: Str, name: Str)
+
+fn cell(line: Line, column: Column, striking: Set<Text>) -> (Content, Style) {
   match line {
-    :piece(row) => piece_cell(row, column, striking.has(row.name), name_room)
-    _ if column is not :piece => ("", Style {})
-    :ceiling => ("CEILING", Style { dim: true })
-    :pile => ("PILE", Style { dim: true })
+    :piece(row) => piece_cell(row, column, striking.has(row.name))
+    _ if column is not :piece => (:plain(""), Style {})
+    :ceiling => (:plain("CEILING"), Style { dim: true })
+    :pile => (:plain("PILE"), Style { dim: true })
   }
 }
 
 // A warning has a mark as well as a color, for a terminal that has no colors.
-fn piece_cell(row: Row, column: Column, is_striking: Bool, name_room: Int?) -> (Text, Style) {
+fn piece_cell(row: Row, column: Column, is_striking: Bool) -> (Content, Style) {
   match column {
-    :piece if is_striking => (indented(row.branch, "* ", row.name, name_room), danger)
-    :piece => (indented(row.branch, "", row.name, name_room), Style {})
-    :at => (if row.at is some(at) { "{at}" } else { "" }, Style {})
-    :string => ("{row.string}", Style {})
-    :load => ("{row.load}", Style {})
+    :piece if is_striking => (:name(row.branch, "* ", row.name), danger)
+    :piece => (:name(row.branch, "", row.name), Style {})
+    :at => (:plain(if row.at is some(at) { "{at}" } else { "" }), Style {})
+    :string => (:plain("{row.string}"), Style {})
+    :load => (:plain("{row.load}"), Style {})
     :mark => match row.point {
-      some(point) if point.is_near_end => ("! {point.mark}", caution)
-      some(point) => ("{point.mark}", Style { bold: true })
-      none => ("", Style {})
+      some(point) if point.is_near_end => (:plain("! {point.mark}"), caution)
+      some(point) => (:plain("{point.mark}"), Style { bold: true })
+      none => (:plain(""), Style {})
     }
   }
 }
 
-// A deep row gives up the start of its branch, down to half of the room, before its name is cut.
-fn indented(branch: Str, mark: Str, name: Str, room: Int?) -> Text {
-  columns = room else return "{branch}{mark}{name}"
+// The width that it takes with nothing cut.
+fn Content.width(self) -> Size {
+  match self {
+    :plain(text) => tui.display_width(text)
+    :name(branch, mark, name) => tui.display_width("{branch}{mark}{name}")
+  }
+}
+
+fn Content.fitted(take self, name_width: Int) -> Text {
+  match take self {
+    :plain(text) => text
+    :name(branch, mark, name) => indented(branch, mark, name, name_width)
+  }
+}
+
+// A deep row gives up the start of its branch, down to half of the columns, before its name is cut.
+fn indented(branch: Str, mark: Str, name: Str, columns: Int) -> Text {
   spare = columns - tui.display_width("{mark}{name}")
   lead = unicode.truncate_start(branch, max(spare, columns / 2)) + mark
   lead + truncate_middle(name, columns - tui.display_width(lead))
@@ -153,14 +178,17 @@ fn warnings_panel(app: App) {
   all = app.review.warnings[..]
   var title = all.size.with_noun("warning", "warnings")
   if app.studio.drop is some(drop) { title.add(", with a {drop} mm drop") }
-  ui.panel(title, height: :fixed(warning_lines + 2), () => {
+  ui.panel(title, height: :fixed(warning_lines + 2 * border), () => {
     if app.studio.mobile is none { return }
     if not all.is_empty() {
       ui.with_size((columns, _) => list_warnings(all, app.selected_name(), columns))
     } else if app.review.is_pile_sound {
-      message(warnings.all_clear, good)
+      message(warnings.all_clear, good, warning_lines)
     } else {
-      message("The mobile has no warnings, but there are pieces marked * or ! in the pile.")
+      message(
+        "The mobile has no warnings, but there are pieces marked * or ! in the pile.",
+        max_lines: warning_lines,
+      )
     }
   })
 }
@@ -182,7 +210,7 @@ fn list_warnings(all: [Warning], selected: Text?, columns: Size) {
       text = "{mark} {warning.message()}"
       needed = tui.wrap([tui.Run { text }], columns).size
       if lines > 0 and lines + needed > warning_lines { return }
-      message(text, Style { ..style, bold: is_selected })
+      message(text, Style { ..style, bold: is_selected }, warning_lines)
       lines += needed
     }
   }
