@@ -1,7 +1,8 @@
 // Lengthens strings, and rods where no string will do, until nothing below a rod can strike
 // anything else there. NOTES.md has the steps.
 //
-// A piece's `room` is how far below the top of its string the drop is, or none if there's no limit.
+// A piece's `to_drop` is how far below the top of its string the drop is, or none if there's no
+// limit.
 part clearing_spec
 
 import ./census { count }
@@ -52,42 +53,42 @@ fn Growth.add(edit self, before: Piece, after: Piece) {
 
 // Clears the rod called `name`, if it's this piece or one below it. After a failure, the piece may
 // be half changed.
-pub fn clear(edit piece: Piece, name: Str, room: Int?) fails Obstacle {
+pub fn clear(edit piece: Piece, name: Str, to_drop: Int?) fails Obstacle {
   claim if succeeds { is_grown(old piece, piece) }
-  claim if succeeds { respects_drop(old piece, piece, room) }
+  claim if succeeds { respects_drop(old piece, piece, to_drop) }
   claim if succeeds { is_clear_from(piece, name) }
 
   if piece.name == name {
-    lengthen_short_strings(edit piece, room)
+    lengthen_short_strings(edit piece, to_drop)
     spec loosened = piece
-    settle(edit piece, room)
+    settle(edit piece, to_drop)
     proof grows_twice(old piece, loosened, piece)
     proof stays_loose(loosened, piece)
     return
   }
 
-  below = room_below(piece, room)
+  below = to_drop_below(piece, to_drop)
   :rod(rod) = edit piece.body else return
   for edit hanger in rod.hangers { clear(edit hanger.piece, name, below) }
 }
 
-// The room of the pieces that hang from this one.
-fn room_below(piece: Piece, room: Int?) -> Int? { (try room) - piece.string }
+// The `to_drop` of the pieces that hang from this one.
+fn to_drop_below(piece: Piece, to_drop: Int?) -> Int? { (try to_drop) - piece.string }
 
 // The most that may be added to a piece's string. It's negative if the piece is too low already.
-fn most_extra(piece: Piece, room: Int?) -> Int {
-  claim has_slack(piece, result, room)
+fn most_extra(piece: Piece, to_drop: Int?) -> Int {
+  claim has_slack(piece, result, to_drop)
 
   most = max_length - piece.string
-  if room is some(limit) { min(most, limit - piece.lowest().depth) } else { most }
+  if to_drop is some(limit) { min(most, limit - piece.lowest().depth) } else { most }
 }
 
-fn lengthen_short_strings(edit piece: Piece, room: Int?) fails Obstacle {
+fn lengthen_short_strings(edit piece: Piece, to_drop: Int?) fails Obstacle {
   claim if succeeds { is_grown(old piece, piece) }
-  claim if succeeds { respects_drop(old piece, piece, room) }
+  claim if succeeds { respects_drop(old piece, piece, to_drop) }
   claim if succeeds { has_same_rods(old piece, piece) and hangs_loose(piece) }
 
-  (ring, below) = (piece.ring(), room_below(piece, room))
+  (ring, below) = (piece.ring(), to_drop_below(piece, to_drop))
   :rod(rod) = edit piece.body else return
   for edit hanger in rod.hangers {
     lengthen_if_short(edit hanger.piece, swing.clearance(ring, hanger.piece), below)
@@ -95,30 +96,30 @@ fn lengthen_short_strings(edit piece: Piece, room: Int?) fails Obstacle {
   }
 }
 
-fn lengthen_if_short(edit piece: Piece, needed: Int, room: Int?) {
-  claim if succeeds { respects_drop(old piece, piece, room) }
+fn lengthen_if_short(edit piece: Piece, needed: Int, to_drop: Int?) {
+  claim if succeeds { respects_drop(old piece, piece, to_drop) }
 
   if piece.string >= needed { return }
-  if needed - piece.string > most_extra(piece, room) {
+  if needed - piece.string > most_extra(piece, to_drop) {
     fail Obstacle.short_string(piece.name, needed)
   }
 
   piece.string = needed
-  proof lowers_safely(old piece, piece, needed - (old piece).string, room)
+  proof lowers_safely(old piece, piece, needed - (old piece).string, to_drop)
 }
 
 // Settles each rod after all the rods below it.
-fn settle(edit piece: Piece, room: Int?) fails Obstacle {
+fn settle(edit piece: Piece, to_drop: Int?) fails Obstacle {
   claim if succeeds { is_grown(old piece, piece) }
-  claim if succeeds { respects_drop(old piece, piece, room) }
+  claim if succeeds { respects_drop(old piece, piece, to_drop) }
   claim if succeeds { never_meets(piece) }
 
-  (name, below) = (copy piece.name, room_below(piece, room))
+  (name, below) = (copy piece.name, to_drop_below(piece, to_drop))
   :rod(rod) = edit piece.body else return
   for edit hanger in rod.hangers { settle(edit hanger.piece, below) }
   prove every hanger in rod.hangers { never_meets(hanger.piece) }
   refuse_if_tied_together(rod, name)
-  rod = settled(rod, below) else fail Obstacle.no_length(name, room is not none)
+  rod = settled(rod, below) else fail Obstacle.no_length(name, to_drop is not none)
 }
 
 // Two strings that are tied at one place stay together at any length.
@@ -130,13 +131,13 @@ fn refuse_if_tied_together(rod: Rod, name: Str) {
   }
 }
 
-// Every length is tried in turn, since one can fail where a shorter one serves. `room` is that of
-// the pieces on the rod.
-fn settled(rod: Rod, room: Int?) -> Rod? {
+// Every length is tried in turn, since one can fail where a shorter one serves. `to_drop` is that
+// of the pieces on the rod.
+fn settled(rod: Rod, to_drop: Int?) -> Rod? {
   claim if result is some(done) {
     is_stretched(rod, done) and every index in 0..rod.hangers.size {
       is_lowered(rod.hangers[index].piece, done.hangers[index].piece)
-        and respects_drop(rod.hangers[index].piece, done.hangers[index].piece, room)
+        and respects_drop(rod.hangers[index].piece, done.hangers[index].piece, to_drop)
     }
   }
 
@@ -145,7 +146,7 @@ fn settled(rod: Rod, room: Int?) -> Rod? {
   }
 
   var branches = rod.hangers.map(hanger => Branch(hanger))
-  limits = rod.hangers.map(hanger => most_extra(hanger.piece, room))
+  limits = rod.hangers.map(hanger => most_extra(hanger.piece, to_drop))
   order = narrowest_first(branches)
   for length in rod.length..=max_length by rod_step {
     invariant every index, branch in branches { branch.is_of(rod.hangers[index].piece) }
@@ -156,9 +157,9 @@ fn settled(rod: Rod, room: Int?) -> Rod? {
     var grown = rod.with_length(length)
     for index, edit hanger in grown.hangers { hanger.piece.string += branches[index].extra }
     prove every index, hanger in rod.hangers {
-      respects_drop(hanger.piece, grown.hangers[index].piece, room)
+      respects_drop(hanger.piece, grown.hangers[index].piece, to_drop)
     } by {
-      lowers_safely(hanger.piece, grown.hangers[index].piece, limits[index], room)
+      lowers_safely(hanger.piece, grown.hangers[index].piece, limits[index], to_drop)
     }
 
     prove every meeting: Meeting { not swing.branches_meet(grown.hangers, meeting) } by {

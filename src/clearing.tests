@@ -1,6 +1,7 @@
 import random
 import ./pieces { Hanger, Length, Position }
 import ./samples { Seed, beam, messages, pair, random_mobile, rod, shape, studio_with }
+import ./swing { Extent }
 import ./warnings
 
 fn cleared(mobile: Piece, name: Str, drop: Length? = none) -> Piece {
@@ -13,12 +14,13 @@ test "the wider piece is lowered past the narrower one, if the drop allows" {
   drop: Length? = each(none, 385)
   mobile = cleared(pair(), "Bar", drop)
   expect mobile == pair(sun_string: 185)
-  expect swing.room_needed(mobile) == (320, 385) and messages(mobile, drop).is_empty()
+  expect swing.room_needed(mobile) == Extent { across: 320, tall: 385 }
+    and messages(mobile, drop).is_empty()
 }
 
 test "the rod grows instead if that string would end below the drop" {
   mobile = cleared(pair(), "Bar", each(384, 300, 1))
-  expect mobile == pair(170) and swing.room_needed(mobile) == (346, 300)
+  expect mobile == pair(170) and swing.room_needed(mobile) == Extent { across: 346, tall: 300 }
 }
 
 test "a rod grows only until a longer string can do the rest" {
@@ -60,7 +62,7 @@ test "clearing a lower rod leaves its clashes with other branches for the rod ab
 
   whole = cleared(each(lower, beam(pair())), "Beam")
   expect whole == beam(Piece { ..pair(sun_string: 185), string: 325 })
-  expect swing.room_needed(whole).1 == 710 and messages(whole).is_empty()
+  expect swing.room_needed(whole).tall == 710 and messages(whole).is_empty()
 }
 
 test "a piece that's below the drop already stays where it is" {
@@ -90,7 +92,7 @@ test "pieces tied at one place are refused, and the rods below them are left as 
 test "short strings are refused if together they take a piece below the drop" {
   arm = rod("Arm", 100, [(50, shape("Sun", string: 3))], string: 3)
   top = rod("Top", 100, [(50, arm)])
-  expect swing.room_needed(cleared(top, "Top", 100)).1 == 100
+  expect swing.room_needed(cleared(top, "Top", 100)).tall == 100
   expect cleared(top, "Top", 99) fails :short_string("Sun", 5)
   expect cleared(top, "Top", each(97, 1)) fails :short_string("Arm", 5)
 }
@@ -135,7 +137,7 @@ fn model_ring(piece: Piece) -> Int {
 }
 
 fn is_too_low(piece: Piece, depth: Int, drop: Length?) -> Bool {
-  drop is some(limit) and depth + swing.room_needed(piece).1 > limit
+  drop is some(limit) and depth + swing.room_needed(piece).tall > limit
 }
 
 fn model_settle(piece: Piece, depth: Int, drop: Length?) -> Piece? {
@@ -156,7 +158,7 @@ fn model_settle(piece: Piece, depth: Int, drop: Length?) -> Piece? {
 
 fn model_strings(take body: Rod, depth: Int, drop: Length?) -> Rod? {
   var taken = List<(Position, Piece)>()
-  turns = body.hangers.sorted_by(each => (swing.room_needed(each.piece).0, each.at))
+  turns = body.hangers.sorted_by(each => (swing.room_needed(each.piece).across, each.at))
   for hanger in turns {
     hung = try model_string(hanger, taken, depth, drop)
     taken.push((hanger.at, hung))
@@ -173,7 +175,7 @@ fn model_string(hanger: Hanger, taken: [(Position, Piece)], depth: Int, drop: Le
   while not swing.clashes(rod("Trial", 100_000, taken + [(hanger.at, hung)])).is_empty() {
     // Once it's below all the others, a longer string changes nothing. No ring is over a loop.
     clearance = 5 + 2 * longest_loop
-    if taken.all(((_, other)) => hung.string > swing.room_needed(other).1 + clearance) {
+    if taken.all(((_, other)) => hung.string > swing.room_needed(other).tall + clearance) {
       return none
     }
 
@@ -209,7 +211,7 @@ fn miniature(edit rng: random.Rng, name: Str, tiers: Int) -> Piece {
 test "clearing gives the slow model's strings and rods, and refuses when that does" (seed: Seed) {
   var rng = random.new(seed)
   mobile = miniature(edit rng, "P", 1 + rng.below(3))
-  drop: Length? = each(none, Length.of(swing.room_needed(mobile).1 - 20 + rng.below(80)))
+  drop: Length? = each(none, Length.of(swing.room_needed(mobile).tall - 20 + rng.below(80)))
   started = model_short_strings(mobile, 0, drop)
   if started is some(top) and model_settle(top, 0, drop) is some(expected) {
     expect cleared(mobile, "P", drop) == expected

@@ -41,8 +41,8 @@ spec fn has_same_rods(before: Piece, after: Piece) -> Bool {
 }
 
 // Whether each piece that ends below the drop ended just there before.
-pub spec fn respects_drop(before: Piece, after: Piece, room: Int?) -> Bool {
-  limit = room else return true
+pub spec fn respects_drop(before: Piece, after: Piece, to_drop: Int?) -> Bool {
+  limit = to_drop else return true
   every name: Text, depth: Int {
     if depth > limit and ends_at(after, name, depth) { ends_at(before, name, depth) }
   }
@@ -88,19 +88,19 @@ pub proof fn growth_keeps_names(before: Piece, after: Piece) {
 }
 
 // Whether the piece could be lowered this far, with nothing ending below the drop.
-spec fn has_slack(piece: Piece, extra: Int, room: Int?) -> Bool {
-  limit = room else return true
+spec fn has_slack(piece: Piece, extra: Int, to_drop: Int?) -> Bool {
+  limit = to_drop else return true
   every name: Text, depth: Int {
     if ends_at(piece, name, depth) { depth + extra <= limit }
   }
 }
 
-proof fn lowers_safely(before: Piece, after: Piece, most: Int, room: Int?) {
-  require is_lowered(before, after), has_slack(before, most, room)
+proof fn lowers_safely(before: Piece, after: Piece, most: Int, to_drop: Int?) {
+  require is_lowered(before, after), has_slack(before, most, to_drop)
   require after.string - before.string <= max(most, 0)
-  claim respects_drop(before, after, room)
+  claim respects_drop(before, after, to_drop)
 
-  if room is some(limit) {
+  if to_drop is some(limit) {
     prove every name: Text, depth: Int {
       if depth > limit and ends_at(after, name, depth) { ends_at(before, name, depth) }
     } by {

@@ -14,7 +14,7 @@ spec fn count_listed(members: [Member], wanted: Wanted) -> Int {
 }
 
 // This counts what hangs from the members too.
-spec fn count_below(members: [Member], wanted: Wanted) -> Int {
+spec fn count_waiting(members: [Member], wanted: Wanted) -> Int {
   members.sum(member => count(member.piece, wanted))
 }
 
@@ -43,7 +43,7 @@ fn bottom_up(mobile: Piece) -> List<Member> {
   while next < members.size {
     invariant next <= members.size
     invariant every wanted: Wanted {
-      count_listed(members[..next], wanted) + count_below(members[next..], wanted)
+      count_listed(members[..next], wanted) + count_waiting(members[next..], wanted)
         == count(mobile, wanted)
     }
 
@@ -59,7 +59,7 @@ fn bottom_up(mobile: Piece) -> List<Member> {
 
       invariant every wanted: Wanted {
         count_listed(members[..next], wanted)
-            + count_below(members[next..], wanted)
+            + count_waiting(members[next..], wanted)
             + rod.hangers[index..].sum(each => count(each.piece, wanted))
           == count(mobile, wanted)
       }
@@ -78,9 +78,9 @@ pub fn write(mobile: Piece, drop: Length?, found: [Warning]) -> Text {
 
   members = bottom_up(mobile)
   has_loops = members.any(member => member.piece.body is :rod(rod) and rod.loop_length > 0)
-  room = if drop is some(limit) { "The room allows a {limit} mm drop.\n" } else { "" }
+  drop_line = if drop is some(limit) { "The room allows a {limit} mm drop.\n" } else { "" }
   [
-    "HANGING MOBILE\n{summary(mobile)}\n{room}",
+    "HANGING MOBILE\n{summary(mobile)}\n{drop_line}",
     "WARNINGS\n{warning_list(found)}",
     "CUTTING LIST\n{how_to_cut(has_loops)}\n",
     rod_table(members, has_loops),
@@ -94,8 +94,8 @@ pub fn write(mobile: Piece, drop: Length?, found: [Warning]) -> Text {
 }
 
 pub fn summary(mobile: Piece) -> Text {
-  (across, drop) = swing.room_needed(mobile)
-  "{balance.load(mobile)} g in all, {drop} mm tall, and {across} mm across as it turns."
+  swing.Extent { across, tall } = swing.room_needed(mobile)
+  "{balance.load(mobile)} g in all, {tall} mm tall, and {across} mm across as it turns."
 }
 
 fn warning_list(found: [Warning]) -> Text {

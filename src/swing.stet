@@ -61,15 +61,18 @@ pub fn clashes(piece: Piece) -> List<Clash> {
   found
 }
 
-// The width and the height, in millimetres, of the space that the whole mobile turns in.
-pub fn room_needed(mobile: Piece) -> (Int, Int) {
+// A width and a height, in millimetres.
+pub data Extent { across: Int, tall: Int }
+
+// The space that the whole mobile turns in.
+pub fn room_needed(mobile: Piece) -> Extent {
   // However the arms turn, nothing but a ring leaves that space.
   claim every name: Text, out: Int, down: Int {
-    if reaches(mobile, name, out, down) { 2 * out <= result.0 }
+    if reaches(mobile, name, out, down) { 2 * out <= result.across }
   }
 
   claim every name: Text, down: Int {
-    if ends_at(mobile, name, down) { down <= result.1 }
+    if ends_at(mobile, name, down) { down <= result.tall }
   }
 
   listed = swings(mobile, 0, 0)
@@ -80,7 +83,7 @@ pub fn room_needed(mobile: Piece) -> (Int, Int) {
     reach = max(reach, swing.body.radius)
   }
 
-  (2 * reach, mobile.lowest().depth)
+  Extent { across: 2 * reach, tall: mobile.lowest().depth }
 }
 
 // Compares each of a rod's branches with each of the others.

@@ -68,8 +68,9 @@ test "two pieces tied at one place aren't clear" {
 test "the room that's needed is set by the widest and the lowest pieces, wherever they're listed" {
   (wide, low) = (shape("Wide", width: 300), shape("Low", height: 400))
   hung: List<(Position, Piece)> = [(0, wide), (100, low), (50, shape("Small"))]
-  expect room_needed(rod("Top", 100, each(hung, hung.reversed()))) == (400, 500)
-  expect room_needed(shape("Odd", width: 41)) == (42, 90)
+  expect room_needed(rod("Top", 100, each(hung, hung.reversed())))
+    == Extent { across: 400, tall: 500 }
+  expect room_needed(shape("Odd", width: 41)) == Extent { across: 42, tall: 90 }
 }
 
 // What has to be added to the right-hand piece's string to clear it of the left-hand one.
@@ -176,7 +177,7 @@ const ceiling = Solid { name: "", above: [], x: 0.0, z: 0.0, radius: 0.0, top: 0
 
 test "however the arms turn, the mobile stays in the room that it's said to need" (seed: Seed) {
   mobile = random_mobile(seed)
-  (across, drop) = room_needed(mobile)
+  Extent { across, tall } = room_needed(mobile)
   var rng = random.new(seed), solids = List<Solid>()
   for _ in 0..10 {
     pose(mobile, ceiling, has_rings: false, edit rng, edit solids)
@@ -184,7 +185,7 @@ test "however the arms turn, the mobile stays in the room that it's said to need
 
   // The micrometre is for the model's floats.
   expect solids.all(solid => 2.0 * (solid.x.hypot(solid.z) + solid.radius) <= F64(across) + 0.001)
-  expect solids.map(solid => solid.bottom).max() == drop
+  expect solids.map(solid => solid.bottom).max() == tall
 }
 
 test "however the arms turn, pieces that touch have been warned of" (seed: Seed) {
