@@ -108,29 +108,38 @@ table how_to_cut(has_loops: Bool) -> Str {
   false => "These are finished lengths, so add what your loops and knots take."
 }
 
+table RodColumn | title: Str | align: unicode.Align {
+  rod_name      | "Rod"      | :left
+  length        | "Length"   | :right
+  cut           | "Cut"      | :right
+  wire          | "Wire"     | :right
+  grams         | "Weight"   | :right
+  mark          | "Balance"  | :right
+}
+
+fn rod_cell(name: Str, rod: Rod, column: RodColumn) -> Text {
+  match column {
+    :rod_name => name
+    :length => "{rod.length} mm"
+    :cut => "{rod.cut_length()} mm"
+    :wire => "{rod.wire} g/m"
+    :grams => "{rod.grams()} g"
+    :mark => "{balance.point(rod).mark} mm"
+  }
+}
+
 fn rod_table(members: [Member], has_loops: Bool) -> Text {
+  columns = RodColumn.all.filter(column => has_loops or column is not :cut)
   var rows = List<List<Text>>(), length_by_wire = Map<Int, Int>()
   for member in members {
     :rod(rod) = member.piece.body else continue
-    rows.push([
-      member.piece.name,
-      "{rod.length} mm",
-      "{rod.cut_length()} mm",
-      "{rod.wire} g/m",
-      "{rod.grams()} g",
-      "{balance.point(rod).mark} mm",
-    ])
+    rows.push(columns.map(column => rod_cell(member.piece.name, rod, column)))
     length_by_wire.get_or_insert(rod.wire, 0) += rod.cut_length()
   }
 
   if rows.is_empty() { return "" }
-  rows.insert(0, ["Rod", "Length", "Cut", "Wire", "Weight", "Balance"])
-  if not has_loops {
-    cut_column = 2
-    for edit row in rows { _ = row.remove(cut_column) }
-  }
-
-  var text = unicode.format_table(rows, [:left, :right, :right, :right, :right, :right])
+  rows.insert(0, columns.map(column => copy column.title))
+  var text = unicode.format_table(rows, columns.map(column => column.align))
   for wire, length in length_by_wire { text.add("In all, {length} mm of {wire} g/m wire.\n") }
   text
 }
