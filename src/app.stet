@@ -197,6 +197,7 @@ pub fn App.lengthen_string(edit self, extra: Int) {
   piece = @require_piece() else return
   length = piece.string + extra
   string = Length.of(length) else return @tell("A string can't be {length} mm long.")
+  proof census.string_keeps_names_and_loops(piece, string)
   @update(Piece { ..piece, string })
 }
 

@@ -78,3 +78,11 @@ pub proof fn length_keeps_names_and_loops(piece: Piece, rod: Rod, length: Length
     if wanted is not :like(_) { count(resized, wanted) == count(piece, wanted) }
   }
 }
+
+pub proof fn string_keeps_names_and_loops(piece: Piece, string: Length) {
+  claim every wanted: Wanted {
+    if wanted is not :like(_) {
+      count(Piece { ..piece, string }, wanted) == count(piece, wanted)
+    }
+  }
+}
