@@ -85,6 +85,20 @@ test "--print says why there's nothing to print" {
   })
 }
 
+const readme: [u8] = embed "../README.md"
+
+test "the keys of README.md's first mobile give the sheet that it shows" {
+  with_machine(() => {
+    process = open("mine.json")
+    press(process, "rBar\r150\r", "a 150 mm rod")
+    press(process, "sSun\r200\r200\r100\rsMoon\r100\r120\r80\r", "Sun could strike Moon")
+    press(process, "k", warnings.all_clear)
+    process.type_text("q")
+    expect process.wait_for_exit(1s) == 0
+    expect readme.contains("--print\n\n```\n{run_command("mine.json --print").stdout}```\n")
+  })
+}
+
 test "the drop and what k did are saved, and --print warns of the drop" {
   with_machine(() => {
     write_file("m.json", saved.encode(studio_with(beam(pair()))))
